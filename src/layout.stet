@@ -1,0 +1,131 @@
+// Reads a layout: a CSV file with a row for each loudspeaker.
+import csv
+import vectors { vec3 }
+import ./sphere { Direction }
+
+// How far a speaker is from the listener, in metres. One that's closer than a centimetre has no
+// direction to speak of, and the upper bound keeps the arithmetic of delays exact.
+pub type Distance = Metres where 0.01 <= it <= 10_000
+pub type Metres = Decimal(6)
+
+pub data Speaker { name: Text, direction: Direction, distance: Distance, is_muted: Bool }
+
+pub data Invalid { message: Text }
+
+// The two ways to give a position.
+table Coordinates | columns: [Str; 3] {
+  cartesian       | ["x", "y", "z"]
+  polar           | ["azimuth", "elevation", "distance"]
+}
+
+// Returns the speakers in the file's order. At least one of them isn't muted.
+pub fn parse(text: Str) -> List<Speaker> {
+  claim if succeeds { result.any(speaker => not speaker.is_muted) }
+
+  speakers = read_rows(text) catch csv.ParseError(e) {
+    fail Invalid { message: "line {e.line}: {e.kind.message()}" }
+  }
+
+  if speakers.is_empty() { fail Invalid { message: "there are no speakers" } }
+  if not speakers.any(speaker => not speaker.is_muted) {
+    fail Invalid { message: "every speaker is muted" }
+  }
+
+  speakers
+}
+
+fn read_rows(text: Str) -> List<Speaker> {
+  separator = csv.guess_separator(text)
+  var reader = csv.named_reader(text, separator)
+  reader.rename_columns(name => name.trim().lower_ascii())
+  coordinates = coordinates_of(reader.names)
+
+  var speakers = List<Speaker>(), names = Set<Text>()
+  while reader.next() {
+    // A spreadsheet saves an empty row as a line of separators.
+    if reader.row.all(cell => cell.is_blank()) { continue }
+    row = Row { reader, allows_decimal_comma: separator != ',' }
+    speaker = row.speaker(coordinates)
+    if names.has(speaker.name) { fail row.invalid("another speaker is named {speaker.name}") }
+    names.add(speaker.name)
+    speakers.push(speaker)
+  }
+
+  speakers
+}
+
+// An unknown column is refused, or a heading such as "mute" would leave a muted speaker playing.
+fn coordinates_of(header: [Text]) -> Coordinates {
+  for coordinates in Coordinates.all {
+    if not header.has("name") or not coordinates.columns.all(column => header.has(column)) {
+      continue
+    }
+
+    for column in header {
+      if column is not "name" | "muted" | "note" and not coordinates.columns.has(column) {
+        fail Invalid { message: "the header has an unexpected column, \"{column}\"" }
+      }
+    }
+
+    return coordinates
+  }
+
+  fail Invalid { message: "the header needs name,x,y,z or name,azimuth,elevation,distance" }
+}
+
+type Row { reader: read csv.Reader, allows_decimal_comma: Bool }
+
+fn Row.speaker(self, coordinates: Coordinates) -> Speaker {
+  name = @cell("name")
+  if name.is_empty() { fail @invalid("the speaker has no name") }
+  (direction, distance) = match coordinates {
+    :cartesian => @cartesian_position()
+    :polar => @polar_position()
+  }
+
+  is_muted =
+    mute_setting(@cell("muted").lower_ascii()) else fail @invalid("muted must be yes or no")
+  Speaker { name, direction, distance, is_muted }
+}
+
+table mute_setting(word: Str) -> Bool? {
+  "yes" or "true" or "1"       => true
+  "no" or "false" or "0" or "" => false
+  else                         => none
+}
+
+fn Row.cartesian_position(self) -> (Direction, Distance) {
+  position = vec3(@number("x"), @number("y"), @number("z"))
+  distance = @distance(position.length())
+  (position / position.length(), distance)
+}
+
+fn Row.polar_position(self) -> (Direction, Distance) {
+  (azimuth, elevation) = (@number("azimuth"), @number("elevation"))
+  if azimuth.abs() > 360.0 { fail @invalid("azimuth must be from -360 to 360") }
+  if elevation.abs() > 90.0 { fail @invalid("elevation must be from -90 to 90") }
+  (sphere.direction(azimuth, elevation), @distance(@number("distance")))
+}
+
+fn Row.distance(self, metres: F64) -> Distance {
+  if Metres.from_float(metres, :half_even) is some(rounded)
+      and Distance.of(rounded) is some(valid) {
+    return valid
+  }
+
+  fail @invalid("the speaker must be from 0.01 to 10000 metres from the listener")
+}
+
+fn Row.number(self, column: Str) -> F64 {
+  cell = @cell(column)
+  parsed = if @allows_decimal_comma { cell.replace(",", ".").to_float() } else { cell.to_float() }
+  if parsed is some(number) and number.is_finite() { return number }
+  fail @invalid("{column} must be a number")
+}
+
+// An optional column that the file lacks reads as empty.
+fn Row.cell(self, column: Str) -> Text { (@reader.get(column) else "").trim() }
+
+fn Row.invalid(self, reason: Str) -> Invalid {
+  Invalid { message: "line {@reader.line}: {reason}" }
+}

@@ -1,0 +1,62 @@
+test "positions can be angles and a distance" {
+  expect parse("name,azimuth,elevation,distance\nleft,90,0,2.5\n")
+    == [Speaker { name: "left", direction: vec3(0.0, 1.0, 0.0), distance: 2.5, is_muted: false }]
+}
+
+test "positions can be coordinates, with the columns in any order" {
+  expect parse("Z, Y, X, Name, Note\n4, 0, -3, truss, by the bar\n")
+    == [Speaker { name: "truss", direction: vec3(-0.6, 0.0, 0.8), distance: 5, is_muted: false }]
+}
+
+test "a German spreadsheet's file is read" {
+  expect parse("\u{feff}name;x;y;z\r\nBühne;2,5;0;0\r\n;;;\r\n")
+    == [Speaker { name: "Bühne", direction: vec3(1.0, 0.0, 0.0), distance: 2.5, is_muted: false }]
+}
+
+test "each way to mute a speaker" {
+  (word, is_muted) = each(
+    ("yes", true),
+    ("TRUE", true),
+    (" 1", true),
+    ("No", false),
+    ("false", false),
+    ("0", false),
+    ("", false),
+  )
+
+  speakers = parse("name,x,y,z,muted\na,1,0,0,{word}\nb,0,1,0,no\n")
+  expect speakers.map(speaker => speaker.is_muted) == [is_muted, false]
+}
+
+fn refusal(text: Str) -> Text {
+  _ = parse(text) catch e { return e.message }
+  "accepted"
+}
+
+const bad_header = "the header needs name,x,y,z or name,azimuth,elevation,distance"
+const bad_distance = "line 2: the speaker must be from 0.01 to 10000 metres from the listener"
+const polar = "name,azimuth,elevation,distance"
+
+test refusal {
+  ""                                  => bad_header
+  "x,y,z\n1,0,0"                      => bad_header
+  "name,x,y\na,1,0"                   => bad_header
+  "name,x,y,z,mute\na,1,0,0,yes"      => `the header has an unexpected column, "mute"`
+  "{polar},x,y,z"                     => `the header has an unexpected column, "azimuth"`
+  "name,x,y,z"                        => "there are no speakers"
+  "name,x,y,z,muted\na,1,0,0,yes"     => "every speaker is muted"
+  "name,x,y,z,muted\na,1,0,0,maybe"   => "line 2: muted must be yes or no"
+  "name,x,y,z\n,1,0,0"                => "line 2: the speaker has no name"
+  "name,x,y,z\na,1,0,0\n\na,0,1,0"    => "line 4: another speaker is named a"
+  "name,x,y,z\na,1,,0"                => "line 2: y must be a number"
+  "name,x,y,z\na,nan,0,0"             => "line 2: x must be a number"
+  "name,x,y,z\na,\"1,5\",0,0"         => "line 2: x must be a number"
+  "name,x,y,z\n\"a,1,0,0"             => "line 2: a quote isn't closed"
+  "name,x,y,z\na,0,0,0"               => bad_distance
+  "name,x,y,z\na,1e300,1e300,0"       => bad_distance
+  "{polar}\na,0,0,-2"                 => bad_distance
+  "{polar}\na,0,0,10000.001"          => bad_distance
+  "{polar}\na,361,0,2"                => "line 2: azimuth must be from -360 to 360"
+  "{polar}\na,0,-91,2"                => "line 2: elevation must be from -90 to 90"
+  "{polar}\na,360,90,0.01\nb,0,0,1e4" => "accepted"
+}
