@@ -4,14 +4,19 @@
 import cli
 import io
 import system
+import ./harmonics
 import ./layout
+import ./report
 
 // Works out how to feed an ambisonic piece to an irregular set of loudspeakers.
 //
 // LAYOUT is a CSV file with the columns name,x,y,z or name,azimuth,elevation,distance, and
 // optionally muted and note. Positions are in metres and degrees from the listener's head: x is to
 // the front, y and azimuth 90 are to the left, and z and elevation 90 are up.
-data Options { layout: cli.File }
+data Options {
+  layout: cli.File,
+  order: harmonics.Order = 3,  // the order of the piece
+}
 
 Options is cli.Cli { layout as "LAYOUT" }
 
@@ -32,8 +37,10 @@ fn read_layout(file: cli.File) -> List<layout.Speaker> {
 
 fn run(options: Options) {
   speakers = read_layout(options.layout)
-  muted = speakers.count(speaker => speaker.is_muted)
-  Console.print("Speakers: {speakers.size - muted} playing, {muted} muted")
+  playing = speakers.count(speaker => not speaker.is_muted)
+  order = harmonics.usable_order(options.order, playing)
+  Console.print(report.speakers_line(speakers))
+  Console.print(report.order_line(options.order, order))
 }
 
 fn main() -> u8 {

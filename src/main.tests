@@ -14,9 +14,20 @@ fn with_layout(text: Str, scene: fn()) {
   scenarios.run(main, autostart: false, files: [("room.csv", text)], scene)
 }
 
-test "the speakers are counted" with scenarios {
+test "too few speakers lower the order, and the command says so" with scenarios {
   with_layout(room, () => {
-    expect run_command("room.csv") == CommandResult { stdout: "Speakers: 4 playing, 1 muted\n" }
+    result = run_command("room.csv --order 3")
+    expect result.exit_code == 0
+    expect result.stdout.lines()[..2] == [
+      "Speakers: 4 playing, 1 muted",
+      "Order: lowered from 3 to 1, as there are too few speakers. Order 2 needs 9.",
+    ]
+  })
+}
+
+test "enough speakers keep the order" with scenarios {
+  with_layout(room, () => {
+    expect run_command("room.csv --order 1").stdout.lines()[1] == "Order: 1"
   })
 }
 
