@@ -19,3 +19,27 @@ pub fn azimuth(toward: Direction) -> F64 { toward.y.atan2(toward.x).to_degrees()
 pub fn elevation(toward: Direction) -> F64 { toward.z.atan2(toward.xy().length()).to_degrees() }
 
 pub fn degrees_between(a: Direction, b: Direction) -> F64 { space.angle_between(a, b).to_degrees() }
+
+// A point of a grid, and the share of the sphere's area that it stands for.
+pub data Patch { direction: Direction, area: F64 }
+
+// About `count` points, spread evenly in rings. The grid is its own mirror image from left to
+// right, from front to back and from top to bottom, so it favors no side of a symmetrical room.
+pub fn grid(count: Int) -> List<Patch> {
+  require count >= 1
+
+  ring_count = (count * 3 / 4).isqrt() + 1
+  height = 180.0 / F64(ring_count)
+  var patches = List<Patch>()
+  for ring in 0..ring_count {
+    up = height * (F64(ring) - F64(ring_count - 1) / 2.0)
+    area = (direction(0.0, up + height / 2.0).z - direction(0.0, up - height / 2.0).z) / 2.0
+    size = 2 * ((area * F64(count) / 2.0).ceil().to_int() else panic("an area is at most 1"))
+    for at in 0..size {
+      around = 360.0 * (F64(at) + 0.5) / F64(size) - 180.0
+      patches.push(Patch { direction: direction(around, up), area: area / F64(size) })
+    }
+  }
+
+  patches
+}

@@ -13,3 +13,23 @@ test "a direction gives its angles back" {
 }
 
 expect degrees_between(direction(170.0, 0.0), direction(-170.0, 0.0)).is_near(20.0, 1e-9)
+
+test "a grid covers the sphere once, and leans to no side" {
+  count = each(1, 50, 1000)
+  patches = grid(count)
+  expect count <= patches.size <= count + 2 * count.isqrt()
+
+  var area = 0.0, center = vec3(0.0, 0.0, 0.0)
+  for patch in patches {
+    area += patch.area
+    center += patch.direction * patch.area
+  }
+
+  expect area.is_near(1.0, 1e-12)
+  expect center.length() < 1e-12
+}
+
+test "every direction is near a point of the grid" (around: u8, up: u8) {
+  toward = direction(F64(around) * 1.5, F64(up) * 180.0 / 255.0 - 90.0)
+  expect grid(500).any(patch => degrees_between(patch.direction, toward) < 7.0)
+}

@@ -1,0 +1,30 @@
+// Sets of speakers that several tests use.
+import ./sphere { Direction }
+
+pub fn ring(count: Int, elevation: F64, turn: F64 = 0.0) -> List<Direction> {
+  List.filled_by(count, at => sphere.direction(turn + 360.0 * F64(at) / F64(count), elevation))
+}
+
+// These two are perfectly even, for orders 1 and 2.
+pub fn octahedron() -> List<Direction> { ring(4, 0.0) + ring(1, 90.0) + ring(1, -90.0) }
+
+pub fn icosahedron() -> List<Direction> {
+  up = F64(0.5).atan().to_degrees()
+  ring(5, up) + ring(5, -up, 36.0) + ring(1, 90.0) + ring(1, -90.0)
+}
+
+// Ten speakers all around, but crowded toward the stage.
+pub fn lopsided() -> List<Direction> {
+  [
+    (0.0, 5.0),
+    (28.0, -10.0),
+    (-35.0, 0.0),
+    (15.0, 45.0),
+    (95.0, 15.0),
+    (-100.0, -20.0),
+    (170.0, 5.0),
+    (-110.0, 55.0),
+    (120.0, -50.0),
+    (-20.0, -65.0),
+  ].map(((azimuth, elevation)) => sphere.direction(azimuth, elevation))
+}
