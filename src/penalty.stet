@@ -3,7 +3,7 @@ import ./mixing { Impression }
 import ./sphere { Direction, Vector }
 
 // The errors that cost about 1 each, in degrees and decibels. They set the trade between the three.
-const direction_scale = 7.0
+const direction_scale = 10.0
 const blur_scale = 10.0
 const loudness_scale = 0.7
 

@@ -1,0 +1,89 @@
+// Optimizes a mixing matrix, so that test sounds from all around are reproduced well.
+import parallel
+import ./harmonics { Order }
+import ./minimize { Slope }
+import ./mixing { Mix }
+import ./penalty { Goal }
+import ./sphere { Direction }
+
+// The elevation below which the room has nothing to offer, in degrees. The horizon always counts.
+pub type Lowest = Int where -90 <= it <= 0
+
+// Sounds from below `Lowest` should still come from somewhere sensible, but mustn't cost the rest.
+const weight_below_lowest = 0.03
+
+// Later steps change the errors by much less than anyone could hear.
+const max_steps = 200
+
+// A fixed number, so that the sums of floats are the same on any number of cores.
+const parts = 8
+
+pub fn is_in_reach(source: Direction, lowest: Lowest) -> Bool {
+  sphere.elevation(source) >= F64(lowest)
+}
+
+// `area` is the share of the sphere that the sound stands for.
+data TestSound { goal: Goal, channels: List<F64>, area: F64 }
+
+pub type TestSounds { order: Order, sounds: List<TestSound> }
+
+// There are many more sounds than channels, so that a matrix can't go astray between them.
+pub fn TestSounds.new(order: Order, lowest: Lowest) -> TestSounds {
+  spread = mixing.spread_of(harmonics.ideal_focus(order))
+  sounds = sphere.grid(200 + 16 * harmonics.channel_count(order)).map(patch => {
+    weight = if is_in_reach(patch.direction, lowest) { 1.0 } else { weight_below_lowest }
+    TestSound {
+      goal: Goal { source: patch.direction, spread, weight },
+      channels: harmonics.encode(patch.direction, order),
+      area: patch.area,
+    }
+  })
+
+  TestSounds { order, sounds }
+}
+
+// The mean cost of the sounds, and its gradient by the matrix.
+pub fn TestSounds.score(self, mix: Mix) -> Slope {
+  require mix.order == @order
+
+  parallel.fold(
+    @sounds.size,
+    parts,
+    Slope { cost: 0.0, gradient: List.filled(mix.matrix.size, 0.0) },
+    (edit total, at) => @sounds[at].add_score(mix, edit total),
+    (edit total, take part) => {
+      total.cost += part.cost
+      add_scaled(edit total.gradient, 1.0, part.gradient)
+    },
+  )
+}
+
+fn TestSound.add_score(self, mix: Mix, edit total: Slope) {
+  scored = penalty.of(@goal, mix.speakers, mix.gains(@channels))
+  total.cost += @area * scored.cost
+  width = @channels.size
+  for speaker, derivative in scored.by_gain {
+    row = speaker * width
+    add_scaled(edit total.gradient[row..row + width], @area * derivative, @channels)
+  }
+}
+
+simd fn add_scaled(edit total: [F64], factor: F64, xs: [F64]) {
+  require total.size == xs.size
+
+  for at in 0..xs.size { total[at] += factor * xs[at] }
+}
+
+pub fn best_mix(speakers: [Direction], order: Order, lowest: Lowest) -> Mix {
+  require not speakers.is_empty()
+
+  // At order 0 a piece has no directions to keep, so all the speakers share it.
+  if order == 0 {
+    return Mix { order, speakers, matrix: speakers.map(_ => 1.0 / F64(speakers.size).sqrt()) }
+  }
+
+  sounds = TestSounds(order, lowest)
+  start = Mix.panned(speakers, order)
+  found = minimize.search(start.matrix, max_steps, matrix => sounds.score(Mix { ..start, matrix }))
+  Mix { ..start, matrix: found.point }
+}

@@ -1,0 +1,64 @@
+import ./rigs
+
+// These aren't the directions that the matrix was fitted to.
+fn probes() -> List<Direction> { sphere.grid(150).map(patch => patch.direction) }
+
+fn mean_direction_error(mix: Mix, sources: [Direction]) -> F64 {
+  sources.sum(source => mix.hear(source).direction_error(source)) / F64(sources.size)
+}
+
+test "even layouts reach the best that theory allows" {
+  (speakers, order, spread) = each((rigs.octahedron(), 1, 54.74), (rigs.icosahedron(), 2, 39.23))
+  mix = best_mix(speakers, order, -90)
+  for source in probes() {
+    heard = mix.hear(source)
+    expect heard.direction_error(source) < 0.1
+    expect heard.spread() < spread + 0.1
+    expect heard.loudness().abs() < 0.01
+  }
+}
+
+test "on a lopsided layout, it does much better than panning" {
+  (panned, fitted) = (Mix.panned(rigs.lopsided(), 2), best_mix(rigs.lopsided(), 2, -90))
+  expect mean_direction_error(fitted, probes()) < 0.7 * mean_direction_error(panned, probes())
+  expect probes().any(source => panned.hear(source).loudness().abs() > 0.5)
+  expect probes().all(source => fitted.hear(source).loudness().abs() < 0.2)
+}
+
+test "a dome that gives up on the floor is sharper above it, and as loud everywhere" {
+  dome = rigs.ring(6, 0.0) + rigs.ring(4, 45.0, 45.0) + rigs.ring(1, 90.0)
+  (whole, upper) = (best_mix(dome, 2, -90), best_mix(dome, 2, 0))
+  above = probes().filter(source => source.z > 0.0)
+  sharpening = above.sum(source => whole.hear(source).spread() - upper.hear(source).spread())
+  expect sharpening / F64(above.size) > 2.0
+  expect mean_direction_error(upper, above) < 2.0
+  expect probes().all(source => upper.hear(source).loudness().abs() < 0.5)
+}
+
+test "awkward layouts keep the loudness, and don't cancel the bass" {
+  one = rigs.ring(1, 0.0)
+  (speakers, order) = each(
+    (one, 0),
+    (rigs.ring(2, 0.0), 0),
+    (one + one + one + one, 1),
+    (rigs.ring(2, 0.0) + rigs.ring(2, 0.0), 1),
+    (rigs.ring(4, 85.0), 1),
+    (rigs.ring(9, 0.0), 2),
+  )
+
+  mix = best_mix(speakers, order, each(-90, 0))
+  for source in probes() {
+    expect mix.hear(source).loudness().abs() < 1.5
+    expect mix.gains(harmonics.encode(source, order)).sum() > 0.5
+  }
+}
+
+test "the gradient agrees with small changes to the matrix" {
+  (sounds, mix) = (TestSounds(2, -20), Mix.panned(rigs.lopsided(), 2))
+  at = each(0, 13, 47, 89)
+  var above = copy mix, below = copy mix
+  above.matrix[at] += 1e-6
+  below.matrix[at] -= 1e-6
+  measured = (sounds.score(above).cost - sounds.score(below).cost) / 2e-6
+  expect sounds.score(mix).gradient[at].is_near(measured, 1e-5)
+}
