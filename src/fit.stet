@@ -1,4 +1,5 @@
 // Optimizes a mixing matrix, so that test sounds from all around are reproduced well.
+import math
 import parallel
 import ./harmonics { Order }
 import ./minimize { Slope }
@@ -11,6 +12,10 @@ pub type Lowest = Int where -90 <= it <= 0
 
 // Sounds from below `Lowest` should still come from somewhere sensible, but mustn't cost the rest.
 const weight_below_lowest = 0.03
+
+// The errors alone would often silence a speaker that has close neighbors, for a gain that nobody
+// could hear. So it costs something to give a speaker less than this much of an even share.
+const least_share = 0.1
 
 // Later steps change the errors by much less than anyone could hear.
 const max_steps = 200
@@ -42,11 +47,11 @@ pub fn TestSounds.new(order: Order, lowest: Lowest) -> TestSounds {
   TestSounds { order, sounds }
 }
 
-// The mean cost of the sounds, and its gradient by the matrix.
+// The cost of a mix, which is mostly the mean cost of the sounds, and its gradient by the matrix.
 pub fn TestSounds.score(self, mix: Mix) -> Slope {
   require mix.order == @order
 
-  parallel.fold(
+  var score = parallel.fold(
     @sounds.size,
     parts,
     Slope { cost: 0.0, gradient: List.filled(mix.matrix.size, 0.0) },
@@ -56,6 +61,22 @@ pub fn TestSounds.score(self, mix: Mix) -> Slope {
       add_scaled(edit total.gradient, 1.0, part.gradient)
     },
   )
+
+  add_idle_cost(mix, edit score)
+  score
+}
+
+fn add_idle_cost(mix: Mix, edit total: Slope) {
+  count = F64(mix.speakers.size)
+  for speaker in 0..mix.speakers.size {
+    row = mix.row(speaker)
+    energy = math.dot(row, row)
+    shortfall = (least_share / count / energy).ln()
+    if shortfall <= 0.0 { continue }
+    total.cost += shortfall * shortfall / count
+    first = speaker * row.size
+    add_scaled(edit total.gradient[first..first + row.size], -4.0 * shortfall / count / energy, row)
+  }
 }
 
 fn TestSound.add_score(self, mix: Mix, edit total: Slope) {
@@ -63,8 +84,8 @@ fn TestSound.add_score(self, mix: Mix, edit total: Slope) {
   total.cost += @area * scored.cost
   width = @channels.size
   for speaker, derivative in scored.by_gain {
-    row = speaker * width
-    add_scaled(edit total.gradient[row..row + width], @area * derivative, @channels)
+    first = speaker * width
+    add_scaled(edit total.gradient[first..first + width], @area * derivative, @channels)
   }
 }
 

@@ -53,8 +53,16 @@ test "awkward layouts keep the loudness, and don't cancel the bass" {
   }
 }
 
+test "a speaker with close neighbors still plays" {
+  mix = best_mix(rigs.lopsided(), 2, -90)
+  for speaker in 0..10 { expect mix.row(speaker).sum(gain => gain * gain) > 0.009 }
+}
+
 test "the gradient agrees with small changes to the matrix" {
-  (sounds, mix) = (TestSounds(2, -20), Mix.panned(rigs.lopsided(), 2))
+  sounds = TestSounds(2, -20)
+  var mix = Mix.panned(rigs.lopsided(), 2)
+  for channel in 0..9 { mix.matrix[channel] *= 0.2 }  // The first speaker is nearly idle.
+
   at = each(0, 13, 47, 89)
   var above = copy mix, below = copy mix
   above.matrix[at] += 1e-6
