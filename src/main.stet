@@ -1,9 +1,12 @@
-// gains LAYOUT
+// gains LAYOUT --out FOLDER
 //
 // The command line and the files. The other modules only compute.
 import cli
 import io
 import system
+import ./decoder
+import ./delays
+import ./fit
 import ./harmonics
 import ./layout
 import ./report
@@ -15,30 +18,65 @@ import ./report
 // the front, y and azimuth 90 are to the left, and z and elevation 90 are up.
 data Options {
   layout: cli.File,
-  order: harmonics.Order = 3,  // the order of the piece
+  out: cli.File,                                 // where to write decoder.csv
+  order: harmonics.Order = 3,                    // the order of the piece
+  normalization: decoder.Normalization = :sn3d,  // the weights of the piece's channels
+  sample_rate: delays.SampleRate = 48_000,       // for the delays
+  speed_of_sound: delays.SpeedOfSound = 343,     // in metres per second
+  lowest: fit.Lowest = -90,                      // ignore the directions below this elevation
 }
 
-Options is cli.Cli { layout as "LAYOUT" }
+Options is cli.Cli {
+  layout as "LAYOUT"
+  out as "-o --out FOLDER"
+  normalization as "--normalization"
+  sample_rate as "--sample-rate HZ"
+  lowest as "--lowest DEGREES"
+}
 
 data Failure { exit_code: u8, message: Text }
 
 const invalid_layout: u8 = 1
 const cannot_start: u8 = 2
+const cannot_write: u8 = 3
 
-fn read_layout(file: cli.File) -> List<layout.Speaker> {
-  text = io.read_text(file.path()) catch e {
+fn read_layout(path: Path) -> List<layout.Speaker> {
+  text = io.read_text(path) catch e {
     fail Failure { exit_code: cannot_start, message: e.unquoted() }
   }
 
   layout.parse(text) catch e {
-    fail Failure { exit_code: invalid_layout, message: "{file.text()}: {e.message}" }
+    fail Failure { exit_code: invalid_layout, message: "{path}: {e.message}" }
   }
 }
 
+fn save_results(options: Options, decoder_csv: Str) {
+  folder = options.out.path()
+  decoder_path: Path = "{folder}/decoder.csv"
+  io.make_folders(folder)
+  if io.is_same_file(options.layout.path(), decoder_path) {
+    fail Failure { exit_code: cannot_start, message: "the results would overwrite the layout" }
+  }
+
+  io.save(decoder_path, decoder_csv)
+}
+
 fn run(options: Options) {
-  speakers = read_layout(options.layout)
-  playing = speakers.count(speaker => not speaker.is_muted)
-  order = harmonics.usable_order(options.order, playing)
+  speakers = read_layout(options.layout.path())
+  playing = speakers.filter(speaker => not speaker.is_muted).map(speaker => speaker.direction)
+  order = harmonics.usable_order(options.order, playing.size)
+  mix = fit.best_mix(playing, order, options.lowest)
+
+  timing = delays.Timing {
+    sample_rate: options.sample_rate,
+    speed_of_sound: options.speed_of_sound,
+  }
+
+  feeds = decoder.feeds(speakers, mix, timing, options.normalization)
+  save_results(options, decoder.to_csv(feeds, harmonics.channel_count(order))) catch io.Error(e) {
+    fail Failure { exit_code: cannot_write, message: e.unquoted() }
+  }
+
   Console.print(report.speakers_line(speakers))
   Console.print(report.order_line(options.order, order))
 }

@@ -1,5 +1,7 @@
 // These tests run the real main on a simulated machine.
-import server/scenarios { CommandResult, run_command }
+import csv
+import server/scenarios { CommandResult, read_file, run_command, write_file }
+import ./textbook
 
 const room = """
   name,azimuth,elevation,distance,muted
@@ -16,7 +18,7 @@ fn with_layout(text: Str, scene: fn()) {
 
 test "too few speakers lower the order, and the command says so" with scenarios {
   with_layout(room, () => {
-    result = run_command("room.csv --order 3")
+    result = run_command("room.csv -o out --order 3")
     expect result.exit_code == 0
     expect result.stdout.lines()[..2] == [
       "Speakers: 4 playing, 1 muted",
@@ -27,20 +29,119 @@ test "too few speakers lower the order, and the command says so" with scenarios 
 
 test "enough speakers keep the order" with scenarios {
   with_layout(room, () => {
-    expect run_command("room.csv --order 1").stdout.lines()[1] == "Order: 1"
+    expect run_command("room.csv -o out --order 1").stdout.lines()[1] == "Order: 1"
   })
 }
 
 test "a mistake in the layout is refused, with its line" with scenarios {
   with_layout("name,x,y,z\na,1,0,0\nb,1,left,0\n", () => {
-    expect run_command("room.csv")
+    expect run_command("room.csv -o out")
       == CommandResult { exit_code: 1, stderr: "gains: room.csv: line 3: y must be a number\n" }
   })
 }
 
 test "a missing layout is reported" with scenarios {
   with_layout(room, () => {
-    expect run_command("hall.csv")
+    expect run_command("hall.csv -o out")
       == CommandResult { exit_code: 2, stderr: "gains: hall.csv: no such file or folder\n" }
+  })
+}
+
+// The rows of the decoder that the last run wrote, without the header.
+fn decoder_rows() -> List<List<Text>> {
+  copy csv.rows(read_file("out/decoder.csv") else panic("it was written"), ',')[1..]
+}
+
+fn number(cell: Str) -> F64 { cell.to_float() else panic("it's a number") }
+
+// The speakers that play in a layout with the columns of `room`, as the last run feeds them.
+fn as_written(layout_text: Str) -> List<textbook.Source> {
+  var sources = List<textbook.Source>()
+  for at, row in decoder_rows() {
+    given = csv.rows(layout_text, ',')[at + 1]
+    if given[4] == "yes" { continue }
+    sources.push(textbook.Source {
+      azimuth: number(given[1]),
+      elevation: number(given[2]),
+      distance: number(given[3]),
+      gains: row[2..].map(cell => number(cell)),
+    })
+  }
+
+  sources
+}
+
+test "delays follow the sample rate and the speed of sound" with scenarios {
+  (options, expected) = each(
+    ("", "0 140 0 280 70"),
+    ("--sample-rate 96000", "0 280 0 560 140"),
+    ("--speed-of-sound 300", "0 160 0 320 80"),
+  )
+
+  with_layout(room, () => {
+    expect run_command("room.csv -o out {options}".trim()).exit_code == 0
+    expect decoder_rows().map(row => row[1]).join(" ") == expected
+  })
+}
+
+test "a muted speaker gets zeros, and the others get what they would without it" with scenarios {
+  with_layout(room, () => {
+    expect run_command("room.csv -o out").exit_code == 0
+    var rows = decoder_rows()
+    expect rows.remove(2) == ["broken", "0", "0", "0", "0", "0"]
+
+    write_file("room.csv", room.replace("broken,180,0,9,yes\n", ""))
+    expect run_command("room.csv -o out").exit_code == 0
+    expect decoder_rows() == rows
+  })
+}
+
+// Eighteen speakers all around, at uneven angles and distances.
+fn hall() -> Text {
+  rows = List.filled_by(18, at => {
+    elevation = (1.0 - (F64(at) + 0.5) / 9.0).asin().to_degrees().round()
+    "s{at},{(at * 137 + at * at % 5 * 4) % 360},{elevation},{2 + at % 4},no"
+  })
+
+  "name,azimuth,elevation,distance,muted\n{rows.join("\n")}"
+}
+
+test "an AmbiX sound keeps its direction, focus and loudness in the real room" with scenarios {
+  with_layout(hall(), () => {
+    expect run_command("room.csv -o out").exit_code == 0
+    speakers = as_written(hall())
+    expect speakers.all(speaker => speaker.gains.size == 16)
+    for azimuth in 0..360 by 20 {
+      for elevation in -90..=90 by 15 {
+        errors = textbook.listen(speakers, F64(azimuth), F64(elevation))
+        expect errors.direction < 8.0
+        expect errors.spread < 45.0
+        expect errors.loudness.abs() < 0.3
+      }
+    }
+  })
+}
+
+test "the layout is never overwritten" with scenarios {
+  with_layout(room, () => {
+    write_file("out/decoder.csv", room)
+    expect run_command("out/decoder.csv -o out")
+      == CommandResult { exit_code: 2, stderr: "gains: the results would overwrite the layout\n" }
+    expect read_file("out/decoder.csv") == room
+  })
+}
+
+test "a folder that can't be made is reported" with scenarios {
+  with_layout(room, () => {
+    expect run_command("room.csv -o room.csv")
+      == CommandResult { exit_code: 3, stderr: "gains: room.csv: it isn't a folder\n" }
+  })
+}
+
+test "an option that's out of range is refused" with scenarios {
+  option = each("--order=-1", "--sample-rate 0", "--speed-of-sound 0", "--lowest 1", "--order 1.5")
+  with_layout(room, () => {
+    expect run_command("room.csv -o out {option}").exit_code == 2
+    expect read_file("out/decoder.csv") is none
   })
 }

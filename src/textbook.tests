@@ -26,3 +26,36 @@ pub fn ambix(azimuth: F64, elevation: F64) -> List<F64> {
 }
 
 fn root(x: F64) -> F64 { x.sqrt() }
+
+// A speaker as a test wrote it, with its row of decoder.csv.
+pub data Source { azimuth: F64, elevation: F64, distance: F64, gains: List<F64> }
+
+// In degrees, degrees and decibels.
+pub data Errors { direction: F64, spread: F64, loudness: F64 }
+
+// Plays an AmbiX sound through the speakers, each of which falls off with its distance.
+pub fn listen(speakers: [Source], azimuth: F64, elevation: F64) -> Errors {
+  channels = ambix(azimuth, elevation)
+  farthest = speakers.map(speaker => speaker.distance).max() else panic("there's a speaker")
+  var energy = 0.0, x = 0.0, y = 0.0, z = 0.0
+  for speaker in speakers {
+    var pressure = 0.0
+    for at, gain in speaker.gains {
+      pressure += gain * channels[at] * farthest / speaker.distance
+    }
+
+    toward = ambix(speaker.azimuth, speaker.elevation)
+    energy += pressure * pressure
+    x += pressure * pressure * toward[3]
+    y += pressure * pressure * toward[1]
+    z += pressure * pressure * toward[2]
+  }
+
+  length = root(x * x + y * y + z * z)
+  cosine = (x * channels[3] + y * channels[1] + z * channels[2]) / length
+  Errors {
+    direction: min(cosine, 1.0).acos().to_degrees(),
+    spread: min(length / energy, 1.0).acos().to_degrees(),
+    loudness: 10.0 * energy.log10(),
+  }
+}

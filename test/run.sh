@@ -27,10 +27,11 @@ top,0,0,2,no
 broken,-9,0,0,yes
 END
 
-expect_exit 0 "$PROGRAM" room.csv
+expect_exit 0 "$PROGRAM" room.csv --out result
 expect_text stdout '4 playing, 1 muted'
+expect_text result/decoder.csv broken,0,0,0,0,0
 
-expect_exit 2 "$PROGRAM" missing.csv
+expect_exit 2 "$PROGRAM" missing.csv --out result
 expect_text stderr 'no such file or folder'
 
 expect_exit 0 "$PROGRAM" --help

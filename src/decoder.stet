@@ -1,0 +1,101 @@
+// Turns a mix into what the sound system needs: a delay and a row of gains for each real speaker.
+import csv
+import ./delays { Timing }
+import ./harmonics
+import ./layout { Distance, Speaker }
+import ./mixing { Mix }
+
+// How the piece's channels are weighted.
+pub type Normalization = sn3d | n3d
+
+pub type Gain = Decimal(9)
+
+// `delay` is in samples, and there's a gain for each channel.
+pub data Feed { name: Text, delay: Int, gains: List<Gain> }
+
+// `mix` has a row for each speaker that plays, in the same order.
+pub fn feeds(
+  speakers: [Speaker],
+  mix: Mix,
+  timing: Timing,
+  normalization: Normalization,
+) -> List<Feed> {
+  require speakers.any(speaker => not speaker.is_muted)
+
+  claim result.size == speakers.size
+  claim every at, feed in result { feed.name == speakers[at].name and feed.delay >= 0 }
+  claim every at, feed in result {
+    if speakers[at].is_muted { feed.delay == 0 and feed.gains.all(gain => gain == 0) }
+  }
+
+  // The farthest speaker that plays has no delay, and every other's sound arrives with its sound.
+  claim every far, speaker in speakers {
+    if is_farthest(speaker, speakers) {
+      result[far].delay == 0 and every at, other in speakers {
+        other.is_muted
+          or delays.arrives_with(result[at].delay, other.distance, speaker.distance, timing)
+      }
+    }
+  }
+
+  farthest = delays.farthest(speakers)
+  var made = List<Feed>(), row = 0
+  for done, speaker in speakers {
+    invariant made.size == done
+    invariant every at, feed in made {
+      speakers[at].is_muted
+        or delays.arrives_with(feed.delay, speakers[at].distance, farthest, timing)
+    }
+
+    if speaker.is_muted {
+      silence = List.filled(harmonics.channel_count(mix.order), Gain.units(0))
+      made.push(Feed { name: speaker.name, delay: 0, gains: silence })
+    } else {
+      delay = delays.delay(speaker.distance, farthest, timing)
+      gains = real_gains(mix.row(row), speaker.distance, farthest, normalization)
+      made.push(Feed { name: speaker.name, delay, gains })
+      row += 1
+    }
+  }
+
+  made
+}
+
+spec fn is_farthest(speaker: Speaker, speakers: [Speaker]) -> Bool {
+  not speaker.is_muted
+    and every other in speakers { other.is_muted or other.distance <= speaker.distance }
+}
+
+// Sound falls off with distance, so a nearer speaker is turned down to match the farthest.
+fn real_gains(
+  row: [F64],
+  distance: Distance,
+  farthest: Distance,
+  normalization: Normalization,
+) -> List<Gain> {
+  trim = F64(distance.units) / F64(farthest.units)
+  List.filled_by(row.size, channel => {
+    to_n3d = match normalization {
+      :sn3d => F64(2 * harmonics.degree(channel) + 1).sqrt()
+      :n3d => 1.0
+    }
+
+    Gain.from_float(row[channel] * trim * to_n3d, :half_even)
+      else panic("a mix that keeps the loudness has small gains")
+  })
+}
+
+// The delays and the matrix share a file, so that they can't come from different runs.
+pub fn to_csv(all: [Feed], channel_count: Size) -> Text {
+  var writer = csv.Writer.for_programs(',', line_ending: :lf)
+  headings: List<Text> = ["name", "delay_samples"]
+  writer.write_row(headings + List.filled_by(channel_count, channel => "acn{channel}"))
+  for feed in all {
+    writer.write_cell(feed.name)
+    writer.write_cell("{feed.delay}")
+    for gain in feed.gains { writer.write_cell(gain.text().without_trailing_zeros()) }
+    writer.end_row()
+  }
+
+  writer.take_text()
+}
