@@ -34,7 +34,7 @@ pub type TestSounds { order: Order, sounds: List<TestSound> }
 
 // There are many more sounds than channels, so that a matrix can't go astray between them.
 pub fn TestSounds.new(order: Order, lowest: Lowest) -> TestSounds {
-  spread = mixing.spread_of(harmonics.ideal_focus(order))
+  spread = mixing.ideal_spread(order)
   sounds = sphere.grid(200 + 16 * harmonics.channel_count(order)).map(patch => {
     weight = if is_in_reach(patch.direction, lowest) { 1.0 } else { weight_below_lowest }
     TestSound {

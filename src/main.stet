@@ -10,6 +10,7 @@ import ./fit
 import ./harmonics
 import ./layout
 import ./report
+import ./survey { Survey }
 
 // Works out how to feed an ambisonic piece to an irregular set of loudspeakers.
 //
@@ -79,6 +80,9 @@ fn run(options: Options) {
 
   Console.print(report.speakers_line(speakers))
   Console.print(report.order_line(options.order, order))
+  for line in report.quality_lines(order, Survey(mix, options.lowest), options.lowest) {
+    Console.print(line)
+  }
 }
 
 fn main() -> u8 {

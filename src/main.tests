@@ -122,6 +122,35 @@ test "an AmbiX sound keeps its direction, focus and loudness in the real room" w
   })
 }
 
+// The first number that follows `label`.
+fn figure_after(text: Str, label: Str) -> F64 {
+  rest = text.cut_text(label).1 else panic("the label is printed")
+  number(rest.words().first()?.trim_suffix("°").trim_suffix("%") else "")
+}
+
+test "the report's figures are those of the written matrix" with scenarios {
+  (layout_text, lowest) = each((room, -90), (hall(), -30))
+  with_layout(layout_text, () => {
+    printed = run_command("room.csv -o out --lowest={lowest}").stdout
+    speakers = as_written(layout_text)
+    var area = 0.0, direction = 0.0, spread = 0.0, loudness = 0.0
+    for azimuth in 0..360 by 6 {
+      for elevation in lowest + 1..90 by 2 {
+        errors = textbook.listen(speakers, F64(azimuth), F64(elevation))
+        weight = F64(elevation).to_radians().cos()
+        area += weight
+        direction += weight * errors.direction
+        spread += weight * errors.spread
+        loudness = max(loudness, errors.loudness.abs())
+      }
+    }
+
+    expect figure_after(printed, "Direction: off by").is_near(direction / area, 0.1)
+    expect figure_after(printed, "Focus: spread over").is_near(spread / area, 0.1)
+    expect figure_after(printed, "Loudness: within").is_near(loudness, 0.02)
+  })
+}
+
 test "the layout is never overwritten" with scenarios {
   with_layout(room, () => {
     write_file("out/decoder.csv", room)

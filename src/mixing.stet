@@ -53,6 +53,9 @@ pub fn spread_of(focus: F64) -> F64 {
   min(focus, 1.0).acos().to_degrees()  // Rounding can take a lone speaker's focus just past 1.
 }
 
+// The spread that an even sphere of speakers gives in every direction.
+pub fn ideal_spread(order: Order) -> F64 { spread_of(harmonics.ideal_focus(order)) }
+
 // A first matrix, which takes no search. Each direction is panned to its nearest speakers, and that
 // panning is then smoothed to the detail that the order can carry.
 pub fn Mix.panned(speakers: [Direction], order: Order) -> Mix {

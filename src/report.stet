@@ -1,6 +1,10 @@
 // The words that the command prints.
+import ./fit { Lowest }
 import ./harmonics { Order }
 import ./layout { Speaker }
+import ./mixing
+import ./sphere { Direction }
+import ./survey { Survey }
 
 pub fn speakers_line(speakers: [Speaker]) -> Text {
   muted = speakers.count(speaker => speaker.is_muted)
@@ -11,4 +15,50 @@ pub fn order_line(requested: Order, used: Order) -> Text {
   if used == requested { return "Order: {used}" }
   next = "Order {used + 1} needs {harmonics.channel_count(used + 1)}."
   "Order: lowered from {requested} to {used}, as there are too few speakers. {next}"
+}
+
+pub fn quality_lines(order: Order, measured: Survey, lowest: Lowest) -> List<Text> {
+  aim = mean_and_worst(measured, errors => errors.direction)
+  spread = mean_and_worst(measured, errors => errors.spread)
+  ideal = "The ideal for order {order} is {degrees(mixing.ideal_spread(order))}."
+  loudness = measured.largest(errors => errors.loudness.abs())
+  var lines: List<Text> = [
+    if lowest == -90 { "All around:" } else { "From elevation {lowest}° up:" },
+    "  Direction: off by {aim}",
+    "  Focus: spread over {spread}. {ideal}",
+    "  Loudness: within {loudness.to_fixed(2)} dB",
+    "  Directions: {shares(measured)}",
+  ]
+
+  for weak in measured.weak_places() {
+    errors = "off by {degrees(weak.errors.direction)}, spread over {degrees(weak.errors.spread)}"
+    lines.push("  Weak at {place(weak.source)}: {errors}")
+  }
+
+  lines
+}
+
+pub fn shares(measured: Survey) -> Text {
+  survey.Verdict.all.map(verdict => "{percent(measured.share(verdict))} {verdict.name}").join(", ")
+}
+
+pub fn place(toward: Direction) -> Text {
+  "azimuth {whole(sphere.azimuth(toward))}°, elevation {whole(sphere.elevation(toward))}°"
+}
+
+fn mean_and_worst(measured: Survey, measure: fn(survey.Errors) -> F64) -> Text {
+  "{degrees(measured.mean(measure))} on average, {degrees(measured.largest(measure))} at worst"
+}
+
+fn degrees(angle: F64) -> Text { "{angle.to_fixed(1)}°" }
+
+// A small poor patch mustn't be rounded away.
+fn percent(share: F64) -> Text {
+  if 0.0 < share < 0.01 { return "under 1%" }
+  if 0.99 < share < 1.0 { return "over 99%" }
+  "{whole(share * 100.0)}%"
+}
+
+fn whole(number: F64) -> Int {
+  number.round().to_int() else panic("angles and shares are small")
 }

@@ -1,0 +1,88 @@
+// Measures a finished mix, in many more directions than it was fitted to.
+import parallel
+import ./fit { Lowest }
+import ./harmonics
+import ./mixing { Mix }
+import ./sphere { Direction }
+
+// The largest errors that count as good. Those up to twice as large are fair.
+pub const good_direction = 10.0
+pub const good_blur = 10.0
+pub const good_loudness = 1.0
+
+// Poor directions that are this close together are reported as one place.
+const same_place = 25.0
+const max_weak_places = 3
+
+pub type Verdict = good | fair | poor
+
+// `loudness` is in decibels, and the rest in degrees. `blur` is the spread beyond the order's
+// ideal.
+pub data Errors { direction: F64, spread: F64, blur: F64, loudness: F64 }
+
+pub fn errors_at(mix: Mix, source: Direction) -> Errors {
+  heard = mix.hear(source)
+  Errors {
+    direction: heard.direction_error(source),
+    spread: heard.spread(),
+    blur: max(heard.spread() - mixing.ideal_spread(mix.order), 0.0),
+    loudness: heard.loudness(),
+  }
+}
+
+// The worst of the errors, as a multiple of what counts as good.
+pub fn Errors.severity(self) -> F64 {
+  max(max(@direction / good_direction, @blur / good_blur), @loudness.abs() / good_loudness)
+}
+
+pub fn Errors.verdict(self) -> Verdict {
+  if @severity() <= 1.0 { :good } else if @severity() <= 2.0 { :fair } else { :poor }
+}
+
+pub data Reading { source: Direction, area: F64, errors: Errors }
+
+// Readings about two degrees apart, for the directions that are in reach.
+pub type Survey { readings: List<Reading> }
+
+pub fn Survey.new(mix: Mix, lowest: Lowest) -> Survey {
+  patches = sphere.grid(10_000 + 16 * harmonics.channel_count(mix.order))
+    .filter(patch => fit.is_in_reach(patch.direction, lowest))
+  readings = parallel.map(patches, patch => Reading {
+    source: patch.direction,
+    area: patch.area,
+    errors: errors_at(mix, patch.direction),
+  })
+
+  Survey { readings }
+}
+
+pub fn Survey.mean(self, measure: fn(Errors) -> F64) -> F64 {
+  total = @readings.sum(reading => reading.area * measure(reading.errors))
+  total / @readings.sum(reading => reading.area)
+}
+
+pub fn Survey.largest(self, measure: fn(Errors) -> F64) -> F64 {
+  @readings.map(reading => measure(reading.errors)).max() else panic("the top half is in reach")
+}
+
+// From 0 to 1.
+pub fn Survey.share(self, verdict: Verdict) -> F64 {
+  @mean(errors => if errors.verdict() == verdict { 1.0 } else { 0.0 })
+}
+
+// The worst direction of each poor region, starting with the worst of all.
+pub fn Survey.weak_places(self) -> List<Reading> {
+  poor = @readings
+    .filter(reading => reading.errors.verdict() == :poor)
+    .sorted_by(reading => -reading.errors.severity())
+  near = same_place.to_radians().cos()
+
+  var places = List<Reading>()
+  for at, reading in poor {
+    if poor[..at].any(worse => worse.source.dot(reading.source) > near) { continue }
+    places.push(reading)
+    if places.size == max_weak_places { break }
+  }
+
+  places
+}

@@ -1,0 +1,37 @@
+import ./rigs
+
+fn verdict_for(direction: F64, blur: F64, loudness: F64) -> Verdict {
+  Errors { direction, spread: 30.0 + blur, blur, loudness }.verdict()
+}
+
+test verdict_for {
+  10.0, 10.0, -1.0    => :good
+  10.1, 0.0, 0.0      => :fair
+  0.0, 20.0, 0.0      => :fair
+  0.0, 0.0, 1.1       => :fair
+  20.1, 0.0, 0.0      => :poor
+  0.0, 20.1, 0.0      => :poor
+  0.0, 0.0, -2.1      => :poor
+  F64.nan(), 0.0, 0.0 => :poor
+}
+
+// With one speaker overhead, a sound's direction is off by its angle from the zenith.
+test "means and shares are by area, over the directions in reach" {
+  mix = fit.best_mix(rigs.ring(1, 90.0), 0, -90)
+  (whole, upper) = (Survey(mix, -90), Survey(mix, 0))
+  expect whole.mean(errors => errors.direction).is_near(90.0, 0.01)
+  expect whole.largest(errors => errors.direction).is_near(180.0, 1.5)
+  expect upper.mean(errors => errors.direction).is_near(F64(1).to_degrees(), 0.7)
+  expect upper.share(:poor).is_near(F64(20).to_radians().cos(), 0.01)
+}
+
+test "an even layout is good everywhere" {
+  even = Survey(fit.best_mix(rigs.octahedron(), 1, -90), -90)
+  expect even.share(:good) == 1.0
+  expect even.weak_places().is_empty()
+}
+
+test "a flat ring is weak straight up and straight down" {
+  places = Survey(fit.best_mix(rigs.ring(6, 0.0), 1, -90), -90).weak_places()
+  expect places.map(place => place.source.z.round_to(2)).sorted() == [-1.0, 1.0]
+}
