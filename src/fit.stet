@@ -5,7 +5,7 @@ import ./harmonics { Order }
 import ./minimize { Slope }
 import ./mixing { Mix }
 import ./penalty { Goal }
-import ./sphere { Direction }
+import ./sphere { Direction, Vector }
 
 // The elevation below which the room has nothing to offer, in degrees. The horizon always counts.
 pub type Lowest = Int where -90 <= it <= 0
@@ -47,18 +47,26 @@ pub fn TestSounds.new(order: Order, lowest: Lowest) -> TestSounds {
   TestSounds { order, sounds }
 }
 
-// The cost of a mix, which is mostly the mean cost of the sounds, and its gradient by the matrix.
-pub fn TestSounds.score(self, mix: Mix) -> Slope {
+// The cost of a mix, and its gradients by the matrix and by each speaker's direction.
+pub data Score { cost: F64, by_matrix: List<F64>, by_speaker: List<Vector> }
+
+// The cost is mostly the mean of the sounds' costs.
+pub fn TestSounds.score(self, mix: Mix) -> Score {
   require mix.order == @order
 
   var score = parallel.fold(
     @sounds.size,
     parts,
-    Slope { cost: 0.0, gradient: List.filled(mix.matrix.size, 0.0) },
+    Score {
+      cost: 0.0,
+      by_matrix: List.filled(mix.matrix.size, 0.0),
+      by_speaker: List.filled(mix.speakers.size, Vector.zero()),
+    },
     (edit total, at) => @sounds[at].add_score(mix, edit total),
     (edit total, take part) => {
       total.cost += part.cost
-      add_scaled(edit total.gradient, 1.0, part.gradient)
+      add_scaled(edit total.by_matrix, 1.0, part.by_matrix)
+      for speaker, pull in part.by_speaker { total.by_speaker[speaker] += pull }
     },
   )
 
@@ -66,7 +74,7 @@ pub fn TestSounds.score(self, mix: Mix) -> Slope {
   score
 }
 
-fn add_idle_cost(mix: Mix, edit total: Slope) {
+fn add_idle_cost(mix: Mix, edit total: Score) {
   count = F64(mix.speakers.size)
   for speaker in 0..mix.speakers.size {
     row = mix.row(speaker)
@@ -75,17 +83,23 @@ fn add_idle_cost(mix: Mix, edit total: Slope) {
     if shortfall <= 0.0 { continue }
     total.cost += shortfall * shortfall / count
     first = speaker * row.size
-    add_scaled(edit total.gradient[first..first + row.size], -4.0 * shortfall / count / energy, row)
+    add_scaled(
+      edit total.by_matrix[first..first + row.size],
+      -4.0 * shortfall / count / energy,
+      row,
+    )
   }
 }
 
-fn TestSound.add_score(self, mix: Mix, edit total: Slope) {
-  scored = penalty.of(@goal, mix.speakers, mix.gains(@channels))
+fn TestSound.add_score(self, mix: Mix, edit total: Score) {
+  gains = mix.gains(@channels)
+  scored = penalty.of(@goal, mix.speakers, gains)
   total.cost += @area * scored.cost
   width = @channels.size
   for speaker, derivative in scored.by_gain {
     first = speaker * width
-    add_scaled(edit total.gradient[first..first + width], @area * derivative, @channels)
+    add_scaled(edit total.by_matrix[first..first + width], @area * derivative, @channels)
+    total.by_speaker[speaker] += scored.pull * (@area * gains[speaker] * gains[speaker])
   }
 }
 
@@ -105,6 +119,10 @@ pub fn best_mix(speakers: [Direction], order: Order, lowest: Lowest) -> Mix {
 
   sounds = TestSounds(order, lowest)
   start = Mix.panned(speakers, order)
-  found = minimize.search(start.matrix, max_steps, matrix => sounds.score(Mix { ..start, matrix }))
+  found = minimize.search(start.matrix, max_steps, matrix => {
+    score = sounds.score(Mix { ..start, matrix })
+    Slope { cost: score.cost, gradient: score.by_matrix }
+  })
+
   Mix { ..start, matrix: found.point }
 }

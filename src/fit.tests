@@ -68,5 +68,5 @@ test "the gradient agrees with small changes to the matrix" {
   above.matrix[at] += 1e-6
   below.matrix[at] -= 1e-6
   measured = (sounds.score(above).cost - sounds.score(below).cost) / 2e-6
-  expect sounds.score(mix).gradient[at].is_near(measured, 1e-5)
+  expect sounds.score(mix).by_matrix[at].is_near(measured, 1e-5)
 }

@@ -10,6 +10,7 @@ import ./fit
 import ./harmonics
 import ./layout
 import ./report
+import ./spot
 import ./survey { Survey }
 
 // Works out how to feed an ambisonic piece to an irregular set of loudspeakers.
@@ -80,9 +81,12 @@ fn run(options: Options) {
 
   Console.print(report.speakers_line(speakers))
   Console.print(report.order_line(options.order, order))
-  for line in report.quality_lines(order, Survey(mix, options.lowest), options.lowest) {
+  for line in report.quality_lines(mix, Survey(mix, options.lowest), options.lowest) {
     Console.print(line)
   }
+
+  suggestion = spot.suggest(playing, options.order, options.lowest)
+  for line in report.suggestion_lines(suggestion, mix, options.lowest) { Console.print(line) }
 }
 
 fn main() -> u8 {

@@ -151,6 +151,27 @@ test "the report's figures are those of the written matrix" with scenarios {
   })
 }
 
+test "a speaker at the suggested spot gives what was promised" with scenarios {
+  with_layout(room, () => {
+    before = run_command("room.csv -o out").stdout
+    advice = before.cut_text("Best spot").1 else panic("there's a suggestion")
+    azimuth = figure_after(advice.replace(",", ""), "azimuth")
+    write_file("room.csv", "{room}\nnew,{azimuth},{figure_after(advice, "elevation")},6,no")
+
+    after = run_command("room.csv -o out").stdout
+    expect after.lines()[3..7] == advice.lines().last_items(4)
+    expect figure_after(after, "off by") < figure_after(before, "off by")
+  })
+}
+
+test "a flat room is told about --lowest, and about a higher order" with scenarios {
+  with_layout("name,x,y,z\na,2,0,1\nb,-1,2,1\nc,-1,-2,1", () => {
+    hint = "  That's below all the others. If nothing can go so low, set --lowest.\n"
+    expect run_command("room.csv -o out").stdout.contains("{hint}With it, at order 1:\n")
+    expect not run_command("room.csv -o out --lowest 0").stdout.contains(hint)
+  })
+}
+
 test "the layout is never overwritten" with scenarios {
   with_layout(room, () => {
     write_file("out/decoder.csv", room)

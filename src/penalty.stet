@@ -18,8 +18,9 @@ const least_focus = 1e-3
 // `weight` says how much the sound's direction and focus matter. Its loudness always does.
 pub data Goal { source: Direction, spread: F64, weight: F64 }
 
-// The cost, and its derivative by each speaker's gain.
-pub data Penalty { cost: F64, by_gain: List<F64> }
+// The cost, and its derivative by each speaker's gain. Its gradient by a speaker's direction is
+// `pull` times the square of that speaker's gain.
+pub data Penalty { cost: F64, by_gain: List<F64>, pull: Vector }
 
 pub fn of(goal: Goal, speakers: [Direction], gains: [F64]) -> Penalty {
   heard = Impression.of(speakers, gains)
@@ -37,7 +38,7 @@ pub fn of(goal: Goal, speakers: [Direction], gains: [F64]) -> Penalty {
     2.0 * gains[at] * by_energy / heard.energy
   })
 
-  Penalty { cost: image + loudness + polarity, by_gain }
+  Penalty { cost: image + loudness + polarity, by_gain, pull: by_vector / heard.energy }
 }
 
 // The cost of direction and focus, and its gradient by the energy vector. It grows only as a

@@ -2,8 +2,9 @@
 import ./fit { Lowest }
 import ./harmonics { Order }
 import ./layout { Speaker }
-import ./mixing
+import ./mixing { Mix }
 import ./sphere { Direction }
+import ./spot { Suggestion }
 import ./survey { Survey }
 
 pub fn speakers_line(speakers: [Speaker]) -> Text {
@@ -17,25 +18,39 @@ pub fn order_line(requested: Order, used: Order) -> Text {
   "Order: lowered from {requested} to {used}, as there are too few speakers. {next}"
 }
 
-pub fn quality_lines(order: Order, measured: Survey, lowest: Lowest) -> List<Text> {
-  aim = mean_and_worst(measured, errors => errors.direction)
-  spread = mean_and_worst(measured, errors => errors.spread)
-  ideal = "The ideal for order {order} is {degrees(mixing.ideal_spread(order))}."
-  loudness = measured.largest(errors => errors.loudness.abs())
-  var lines: List<Text> = [
-    if lowest == -90 { "All around:" } else { "From elevation {lowest}° up:" },
-    "  Direction: off by {aim}",
-    "  Focus: spread over {spread}. {ideal}",
-    "  Loudness: within {loudness.to_fixed(2)} dB",
-    "  Directions: {shares(measured)}",
-  ]
-
+pub fn quality_lines(mix: Mix, measured: Survey, lowest: Lowest) -> List<Text> {
+  heading: Text = if lowest == -90 { "All around:" } else { "From elevation {lowest}° up:" }
+  var lines = [heading] + figures(mix.order, measured)
   for weak in measured.weak_places() {
     errors = "off by {degrees(weak.errors.direction)}, spread over {degrees(weak.errors.spread)}"
     lines.push("  Weak at {place(weak.source)}: {errors}")
   }
 
   lines
+}
+
+pub fn suggestion_lines(suggestion: Suggestion, current: Mix, lowest: Lowest) -> List<Text> {
+  order = suggestion.mix.order
+  var lines: List<Text> = ["Best spot for one more speaker: {place(suggestion.direction)}"]
+  height = suggestion.direction.z
+  if lowest == -90 and height < 0.0 and current.speakers.all(speaker => speaker.z > height) {
+    lines.push("  That's below all the others. If nothing can go so low, set --lowest.")
+  }
+
+  lines.push(if order > current.order { "With it, at order {order}:" } else { "With it:" })
+  lines + figures(order, Survey(suggestion.mix, lowest))
+}
+
+fn figures(order: Order, measured: Survey) -> List<Text> {
+  aim = mean_and_worst(measured, errors => errors.direction)
+  spread = mean_and_worst(measured, errors => errors.spread)
+  loudness = measured.largest(errors => errors.loudness.abs())
+  [
+    "  Direction: off by {aim}",
+    "  Focus: spread over {spread} (order {order}'s ideal is {degrees(mixing.ideal_spread(order))})",
+    "  Loudness: within {loudness.to_fixed(2)} dB",
+    "  Coverage: {shares(measured)}",
+  ]
 }
 
 pub fn shares(measured: Survey) -> Text {

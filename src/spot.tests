@@ -1,0 +1,52 @@
+import ./rigs
+
+test "a speaker that's missing from an even layout is put back" {
+  var speakers = rigs.octahedron()
+  missing = speakers.remove(each(0, 2, 5))
+  expect sphere.degrees_between(suggest(speakers, 1, -90).direction, missing) < 5.0
+}
+
+test "the spot is never below the lowest elevation" {
+  lowest = each(0, -15)
+  spot = suggest(rigs.ring(3, 40.0) + rigs.ring(1, 90.0), each(0, 1), lowest).direction
+  expect sphere.elevation(spot).round() >= F64(lowest)
+}
+
+test "it allows for the order that one more speaker makes possible" {
+  expect suggest(rigs.ring(3, 0.0), 3, -90).mix.order == 1
+  expect suggest(rigs.ring(3, 0.0), 0, -90).mix.order == 0
+}
+
+test "a lone speaker gets a partner opposite it" {
+  spot = suggest(rigs.ring(1, 0.0), 3, -90).direction
+  expect sphere.degrees_between(spot, sphere.direction(180.0, 0.0)) < 5.0
+}
+
+test "trying every point of a grid finds nothing better" {
+  speakers = rigs.lopsided()[..5]
+  lowest = each(-90, -10)
+  sounds = TestSounds(1, lowest)
+  suggested = sounds.score(suggest(speakers, 1, lowest).mix).cost
+  for patch in sphere.grid(40) {
+    if not fit.is_in_reach(patch.direction, lowest) { continue }
+    expect suggested <= sounds.score(fit.best_mix(speakers + [patch.direction], 1, lowest)).cost
+  }
+}
+
+test "a position's derivatives agree with small moves" {
+  (sounds, mix) = (TestSounds(1, -30), Mix.panned(rigs.lopsided(), 1))
+  here = Position.near(mix.speakers[3], -30)
+  var at_here = copy mix
+  at_here.speakers[3] = here.direction()
+  score = sounds.score(at_here)
+
+  (axis, moved) = each(
+    (0, Position { ..here, turn: here.turn + 1e-6 }),
+    (1, Position { ..here, lift: here.lift + 1e-6 }),
+  )
+
+  var at_moved = copy mix
+  at_moved.speakers[3] = moved.direction()
+  measured = (sounds.score(at_moved).cost - score.cost) / 1e-6
+  expect here.slopes(score.by_speaker[3])[axis].is_near(measured, 1e-4)
+}
