@@ -9,6 +9,7 @@ import ./delays
 import ./fit
 import ./harmonics
 import ./layout
+import ./map
 import ./report
 import ./spot
 import ./survey { Survey }
@@ -20,7 +21,7 @@ import ./survey { Survey }
 // the front, y and azimuth 90 are to the left, and z and elevation 90 are up.
 data Options {
   layout: cli.File,
-  out: cli.File,                                 // where to write decoder.csv
+  out: cli.File,                                 // where to write decoder.csv and map.svg
   order: harmonics.Order = 3,                    // the order of the piece
   normalization: decoder.Normalization = :sn3d,  // the weights of the piece's channels
   sample_rate: delays.SampleRate = 48_000,       // for the delays
@@ -52,41 +53,50 @@ fn read_layout(path: Path) -> List<layout.Speaker> {
   }
 }
 
-fn save_results(options: Options, decoder_csv: Str) {
-  folder = options.out.path()
-  decoder_path: Path = "{folder}/decoder.csv"
-  io.make_folders(folder)
-  if io.is_same_file(options.layout.path(), decoder_path) {
-    fail Failure { exit_code: cannot_start, message: "the results would overwrite the layout" }
-  }
+// What a run writes and prints.
+data Results { decoder_csv: Text, map_svg: Text, report: List<Text> }
 
-  io.save(decoder_path, decoder_csv)
-}
-
-fn run(options: Options) {
-  speakers = read_layout(options.layout.path())
+fn design(speakers: [layout.Speaker], options: Options) -> Results {
   playing = speakers.filter(speaker => not speaker.is_muted).map(speaker => speaker.direction)
   order = harmonics.usable_order(options.order, playing.size)
   mix = fit.best_mix(playing, order, options.lowest)
-
   timing = delays.Timing {
     sample_rate: options.sample_rate,
     speed_of_sound: options.speed_of_sound,
   }
 
   feeds = decoder.feeds(speakers, mix, timing, options.normalization)
-  save_results(options, decoder.to_csv(feeds, harmonics.channel_count(order))) catch io.Error(e) {
+  suggestion = spot.suggest(playing, options.order, options.lowest)
+  heading = [report.speakers_line(speakers), report.order_line(options.order, order)]
+  advice = report.suggestion_lines(suggestion, mix, options.lowest)
+  Results {
+    decoder_csv: decoder.to_csv(feeds, harmonics.channel_count(order)),
+    map_svg: map.draw(mix, speakers, suggestion.direction, options.lowest, heading + advice[..1]),
+    report: heading
+      + report.quality_lines(mix, Survey(mix, options.lowest), options.lowest)
+      + advice,
+  }
+}
+
+fn save(results: Results, folder: Path, layout_path: Path) {
+  decoder_path: Path = "{folder}/decoder.csv"
+  map_path: Path = "{folder}/map.svg"
+  io.make_folders(folder)
+  if io.is_same_file(layout_path, decoder_path) or io.is_same_file(layout_path, map_path) {
+    fail Failure { exit_code: cannot_start, message: "the results would overwrite the layout" }
+  }
+
+  io.save(decoder_path, results.decoder_csv)
+  io.save(map_path, results.map_svg)
+}
+
+fn run(options: Options) {
+  results = design(read_layout(options.layout.path()), options)
+  save(results, options.out.path(), options.layout.path()) catch io.Error(e) {
     fail Failure { exit_code: cannot_write, message: e.unquoted() }
   }
 
-  Console.print(report.speakers_line(speakers))
-  Console.print(report.order_line(options.order, order))
-  for line in report.quality_lines(mix, Survey(mix, options.lowest), options.lowest) {
-    Console.print(line)
-  }
-
-  suggestion = spot.suggest(playing, options.order, options.lowest)
-  for line in report.suggestion_lines(suggestion, mix, options.lowest) { Console.print(line) }
+  for line in results.report { Console.print(line) }
 }
 
 fn main() -> u8 {

@@ -1,6 +1,7 @@
 // These tests run the real main on a simulated machine.
 import csv
 import server/scenarios { CommandResult, read_file, run_command, write_file }
+import ./pictures
 import ./textbook
 
 const room = """
@@ -151,6 +152,35 @@ test "the report's figures are those of the written matrix" with scenarios {
   })
 }
 
+// The legend's color for an error, where `good` is the top of its third band.
+fn legend_color(size: F64, good: F64) -> Str {
+  palette: List<Str> = ["#e3f1f7", "#bddfec", "#8cc3dc", "#fbd36b", "#e8703f", "#a8243a"]
+  palette[[0.25, 0.5, 1.0, 2.0, 4.0].count(limit => size > limit * good)]
+}
+
+test "the map's colors are those of the written matrix" with scenarios {
+  one_sided = room.replace("left,115", "left,40")
+  with_layout(one_sided, () => {
+    expect run_command("room.csv -o out --lowest -60").exit_code == 0
+    panels = pictures.panels(read_file("out/map.svg") else "")
+    speakers = as_written(one_sided)
+    for azimuth in -171..180 by 38 {
+      expect panels.all(panel => panel.color_at(azimuth, -71) == "#e6e6e6")
+      for elevation in -59..90 by 18 {
+        errors = textbook.listen(speakers, F64(azimuth), F64(elevation))
+        (blur, loudness) = (errors.spread - 54.7356, errors.loudness.abs())
+        worst = max(max(errors.direction, blur) / 10.0, loudness)
+        expect panels.map(panel => panel.color_at(azimuth, elevation)) == [
+          if worst <= 1.0 { "#bddfec" } else if worst <= 2.0 { "#fbd36b" } else { "#e8703f" },
+          legend_color(errors.direction, 10.0),
+          legend_color(blur, 10.0),
+          legend_color(loudness, 1.0),
+        ]
+      }
+    }
+  })
+}
+
 test "a speaker at the suggested spot gives what was promised" with scenarios {
   with_layout(room, () => {
     before = run_command("room.csv -o out").stdout
@@ -173,11 +203,12 @@ test "a flat room is told about --lowest, and about a higher order" with scenari
 }
 
 test "the layout is never overwritten" with scenarios {
+  path = each("out/decoder.csv", "out/map.svg")
   with_layout(room, () => {
-    write_file("out/decoder.csv", room)
-    expect run_command("out/decoder.csv -o out")
+    write_file(path, room)
+    expect run_command("{path} -o out")
       == CommandResult { exit_code: 2, stderr: "gains: the results would overwrite the layout\n" }
-    expect read_file("out/decoder.csv") == room
+    expect read_file(path) == room
   })
 }
 

@@ -53,7 +53,7 @@ fn figures(order: Order, measured: Survey) -> List<Text> {
   ]
 }
 
-pub fn shares(measured: Survey) -> Text {
+fn shares(measured: Survey) -> Text {
   survey.Verdict.all.map(verdict => "{percent(measured.share(verdict))} {verdict.name}").join(", ")
 }
 

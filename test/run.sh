@@ -30,6 +30,7 @@ END
 expect_exit 0 "$PROGRAM" room.csv --out result
 expect_text stdout '4 playing, 1 muted'
 expect_text result/decoder.csv broken,0,0,0,0,0
+expect_text result/map.svg '</svg>'
 
 expect_exit 2 "$PROGRAM" missing.csv --out result
 expect_text stderr 'no such file or folder'
