@@ -86,6 +86,9 @@ fn save(results: Results, folder: Path, layout_path: Path) {
     fail Failure { exit_code: cannot_start, message: "the results would overwrite the layout" }
   }
 
+  // However a run ends, and whatever runs beside it, no map is left beside another run's decoder.
+  _lock = io.lock("{folder}/")
+  io.remove(map_path)
   io.save(decoder_path, results.decoder_csv)
   io.save(map_path, results.map_svg)
 }

@@ -1,6 +1,6 @@
 // These tests run the real main on a simulated machine.
 import csv
-import server/scenarios { CommandResult, read_file, run_command, write_file }
+import server/scenarios { CommandResult, check_concurrent, read_file, run_command, write_file }
 import ./pictures
 import ./textbook
 
@@ -209,6 +209,31 @@ test "the layout is never overwritten" with scenarios {
     expect run_command("{path} -o out")
       == CommandResult { exit_code: 2, stderr: "gains: the results would overwrite the layout\n" }
     expect read_file(path) == room
+  })
+}
+
+const pair = "name,x,y,z\na,2,1,0\nb,2,-1,0"
+
+test "two runs into one folder act as if one ran after the other" with scenarios {
+  with_layout(room, () => {
+    write_file("pair.csv", pair)
+    check_concurrent("pair.csv -o out", "room.csv -o out --order 0")
+  })
+}
+
+fn saved() -> (Text?, Text?) { (read_file("out/decoder.csv"), read_file("out/map.svg")) }
+
+test "whatever fails, the decoder is whole, and a map beside it is its own" with scenarios {
+  with_layout(room, () => {
+    write_file("pair.csv", pair)
+    _ = run_command("pair.csv -o out")
+    after = saved()
+    _ = run_command("room.csv -o out --order 0")
+    before = saved()
+
+    exit_code = simulate(() => run_command("pair.csv -o out").exit_code)
+    expect [before, (before.0, none), (after.0, none), after].has(saved())
+    if exit_code == 0 { expect saved() == after }
   })
 }
 
