@@ -1,3 +1,4 @@
+import random
 import ./rigs
 
 // These aren't the directions that the matrix was fitted to.
@@ -51,6 +52,17 @@ test "awkward layouts keep the loudness, and don't cancel the bass" {
     expect mix.hear(source).loudness().abs() < 1.5
     expect mix.gains(harmonics.encode(source, order)).sum() > 0.5
   }
+}
+
+test "wherever the speakers hang, the loudness holds to a decibel" (seed: u32) {
+  var rng = random.new(seed)
+  height = rng.float() * 180.0
+  speakers = List.filled_by(1 + rng.below(10), _ => {
+    sphere.direction(rng.float() * 360.0, (rng.float() - 0.5) * height)
+  })
+
+  mix = best_mix(speakers, harmonics.usable_order(3, speakers.size), -rng.below(91))
+  expect probes().all(source => mix.hear(source).loudness().abs() < 1.0)
 }
 
 test "a speaker with close neighbors still plays" {
