@@ -18,3 +18,18 @@
 5. The map and the report tell the truth about the matrix that was written.
 6. If I hang a speaker at the suggested spot and run the command again, I get what was promised.
 7. A mistake in my layout is refused, not guessed at, and a run never overwrites my layout.
+
+## Other rules
+- At order 0, which is all that one to three speakers get, every speaker plays the same signal, and
+  the suggested spot is simply the widest gap.
+- The suggested spot is a direction, in whole degrees. Any distance will do, as delay and gain make up for it.
+- A spot is always suggested, even if it would gain nothing. The figures after it show what it's worth.
+- The optimizer avoids giving a speaker that plays much less than a tenth of an even share of the energy.
+- Sounds from below `--lowest` keep their loudness, but their direction and focus count for little.
+- The report names at most three weak places, at least 25° apart.
+- A layout is refused if it has an unknown column, a blank or repeated name, no speaker that plays,
+  or a speaker that's nearer than 1 cm or farther than 10 km. A muted speaker needs a valid position too.
+- A layout may be separated by semicolons or tabs, and its numbers may then have decimal commas.
+- `muted` also takes true, false, 1 and 0, in any case, and an empty cell means no.
+- Distances are rounded to micrometres and gains to nine places. Half a sample of delay rounds up.
+- A run replaces the folder's earlier results. One that's interrupted may leave no map.

@@ -1,3 +1,74 @@
 # gains
 
-Works out how to feed an ambisonic piece to an irregular set of loudspeakers. SPEC.md has the brief.
+Works out how to feed an ambisonic piece to loudspeakers that hang wherever the venue allows. It
+optimizes a mixing matrix so that test sounds from all around keep their direction, focus and
+loudness. It also works out the delays, maps the errors, and finds the best spot for one more speaker.
+
+    stet build
+    tmp/main examples/warehouse.csv --out tmp/warehouse --order 3 --lowest -20
+
+```text
+Speakers: 17 playing, 1 muted
+Order: 3
+From elevation -20° up:
+  Direction: off by 1.8° on average, 10.3° at worst
+  Focus: spread over 34.5° on average, 54.5° at worst (order 3's ideal is 30.6°)
+  Loudness: within 0.08 dB
+  Coverage: 86% good, 10% fair, 5% poor
+  Weak at azimuth -121°, elevation -19°: off by 6.9°, spread over 54.5°
+  Weak at azimuth -136°, elevation 5°: off by 0.6°, spread over 54.1°
+Best spot for one more speaker: azimuth -132°, elevation -6°
+With it:
+  Direction: off by 1.4° on average, 9.7° at worst
+  Focus: spread over 32.0° on average, 42.1° at worst (order 3's ideal is 30.6°)
+  Loudness: within 0.07 dB
+  Coverage: 98% good, 2% fair, 0% poor
+```
+
+## The layout
+A UTF-8 CSV file with the columns `name,x,y,z` or `name,azimuth,elevation,distance`, and optionally
+`muted` (yes or no) and `note`. Positions are in metres and degrees from the listener's head: x is to
+the front, y and azimuth 90 are to the left, and z and elevation 90 are up.
+
+| Option | Default | Meaning |
+|-|-|-|
+| `--out FOLDER` | | Where to write the results |
+| `--order N` | 3 | The order of the piece. It's lowered unless (N + 1)² speakers play |
+| `--normalization` | sn3d | `sn3d` (AmbiX) or `n3d`. Channels are always in ACN order |
+| `--sample-rate HZ` | 48000 | For the delays |
+| `--speed-of-sound N` | 343 | In whole metres per second |
+| `--lowest DEGREES` | -90 | Ignore directions below this elevation, and suggest no speaker there. Use 0 for a dome |
+
+## The results
+- **decoder.csv** has a row for each speaker, in the layout's order: its name, its delay in samples,
+  and its gain for each channel. The gains already turn nearer speakers down. If the order was
+  lowered, there are fewer columns, and the piece's later channels go unused.
+- **map.svg** shows where the room is good, fair or poor, and each of the three errors.
+
+Errors are predicted by the energy vector, for one listener and identical speakers, without the
+room's echoes. A direction is *good* if it's off by at most 10°, spread at most 10° beyond the
+order's ideal, and within 1 dB of its loudness. It's *fair* up to twice those, and otherwise *poor*.
+
+The exit code is 1 for a mistake in the layout, 2 for a wrong option or an unreadable layout, and 3 if
+the results can't be saved. On four cores, 64 speakers at order 7 take about half a second, and 256
+at order 15 about 20 seconds.
+
+## What's proved, and what's tested
+**Proved,** for any speakers and any matrix:
+- Delays are whole samples and never negative, and the farthest speaker that plays has none. Every
+  playing speaker's sound arrives within half a sample of the farthest one's.
+- A muted speaker's gains and delay are exactly zero.
+- The order that's chosen is the highest, up to the one requested, that has a speaker for each channel.
+
+Reading the layout, passing its speakers to those rules, writing decoder.csv and saying that the
+order was lowered are only tested.
+
+**Only tested:**
+- Direction, focus and loudness. Even layouts reach the theoretical optimum, and the written matrix is
+  played through separate textbook formulas, which also check the report's figures and the map's
+  colors. The search finds a local optimum, which needn't be the best of all.
+- The best spot, against trying every point of a grid, and by adding the speaker and running again.
+- That a failing disk, a crash or a second run never leaves half a file, or a map beside another
+  run's decoder.
+
+**Checked on each run:** the layout's values, and that the results don't overwrite the layout.
