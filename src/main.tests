@@ -221,19 +221,21 @@ test "two runs into one folder act as if one ran after the other" with scenarios
   })
 }
 
-fn saved() -> (Text?, Text?) { (read_file("out/decoder.csv"), read_file("out/map.svg")) }
+// This runs only the saving, which is quick enough for every fault to be tried.
+fn save_new_results() -> u8 {
+  results = Results { decoder_csv: "new decoder", map_svg: "new map", report: [] }
+  save(results, "out", "room.csv") catch _ { return cannot_write }
+  0
+}
 
 test "whatever fails, the decoder is whole, and a map beside it is its own" with scenarios {
-  with_layout(room, () => {
-    write_file("pair.csv", pair)
-    _ = run_command("pair.csv -o out")
-    after = saved()
-    _ = run_command("room.csv -o out --order 0")
-    before = saved()
-
-    exit_code = simulate(() => run_command("pair.csv -o out").exit_code)
-    expect [before, (before.0, none), (after.0, none), after].has(saved())
-    if exit_code == 0 { expect saved() == after }
+  files = [("room.csv", room), ("out/decoder.csv", "old decoder"), ("out/map.svg", "old map")]
+  scenarios.run(save_new_results, autostart: false, files: files.map(x => (x.0, x.1.bytes)), () => {
+    exit_code = simulate(() => run_command("").exit_code)
+    (decoder_csv, map_svg) = (read_file("out/decoder.csv"), read_file("out/map.svg"))
+    expect decoder_csv == "old decoder" or decoder_csv == "new decoder"
+    expect map_svg is none or map_svg == decoder_csv?.replace("decoder", "map")
+    if exit_code == 0 { expect map_svg == "new map" }
   })
 }
 
