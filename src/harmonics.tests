@@ -19,6 +19,17 @@ test "the channels are AmbiX's, with N3D weights" (around: u8, up: u8) {
   }
 }
 
+// The addition theorem can't see a channel whose sign is wrong, or two that have changed places.
+test "each channel of a high order is the one that AmbiX defines" (around: u8, up: u8) {
+  (azimuth, elevation) = (F64(around) * 1.41 + 17.0, (F64(up) * 0.7 + 113.0) % 180.0 - 90.0)
+  channels = encode(sphere.direction(azimuth, elevation), 20)
+  expected = textbook.ambix_to(20, azimuth, elevation)
+  expect channels.size == expected.size
+  for channel, value in channels {
+    expect value.is_near(expected[channel] * F64(2 * channel.isqrt() + 1).sqrt(), 1e-7)
+  }
+}
+
 test "high orders obey the addition theorem" {
   (a, b) = (sphere.direction(20.0, each(-90.0, 5.0, 71.0)), sphere.direction(-133.0, 40.0))
   (from_a, from_b) = (encode(a, 40), encode(b, 40))

@@ -97,26 +97,43 @@ test "a muted speaker gets zeros, and the others get what they would without it"
   })
 }
 
-// Eighteen speakers all around, at uneven angles and distances.
-fn hall() -> Text {
-  rows = List.filled_by(18, at => {
-    elevation = (1.0 - (F64(at) + 0.5) / 9.0).asin().to_degrees().round()
+// Speakers all around, at uneven angles and distances.
+fn hall(count: Int = 18) -> Text {
+  rows = List.filled_by(count, at => {
+    elevation = (1.0 - F64(2 * at + 1) / F64(count)).asin().to_degrees().round()
     "s{at},{(at * 137 + at * at % 5 * 4) % 360},{elevation},{2 + at % 4},no"
   })
 
   "name,azimuth,elevation,distance,muted\n{rows.join("\n")}"
 }
 
-test "an AmbiX sound keeps its direction, focus and loudness in the real room" with scenarios {
+test "a sound keeps its direction, focus and loudness in the real room" with scenarios {
+  (option, is_n3d) = each(("", false), ("--normalization n3d", true))
   with_layout(hall(), () => {
-    expect run_command("room.csv -o out").exit_code == 0
+    expect run_command("room.csv -o out {option}".trim()).exit_code == 0
     speakers = as_written(hall())
     expect speakers.all(speaker => speaker.gains.size == 16)
     for azimuth in 0..360 by 20 {
       for elevation in -90..=90 by 15 {
-        errors = textbook.listen(speakers, F64(azimuth), F64(elevation))
+        errors = textbook.listen(speakers, F64(azimuth), F64(elevation), is_n3d)
         expect errors.direction < 8.0
         expect errors.spread < 45.0
+        expect errors.loudness.abs() < 0.3
+      }
+    }
+  })
+}
+
+test "a piece of order 4 plays from the right places" with scenarios {
+  with_layout(hall(27), () => {
+    expect run_command("room.csv -o out --order 4").exit_code == 0
+    speakers = as_written(hall(27))
+    expect speakers.all(speaker => speaker.gains.size == 25)
+    for azimuth in 0..360 by 20 {
+      for elevation in -90..=90 by 15 {
+        errors = textbook.listen(speakers, F64(azimuth), F64(elevation))
+        expect errors.direction < 8.0
+        expect errors.spread < 36.0
         expect errors.loudness.abs() < 0.3
       }
     }

@@ -25,6 +25,37 @@ pub fn ambix(azimuth: F64, elevation: F64) -> List<F64> {
   ]
 }
 
+// The AmbiX channels of any order, from their definition. It loses digits above order 20 or so.
+pub fn ambix_to(order: Int, azimuth: F64, elevation: F64) -> List<F64> {
+  var channels = List<F64>()
+  for n in 0..=order {
+    for m in -n..=n {
+      weight =
+        root((if m == 0 { 1.0 } else { 2.0 }) * factorial(n - m.abs()) / factorial(n + m.abs()))
+      turn = (F64(m.abs()) * azimuth).to_radians()
+      around = if m < 0 { turn.sin() } else { turn.cos() }
+      channels.push(weight * legendre(n, m.abs(), elevation.to_radians()) * around)
+    }
+  }
+
+  channels
+}
+
+// The associated Legendre function of the angle's sine, written out from Rodrigues' formula.
+fn legendre(n: Int, m: Int, angle: F64) -> F64 {
+  var total = 0.0
+  for k in 0..=(n - m) / 2 {
+    size = factorial(2 * n - 2 * k) / factorial(k) / factorial(n - k) / factorial(n - 2 * k - m)
+    total += F64(-1).powi(k) * size * angle.sin().powi(n - 2 * k - m)
+  }
+
+  total * angle.cos().powi(m) / F64(2).powi(n)
+}
+
+fn factorial(n: Int) -> F64 {
+  if n == 0 { 1.0 } else { F64(n) * factorial(n - 1) }
+}
+
 fn root(x: F64) -> F64 { x.sqrt() }
 
 // A speaker as a test wrote it, with its row of decoder.csv.
@@ -33,9 +64,20 @@ pub data Source { azimuth: F64, elevation: F64, distance: F64, gains: List<F64> 
 // In degrees, degrees and decibels.
 pub data Errors { direction: F64, spread: F64, loudness: F64 }
 
-// Plays an AmbiX sound through the speakers, each of which falls off with its distance.
-pub fn listen(speakers: [Source], azimuth: F64, elevation: F64) -> Errors {
-  channels = ambix(azimuth, elevation)
+// Plays a sound through the speakers, each of which falls off with its distance. The sound is
+// AmbiX, unless it's given N3D's weights.
+pub fn listen(speakers: [Source], azimuth: F64, elevation: F64, is_n3d: Bool = false) -> Errors {
+  order = speakers[0].gains.size.isqrt() - 1
+  var channels = if order <= 3 {
+    ambix(azimuth, elevation)
+  } else {
+    ambix_to(order, azimuth, elevation)
+  }
+
+  if is_n3d {
+    for at, edit channel in channels { channel *= root(F64(2 * at.isqrt() + 1)) }
+  }
+
   farthest = speakers.map(speaker => speaker.distance).max() else panic("there's a speaker")
   var energy = 0.0, x = 0.0, y = 0.0, z = 0.0
   for speaker in speakers {
@@ -44,18 +86,25 @@ pub fn listen(speakers: [Source], azimuth: F64, elevation: F64) -> Errors {
       pressure += gain * channels[at] * farthest / speaker.distance
     }
 
-    toward = ambix(speaker.azimuth, speaker.elevation)
+    toward = point(speaker.azimuth, speaker.elevation)
     energy += pressure * pressure
-    x += pressure * pressure * toward[3]
-    y += pressure * pressure * toward[1]
-    z += pressure * pressure * toward[2]
+    x += pressure * pressure * toward.0
+    y += pressure * pressure * toward.1
+    z += pressure * pressure * toward.2
   }
 
   length = root(x * x + y * y + z * z)
-  cosine = (x * channels[3] + y * channels[1] + z * channels[2]) / length
+  source = point(azimuth, elevation)
+  cosine = (x * source.0 + y * source.1 + z * source.2) / length
   Errors {
-    direction: min(cosine, 1.0).acos().to_degrees(),
+    direction: cosine.clamp(-1.0, 1.0).acos().to_degrees(),
     spread: min(length / energy, 1.0).acos().to_degrees(),
     loudness: 10.0 * energy.log10(),
   }
+}
+
+// How far a direction is to the front, to the left and up.
+pub fn point(azimuth: F64, elevation: F64) -> (F64, F64, F64) {
+  (a, e) = (azimuth.to_radians(), elevation.to_radians())
+  (a.cos() * e.cos(), a.sin() * e.cos(), e.sin())
 }
