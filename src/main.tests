@@ -169,6 +169,22 @@ test "the report's figures are those of the written matrix" with scenarios {
   })
 }
 
+const square = """
+  name,azimuth,elevation,distance,muted
+  a,45,0,3,no
+  b,135,0,3,no
+  c,-135,0,3,no
+  d,-45,0,3,no
+  """
+
+// No sound can be off by less than its elevation here, and that averages 90° less one radian.
+test "speakers on the horizon aren't reported to do better than they can" with scenarios {
+  with_layout(square, () => {
+    printed = run_command("room.csv -o out --lowest 0").stdout
+    expect printed.lines()[3].starts_with("  Direction: off by 32.7° on average,")
+  })
+}
+
 // The legend's color for an error, where `good` is the top of its third band.
 fn legend_color(size: F64, good: F64) -> Str {
   palette: List<Str> = ["#e3f1f7", "#bddfec", "#8cc3dc", "#fbd36b", "#e8703f", "#a8243a"]

@@ -45,8 +45,7 @@ pub data Reading { source: Direction, area: F64, errors: Errors }
 pub type Survey { readings: List<Reading> }
 
 pub fn Survey.new(mix: Mix, lowest: Lowest) -> Survey {
-  patches = sphere.grid(10_000 + 16 * harmonics.channel_count(mix.order))
-    .filter(patch => fit.is_in_reach(patch.direction, lowest))
+  patches = sphere.grid(10_000 + 16 * harmonics.channel_count(mix.order), lowest)
   readings = parallel.map(patches, patch => Reading {
     source: patch.direction,
     area: patch.area,

@@ -21,8 +21,16 @@ test "means and shares are by area, over the directions in reach" {
   (whole, upper) = (Survey(mix, -90), Survey(mix, 0))
   expect whole.mean(errors => errors.direction).is_near(90.0, 0.01)
   expect whole.largest(errors => errors.direction).is_near(180.0, 1.5)
-  expect upper.mean(errors => errors.direction).is_near(F64(1).to_degrees(), 0.7)
+  expect upper.mean(errors => errors.direction).is_near(F64(1).to_degrees(), 0.02)
   expect upper.share(:poor).is_near(F64(20).to_radians().cos(), 0.01)
+}
+
+test "a mean doesn't lean toward the lowest elevation, or away from it" {
+  lowest = each(-89, -60, -45, -21, -20, -1, 0)
+  reach = F64(90 - lowest).to_radians()
+  expected = (reach.sin() - reach * reach.cos()) / (1.0 - reach.cos())
+  measured = Survey(fit.best_mix(rigs.ring(1, 90.0), 0, lowest), lowest)
+  expect measured.mean(errors => errors.direction).is_near(expected.to_degrees(), 0.02)
 }
 
 test "an even layout is good everywhere" {
