@@ -23,8 +23,9 @@ const max_steps = 200
 // A fixed number, so that the sums of floats are the same on any number of cores.
 const parts = 8
 
+// It compares heights, since an elevation that's worked out again can round to just below `lowest`.
 pub fn is_in_reach(source: Direction, lowest: Lowest) -> Bool {
-  sphere.elevation(source) >= F64(lowest)
+  source.z >= sphere.direction(0.0, F64(lowest)).z
 }
 
 // `area` is the share of the sphere that the sound stands for.

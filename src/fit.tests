@@ -70,6 +70,15 @@ test "a speaker with close neighbors still plays" {
   for speaker in 0..10 { expect mix.row(speaker).sum(gain => gain * gain) > 0.009 }
 }
 
+test "the lowest elevation is in reach all the way around, and nothing below it" {
+  for lowest in -89..=0 {
+    for azimuth in -179..180 by 2 {
+      expect is_in_reach(sphere.direction(F64(azimuth), F64(lowest)), lowest)
+      expect not is_in_reach(sphere.direction(F64(azimuth), F64(lowest) - 0.001), lowest)
+    }
+  }
+}
+
 test "the gradient agrees with small changes to the matrix" {
   sounds = TestSounds(2, -20)
   var mix = Mix.panned(rigs.lopsided(), 2)

@@ -1,3 +1,5 @@
+import ./pictures
+
 fn drawn(layout_text: Str) -> Text {
   speakers = layout.parse(layout_text)
   mix = fit.best_mix([speakers[0].direction], 0, -90)
@@ -14,4 +16,14 @@ test "speakers and the spot are marked where they are" {
 
 test "a speaker's name can't break the picture" {
   expect drawn("name,x,y,z\n<b>&\u{1},1,0,0").contains(">&lt;b&gt;&amp;\u{fffd}</text>")
+}
+
+test "a row of cells at the lowest elevation isn't speckled with gray" {
+  lowest = each(-19, -35, -47)
+  mix = fit.best_mix([sphere.direction(0.0, 90.0)], 0, lowest)
+  panel = pictures.panels(draw(mix, [], mix.speakers[0], lowest, []))[0]
+  for azimuth in -179..180 by 2 {
+    expect panel.color_at(azimuth, lowest) == "#e8703f"
+    expect panel.color_at(azimuth, lowest - 2) == "#e6e6e6"
+  }
 }
