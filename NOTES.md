@@ -26,7 +26,9 @@
 - A spot is always suggested, even if it would gain nothing. The figures after it show what it's worth.
 - The optimizer avoids giving a speaker that plays much less than a tenth of an even share of the energy.
 - Sounds from below `--lowest` keep their loudness, but their direction and focus count for little.
-- The report names at most three weak places, at least 25° apart.
+- The report names at most three weak places, at least 25° apart. Each is a poor direction in whole
+  degrees, with the errors of exactly that direction, which can be less than those "at worst".
+- "At worst" counts any direction from `--lowest` up, however small the patch around it.
 - A layout is refused if it has an unknown column, a blank or repeated name, no speaker that plays,
   or a speaker that's nearer than 1 cm or farther than 10 km. A muted speaker needs a valid position too.
 - A layout may be separated by semicolons or tabs, and its numbers may then have decimal commas.

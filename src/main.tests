@@ -146,26 +146,66 @@ fn figure_after(text: Str, label: Str) -> F64 {
   number(rest.words().first()?.trim_suffix("°").trim_suffix("%") else "")
 }
 
+// The numbers in a line, in order.
+fn figures_in(line: Str) -> List<F64> {
+  line.words().filter_map(
+    word => word.trim_chars(ascii_set(",:")).trim_suffix("°").trim_suffix("%").to_float()
+  )
+}
+
+// Its left speaker has been moved to the front, so it has good, fair and poor directions.
+fn one_sided() -> Text { room.replace("left,115", "left,40") }
+
+// Eight speakers at ear height and four above them, with nothing below.
+fn dome() -> Text {
+  rows = List.filled_by(12, at => if at < 8 {
+    "s{at},{at * 45},0,4,no"
+  } else {
+    "s{at},{(at - 8) * 90 + 20},45,3,no"
+  })
+
+  "name,azimuth,elevation,distance,muted\n{rows.join("\n")}"
+}
+
+// A figure that's printed to one place may be off by half of that. The rest is for the two grids.
+const tolerance = 0.07
+
 test "the report's figures are those of the written matrix" with scenarios {
-  (layout_text, lowest) = each((room, -90), (hall(), -30))
+  (layout_text, lowest) =
+    each((room, -90), (one_sided(), -45), (hall(), -30), (dome(), -21), (dome(), -90))
   with_layout(layout_text, () => {
-    printed = run_command("room.csv -o out --lowest={lowest}").stdout
+    printed = run_command("room.csv -o out --lowest={lowest}").stdout.lines()
     speakers = as_written(layout_text)
-    var area = 0.0, direction = 0.0, spread = 0.0, loudness = 0.0
-    for azimuth in 0..360 by 6 {
-      for elevation in lowest + 1..90 by 2 {
-        errors = textbook.listen(speakers, F64(azimuth), F64(elevation))
-        weight = F64(elevation).to_radians().cos()
-        area += weight
-        direction += weight * errors.direction
-        spread += weight * errors.spread
-        loudness = max(loudness, errors.loudness.abs())
+    sounds = textbook.listen_all_around(speakers, lowest)
+    (aim, focus, loudness) =
+      (figures_in(printed[3]), figures_in(printed[4]), figures_in(printed[5]))
+    expect aim[0].is_near(sounds.sum(sound => sound.area * sound.errors.direction), tolerance)
+    expect aim[1].is_near(textbook.worst(speakers, sounds, errors => errors.direction), tolerance)
+    expect focus[0].is_near(sounds.sum(sound => sound.area * sound.errors.spread), tolerance)
+    expect focus[1].is_near(textbook.worst(speakers, sounds, errors => errors.spread), tolerance)
+    expect loudness[0].is_near(
+      textbook.worst(speakers, sounds, errors => errors.loudness.abs()),
+      tolerance / 10.0,
+    )
+  })
+}
+
+test "a weak place has the errors that are printed for it" with scenarios {
+  (layout_text, lowest) =
+    each((one_sided(), -45), (dome(), -90), (square.replace("a,45", "a,10"), 0))
+  with_layout(layout_text, () => {
+    printed = run_command("room.csv -o out --lowest={lowest}").stdout.lines()
+    places = printed.filter(line => line.starts_with("  Weak at")).map(line => figures_in(line))
+    expect 1 <= places.size <= 3
+    for at, place in places {
+      errors = textbook.listen(as_written(layout_text), place[0], place[1])
+      expect place[1] >= F64(lowest)
+      expect place[2].is_near(errors.direction, 0.051)
+      expect place[3].is_near(errors.spread, 0.051)
+      for other in places[..at] {
+        expect textbook.degrees_apart((place[0], place[1]), (other[0], other[1])) > 24.999
       }
     }
-
-    expect figure_after(printed, "Direction: off by").is_near(direction / area, 0.1)
-    expect figure_after(printed, "Focus: spread over").is_near(spread / area, 0.1)
-    expect figure_after(printed, "Loudness: within").is_near(loudness, 0.02)
   })
 }
 
@@ -181,7 +221,7 @@ const square = """
 test "speakers on the horizon aren't reported to do better than they can" with scenarios {
   with_layout(square, () => {
     printed = run_command("room.csv -o out --lowest 0").stdout
-    expect printed.lines()[3].starts_with("  Direction: off by 32.7° on average,")
+    expect printed.lines()[3] == "  Direction: off by 32.7° on average, 90.0° at worst"
   })
 }
 
@@ -192,11 +232,10 @@ fn legend_color(size: F64, good: F64) -> Str {
 }
 
 test "the map's colors are those of the written matrix" with scenarios {
-  one_sided = room.replace("left,115", "left,40")
-  with_layout(one_sided, () => {
+  with_layout(one_sided(), () => {
     expect run_command("room.csv -o out --lowest -60").exit_code == 0
     panels = pictures.panels(read_file("out/map.svg") else "")
-    speakers = as_written(one_sided)
+    speakers = as_written(one_sided())
     for azimuth in -171..180 by 38 {
       expect panels.all(panel => panel.color_at(azimuth, -71) == "#e6e6e6")
       for elevation in -59..90 by 18 {

@@ -18,6 +18,10 @@ pub fn azimuth(toward: Direction) -> F64 { toward.y.atan2(toward.x).to_degrees()
 
 pub fn elevation(toward: Direction) -> F64 { toward.z.atan2(toward.xy().length()).to_degrees() }
 
+pub fn in_whole_degrees(toward: Direction) -> Direction {
+  direction(azimuth(toward).round(), elevation(toward).round())
+}
+
 pub fn degrees_between(a: Direction, b: Direction) -> F64 { space.angle_between(a, b).to_degrees() }
 
 // A point of a grid, and the share of the sphere's area that it stands for.

@@ -24,7 +24,7 @@ pub fn suggest(speakers: [Direction], requested: Order, lowest: Lowest) -> Sugge
 
   // At order 0 there are no directions to keep, so it only fills the room more evenly.
   best = if order == 0 { gaps[0] } else { best_of(gaps, speakers, order, lowest) }
-  direction = sphere.direction(sphere.azimuth(best).round(), sphere.elevation(best).round())
+  direction = sphere.in_whole_degrees(best)
   Suggestion { direction, mix: fit.best_mix(speakers + [direction], order, lowest) }
 }
 

@@ -3,6 +3,7 @@ import parallel
 import ./fit { Lowest }
 import ./harmonics
 import ./mixing { Mix }
+import ./peaks
 import ./sphere { Direction }
 
 // The largest errors that count as good. Those up to twice as large are fair.
@@ -13,6 +14,9 @@ pub const good_loudness = 1.0
 // Poor directions that are this close together are reported as one place.
 const same_place = 25.0
 const max_weak_places = 3
+
+// Too small to move an average, but a poor peak then keeps the poor share from being 0%.
+const peak_area = 1e-9
 
 pub type Verdict = good | fair | poor
 
@@ -41,8 +45,9 @@ pub fn Errors.verdict(self) -> Verdict {
 
 pub data Reading { source: Direction, area: F64, errors: Errors }
 
-// Readings about two degrees apart, for the directions that are in reach.
-pub type Survey { readings: List<Reading> }
+// Readings about two degrees apart, for the directions that are in reach, and one more where each
+// error is worst.
+pub type Survey { mix: Mix, readings: List<Reading> }
 
 pub fn Survey.new(mix: Mix, lowest: Lowest) -> Survey {
   patches = sphere.grid(10_000 + 16 * harmonics.channel_count(mix.order), lowest)
@@ -52,7 +57,28 @@ pub fn Survey.new(mix: Mix, lowest: Lowest) -> Survey {
     errors: errors_at(mix, patch.direction),
   })
 
-  Survey { readings }
+  worst = [
+    worst_reading(mix, lowest, readings, errors => errors.direction),
+    worst_reading(mix, lowest, readings, errors => errors.spread),
+    worst_reading(mix, lowest, readings, errors => errors.loudness.abs()),
+  ]
+
+  Survey { mix, readings: readings + worst }
+}
+
+fn worst_reading(
+  mix: Mix,
+  lowest: Lowest,
+  readings: [Reading],
+  measure: pure fn(Errors) -> F64,
+) -> Reading {
+  samples = readings.map(reading => peaks.Sample {
+    direction: reading.source,
+    height: measure(reading.errors),
+  })
+
+  source = peaks.highest(samples, lowest, toward => measure(errors_at(mix, toward)))
+  Reading { source, area: peak_area, errors: errors_at(mix, source) }
 }
 
 pub fn Survey.mean(self, measure: fn(Errors) -> F64) -> F64 {
@@ -69,11 +95,16 @@ pub fn Survey.share(self, verdict: Verdict) -> F64 {
   @mean(errors => if errors.verdict() == verdict { 1.0 } else { 0.0 })
 }
 
-// The worst direction of each poor region, starting with the worst of all.
+// The worst direction of each poor region, starting with the worst of all. Each is measured in
+// whole degrees, as it's printed, since the errors on a peak can be far from those half a degree
+// away.
 pub fn Survey.weak_places(self) -> List<Reading> {
-  poor = @readings
-    .filter(reading => reading.errors.verdict() == :poor)
-    .sorted_by(reading => -reading.errors.severity())
+  rounded = parallel.map(@readings.filter(is_poor), reading => {
+    source = sphere.in_whole_degrees(reading.source)
+    Reading { ..reading, source, errors: errors_at(@mix, source) }
+  })
+
+  poor = rounded.filter(is_poor).sorted_by(reading => -reading.errors.severity())
   near = same_place.to_radians().cos()
 
   var places = List<Reading>()
@@ -85,3 +116,5 @@ pub fn Survey.weak_places(self) -> List<Reading> {
 
   places
 }
+
+fn is_poor(reading: Reading) -> Bool { reading.errors.verdict() == :poor }

@@ -20,7 +20,7 @@ test "means and shares are by area, over the directions in reach" {
   mix = fit.best_mix(rigs.ring(1, 90.0), 0, -90)
   (whole, upper) = (Survey(mix, -90), Survey(mix, 0))
   expect whole.mean(errors => errors.direction).is_near(90.0, 0.01)
-  expect whole.largest(errors => errors.direction).is_near(180.0, 1.5)
+  expect whole.largest(errors => errors.direction).is_near(180.0, 0.01)
   expect upper.mean(errors => errors.direction).is_near(F64(1).to_degrees(), 0.02)
   expect upper.share(:poor).is_near(F64(20).to_radians().cos(), 0.01)
 }
@@ -31,6 +31,14 @@ test "a mean doesn't lean toward the lowest elevation, or away from it" {
   expected = (reach.sin() - reach * reach.cos()) / (1.0 - reach.cos())
   measured = Survey(fit.best_mix(rigs.ring(1, 90.0), 0, lowest), lowest)
   expect measured.mean(errors => errors.direction).is_near(expected.to_degrees(), 0.02)
+}
+
+test "a poor patch that's too small for the grid still has a share" {
+  // The gain rises with the elevation, and only passes 2 dB within a fifth of a degree of the
+  // zenith.
+  rise = (F64(10).pow(2.00001 / 20.0) - 1.0) / F64(3).sqrt()
+  measured = Survey(Mix { order: 1, speakers: rigs.ring(1, 0.0), matrix: [1.0, 0.0, rise, 0.0] }, 0)
+  expect 0.0 < measured.mean(errors => if errors.loudness > 2.0 { 1.0 } else { 0.0 }) < 1e-6
 }
 
 test "an even layout is good everywhere" {

@@ -108,3 +108,49 @@ pub fn point(azimuth: F64, elevation: F64) -> (F64, F64, F64) {
   (a, e) = (azimuth.to_radians(), elevation.to_radians())
   (a.cos() * e.cos(), a.sin() * e.cos(), e.sin())
 }
+
+pub fn degrees_apart(a: (F64, F64), b: (F64, F64)) -> F64 {
+  (from, to) = (point(a.0, a.1), point(b.0, b.1))
+  (from.0 * to.0 + from.1 * to.1 + from.2 * to.2).clamp(-1.0, 1.0).acos().to_degrees()
+}
+
+// A sound's errors, and the share of the area in reach that it stands for.
+pub data Sound { azimuth: F64, elevation: F64, area: F64, errors: Errors }
+
+// A sound at every degree of elevation from `lowest` up, and at every second degree of azimuth.
+pub fn listen_all_around(speakers: [Source], lowest: Int) -> List<Sound> {
+  var sounds = List<Sound>()
+  for degrees in lowest..=90 {
+    elevation = F64(degrees)
+    (bottom, top) = (max(elevation - 0.5, F64(lowest)), min(elevation + 0.5, 90.0))
+    area = (sine(top) - sine(bottom)) / (1.0 - sine(F64(lowest))) / 180.0
+    for around in -180..180 by 2 {
+      azimuth = F64(around)
+      sounds.push(Sound { azimuth, elevation, area, errors: listen(speakers, azimuth, elevation) })
+    }
+  }
+
+  sounds
+}
+
+fn sine(degrees: F64) -> F64 { degrees.to_radians().sin() }
+
+// The largest error, from ever finer grids around the worst of `sounds`.
+pub fn worst(speakers: [Source], sounds: [Sound], measure: fn(Errors) -> F64) -> F64 {
+  var found = sounds.max_by(sound => measure(sound.errors)) else panic("there are sounds")
+  for step in [0.5, 0.1, 0.02, 0.004] {
+    middle = (found.azimuth, found.elevation)
+    for across in -15..=15 {
+      for up in -15..=15 {
+        azimuth = middle.0 + step * F64(across)
+        elevation = (middle.1 + step * F64(up)).clamp(sounds[0].elevation, 90.0)
+        errors = listen(speakers, azimuth, elevation)
+        if measure(errors) > measure(found.errors) {
+          found = Sound { azimuth, elevation, area: 0.0, errors }
+        }
+      }
+    }
+  }
+
+  measure(found.errors)
+}
