@@ -143,7 +143,7 @@ test "a piece of order 4 plays from the right places" with scenarios {
 // The first number that follows `label`.
 fn figure_after(text: Str, label: Str) -> F64 {
   rest = text.cut_text(label).1 else panic("the label is printed")
-  number(rest.words().first()?.trim_suffix("°").trim_suffix("%") else "")
+  number(rest.words().first()?.trim_suffix(")").trim_suffix("°").trim_suffix("%") else "")
 }
 
 // The numbers in a line, in order.
@@ -180,31 +180,67 @@ test "the report's figures are those of the written matrix" with scenarios {
     (aim, focus, loudness) =
       (figures_in(printed[3]), figures_in(printed[4]), figures_in(printed[5]))
     expect aim[0].is_near(sounds.sum(sound => sound.area * sound.errors.direction), tolerance)
-    expect aim[1].is_near(textbook.worst(speakers, sounds, errors => errors.direction), tolerance)
+    expect aim[1].is_near(
+      textbook.worst(speakers, sounds, lowest, errors => errors.direction),
+      tolerance,
+    )
     expect focus[0].is_near(sounds.sum(sound => sound.area * sound.errors.spread), tolerance)
-    expect focus[1].is_near(textbook.worst(speakers, sounds, errors => errors.spread), tolerance)
+    expect focus[1].is_near(
+      textbook.worst(speakers, sounds, lowest, errors => errors.spread),
+      tolerance,
+    )
     expect loudness[0].is_near(
-      textbook.worst(speakers, sounds, errors => errors.loudness.abs()),
+      textbook.worst(speakers, sounds, lowest, errors => errors.loudness.abs()),
       tolerance / 10.0,
     )
   })
 }
 
-test "a weak place has the errors that are printed for it" with scenarios {
+test "the coverage is that of the written matrix" with scenarios {
+  (layout_text, lowest) = each((one_sided(), -45), (dome(), -90), (dome(), -35))
+  with_layout(layout_text, () => {
+    printed = run_command("room.csv -o out --lowest={lowest}").stdout.lines()
+    expect printed[2] == if lowest == -90 { "All around:" } else { "From elevation {lowest}° up:" }
+    expect printed[6].words().filter(word => not word.ends_with("%"))
+      == ["Coverage:", "good,", "fair,", "poor"]
+
+    speakers = as_written(layout_text)
+    var percents = [0.0; 3]
+    for sound in textbook.listen_all_around(speakers, lowest) {
+      severity = textbook.severity(sound.errors, speakers)
+      percents[[1.0, 2.0].count(limit => severity > limit)] += 100.0 * sound.area
+    }
+
+    // Half a percent is for rounding, and the rest for the two grids.
+    for at, percent in percents { expect figures_in(printed[6])[at].is_near(percent, 0.7) }
+    expect figure_after(printed[4], "ideal is").is_near(textbook.ideal_spread(speakers), 0.05)
+  })
+}
+
+test "the weak places are poor, worst first, and have the errors that are printed" with scenarios {
   (layout_text, lowest) =
     each((one_sided(), -45), (dome(), -90), (square.replace("a,45", "a,10"), 0))
   with_layout(layout_text, () => {
     printed = run_command("room.csv -o out --lowest={lowest}").stdout.lines()
     places = printed.filter(line => line.starts_with("  Weak at")).map(line => figures_in(line))
     expect 1 <= places.size <= 3
+
+    speakers = as_written(layout_text)
+    var severities = List<F64>()
     for at, place in places {
-      errors = textbook.listen(as_written(layout_text), place[0], place[1])
+      errors = textbook.listen(speakers, place[0], place[1])
+      severities.push(textbook.severity(errors, speakers))
       expect place[1] >= F64(lowest)
       expect place[2].is_near(errors.direction, 0.051)
       expect place[3].is_near(errors.spread, 0.051)
       for other in places[..at] {
         expect textbook.degrees_apart((place[0], place[1]), (other[0], other[1])) > 24.999
       }
+    }
+
+    for at, severity in severities {
+      expect severity > 2.0
+      expect severities[..at].all(earlier => earlier > severity - 1e-4)
     }
   })
 }
@@ -253,6 +289,29 @@ test "the map's colors are those of the written matrix" with scenarios {
   })
 }
 
+test "the map marks the speakers and the spot that's printed, and has the same headings"
+    with scenarios {
+  (layout_text, lowest) = each((one_sided(), -90), (dome(), -20))
+  with_layout(layout_text, () => {
+    printed = run_command("room.csv -o out --lowest={lowest}").stdout.lines()
+    advice = printed.first_where(line => line.starts_with("Best spot")) else panic("it's printed")
+    svg = read_file("out/map.svg") else ""
+    for line in [printed[0], printed[1], advice] { expect svg.contains(">{line}</text>") }
+
+    panels = pictures.panels(svg)
+    expect panels.size == 4
+    given = csv.rows(layout_text, ',')[1..]
+    for panel in panels {
+      expect panel.spot.is_at(figures_in(advice)[0], figures_in(advice)[1])
+      expect panel.speakers.size == given.size
+      for at, row in given {
+        expect panel.speakers[at].is_at(number(row[1]), number(row[2]))
+        expect panel.speakers[at].color == if row[4] == "yes" { "#ffffff" } else { "#222222" }
+      }
+    }
+  })
+}
+
 test "a speaker at the suggested spot gives what was promised" with scenarios {
   with_layout(room, () => {
     before = run_command("room.csv -o out").stdout
@@ -263,6 +322,28 @@ test "a speaker at the suggested spot gives what was promised" with scenarios {
     after = run_command("room.csv -o out").stdout
     expect after.lines()[3..7] == advice.lines().last_items(4)
     expect figure_after(after, "off by") < figure_after(before, "off by")
+  })
+}
+
+test "the promise holds at any distance, in any row, with --lowest and at a higher order"
+    with scenarios {
+  (layout_text, options) = each(
+    (one_sided(), "--lowest -30"),
+    (one_sided(), "--order 0"),
+    (square.replace("d,-45,0,3,no", "d,-45,0,3,yes"), "--lowest 0"),
+    (dome(), "--order 1 --lowest -10"),
+  )
+
+  with_layout(layout_text, () => {
+    advice = run_command("room.csv -o out {options}").stdout.cut_text("Best spot").1
+      else panic("there's a suggestion")
+    place = figures_in(advice.lines()[0])
+    write_file(
+      "room.csv",
+      layout_text.replace("muted\n", "muted\nnew,{place[0]},{place[1]},0.4,no\n"),
+    )
+    expect run_command("room.csv -o out {options}").stdout.lines()[3..7]
+      == advice.lines().last_items(4)
   })
 }
 

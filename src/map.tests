@@ -27,3 +27,19 @@ test "a row of cells at the lowest elevation isn't speckled with gray" {
     expect panel.color_at(azimuth, lowest - 2) == "#e6e6e6"
   }
 }
+
+fn legend_of(limits: [Str]) -> Text {
+  colors: List<Str> = ["#e3f1f7", "#bddfec", "#8cc3dc", "#fbd36b", "#e8703f"]
+  "{List.filled_by(5, at => "{colors[at]} up to {limits[at]}").join(", ")}, #a8243a more"
+}
+
+test "each panel's title and legend say what its colors mean" {
+  angles = legend_of(["2.5°", "5°", "10°", "20°", "40°"])
+  panels = pictures.panels(drawn("name,x,y,z\na,1,0,0"))
+  expect panels.map(panel => "{panel.title}: {panel.legend.join(", ")}") == [
+    "Where the room works: #bddfec good, #fbd36b fair, #e8703f poor",
+    "Direction error: {angles}",
+    "Spread beyond the order&#39;s ideal: {angles}",
+    "Loudness error: {legend_of(["0.25 dB", "0.5 dB", "1 dB", "2 dB", "4 dB"])}",
+  ]
+}

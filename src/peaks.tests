@@ -1,5 +1,5 @@
 fn highest_of(lowest: Lowest, height: pure fn(Direction) -> F64) -> Direction {
-  samples = sphere.grid(2000, lowest)
+  samples = sphere.spiral(2000, lowest)
     .map(patch => Sample { direction: patch.direction, height: height(patch.direction) })
   highest(samples, lowest, height)
 }

@@ -1,20 +1,62 @@
-// Reads colors back from a drawn map, without any of the code that drew it.
+// Reads colors and marks back from a drawn map, without any of the code that drew it.
 
 // A strip of one color, as it's measured halfway between its top and its bottom.
 data Strip { color: Text, left: F64, right: F64, top: F64, bottom: F64 }
 
-pub type Panel { strips: List<Strip> }
+// The middle of a speaker's circle, or of the spot's diamond.
+pub data Mark { color: Text, x: F64, y: F64 }
+
+// An entry of the legend is a color and its caption.
+pub type Panel {
+  pub title: Text,
+  pub legend: List<Text>,
+  strips: List<Strip>,
+  pub speakers: List<Mark>,
+  pub spot: Mark,
+}
 
 pub fn panels(svg: Str) -> List<Panel> {
   svg.split_text("<g ").list()[1..].map(group => {
-    Panel { strips: group.lines().filter(line => line.contains("crispEdges")).flat_map(strips_of) }
+    lines = group.lines()
+    var legend = List<Text>()
+    for at, line in lines {
+      if line.starts_with("<rect") {
+        legend.push("{line.split('\'').list()[9]} {words_of(lines[at + 1])}")
+      }
+    }
+
+    Panel {
+      title: words_of(lines[1]),
+      legend,
+      strips: lines.filter(line => line.contains("crispEdges")).flat_map(strips_of),
+      speakers: lines.filter(line => line.starts_with("<circle")).map(line => circle_of(line)),
+      spot: diamond_of(
+        lines.first_where(line => line.contains("l9 9")) else panic("there's a spot")
+      ),
+    }
   })
+}
+
+fn number(word: Str) -> F64 { word.to_float() else panic("it's a number") }
+
+fn words_of(label: Str) -> Str { (label.cut('>').1 else "").trim_suffix("</text>") }
+
+fn circle_of(circle: Str) -> Mark {
+  quoted = circle.split('\'').list()
+  Mark { color: quoted[7], x: number(quoted[1]), y: number(quoted[3]) }
+}
+
+// Its path starts at its top corner.
+fn diamond_of(path: Str) -> Mark {
+  quoted = path.split('\'').list()
+  corner = quoted[5].trim_prefix("M").cut('l').0.words().map(word => number(word))
+  Mark { color: quoted[1], x: corner[0], y: corner[1] + 9.0 }
 }
 
 fn strips_of(path: Str) -> List<Strip> {
   quoted = path.split('\'').list()
   quoted[5].split('Z').filter(outline => not outline.is_empty()).map(outline => {
-    n = outline.trim_prefix("M").words().map(word => word.to_float() else panic("it's a number"))
+    n = outline.trim_prefix("M").words().map(word => number(word))
     Strip {
       color: quoted[1],
       left: (n[0] + n[6]) / 2.0,
@@ -26,10 +68,21 @@ fn strips_of(path: Str) -> List<Strip> {
 }
 
 // The map is 320 pixels high, with the front at (320, 200), and the listener's left on the left.
+fn pixel_at(azimuth: F64, elevation: F64) -> (F64, F64) {
+  up = elevation / 180.0
+  (320.0 - 480.0 * azimuth / 180.0 * (1.0 / 3.0 - up * up).sqrt(), 200.0 - 320.0 * up)
+}
+
+// A turn more or less is the same direction, so straight behind is on either edge.
+pub fn Mark.is_at(self, azimuth: F64, elevation: F64) -> Bool {
+  [azimuth - 360.0, azimuth, azimuth + 360.0].any(around => {
+    (x, y) = pixel_at(around, elevation)
+    around.abs() <= 180.0 and @x.is_near(x, 0.051) and @y.is_near(y, 0.051)
+  })
+}
+
 pub fn Panel.color_at(self, azimuth: Int, elevation: Int) -> Text {
-  up = F64(elevation) / 180.0
-  x = 320.0 - 480.0 * F64(azimuth) / 180.0 * (1.0 / 3.0 - up * up).sqrt()
-  y = 200.0 - 320.0 * up
+  (x, y) = pixel_at(F64(azimuth), F64(elevation))
   found = @strips.filter(strip => strip.left < x < strip.right and strip.top < y < strip.bottom)
   found.map(strip => strip.color).join(" and ")
 }

@@ -29,16 +29,14 @@ pub data Patch { direction: Direction, area: F64 }
 
 // About `count` points, spread evenly in rings. The grid is its own mirror image from left to
 // right, from front to back and from top to bottom, so it favors no side of a symmetrical room.
-// With `lowest`, the rings are about as dense, but fill just the part from that elevation up.
-pub fn grid(count: Int, lowest: Int = -90) -> List<Patch> {
-  require count >= 1, -90 <= lowest < 90
+pub fn grid(count: Int) -> List<Patch> {
+  require count >= 1
 
-  span = 90 - lowest
-  ring_count = (((count * 3 / 4).isqrt() + 1) * span).ceil_div(180)
-  (middle, height) = (F64(90 + lowest) / 2.0, F64(span) / F64(ring_count))
+  ring_count = (count * 3 / 4).isqrt() + 1
+  height = 180.0 / F64(ring_count)
   var patches = List<Patch>()
   for ring in 0..ring_count {
-    up = middle + height * (F64(ring) - F64(ring_count - 1) / 2.0)
+    up = height * (F64(ring) - F64(ring_count - 1) / 2.0)
     area = (direction(0.0, up + height / 2.0).z - direction(0.0, up - height / 2.0).z) / 2.0
     size = 2 * ((area * F64(count) / 2.0).ceil().to_int() else panic("an area is at most 1"))
     for at in 0..size {
@@ -48,4 +46,18 @@ pub fn grid(count: Int, lowest: Int = -90) -> List<Patch> {
   }
 
   patches
+}
+
+// `count` points of equal area from the elevation `lowest` up, each a golden angle on from the
+// last. No two are at one height. A grid's rings would lie along the borders between a symmetrical
+// room's good and poor directions, and each would count for one side as a whole.
+pub fn spiral(count: Int, lowest: Int) -> List<Patch> {
+  require count >= 1, -90 <= lowest < 90
+
+  golden_angle = 180.0 * (3.0 - F64(5).sqrt())
+  step = (1.0 - direction(0.0, F64(lowest)).z) / F64(count)
+  List.filled_by(count, at => {
+    up = (1.0 - step * (F64(at) + 0.5)).asin().to_degrees()
+    Patch { direction: direction(golden_angle * F64(at), up), area: step / 2.0 }
+  })
 }

@@ -29,15 +29,16 @@ test "a grid covers the sphere once, and leans to no side" {
   expect center.length() < 1e-12
 }
 
-test "a grid from an elevation up has the area of just that part" {
+test "a spiral from an elevation up has the area of just that part" {
   lowest = each(-90..=0)
-  patches = grid(300, lowest)
+  patches = spiral(300, lowest)
   expect patches.all(patch => elevation(patch.direction) > F64(lowest))
   expected = (1.0 - F64(lowest).to_radians().sin()) / 2.0
   expect patches.sum(patch => patch.area).is_near(expected, 1e-12)
 }
 
-test "every direction is near a point of the grid" (around: u8, up: u8) {
+test "every direction is near a point of the grid, and of the spiral" (around: u8, up: u8) {
   toward = direction(F64(around) * 1.5, F64(up) * 180.0 / 255.0 - 90.0)
   expect grid(500).any(patch => degrees_between(patch.direction, toward) < 7.0)
+  expect spiral(500, -90).any(patch => degrees_between(patch.direction, toward) < 7.1)
 }

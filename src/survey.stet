@@ -45,12 +45,12 @@ pub fn Errors.verdict(self) -> Verdict {
 
 pub data Reading { source: Direction, area: F64, errors: Errors }
 
-// Readings about two degrees apart, for the directions that are in reach, and one more where each
-// error is worst.
+// Readings at most about two degrees apart, for the directions that are in reach, and one more
+// where each error is worst.
 pub type Survey { mix: Mix, readings: List<Reading> }
 
 pub fn Survey.new(mix: Mix, lowest: Lowest) -> Survey {
-  patches = sphere.grid(10_000 + 16 * harmonics.channel_count(mix.order), lowest)
+  patches = sphere.spiral(10_000 + 16 * harmonics.channel_count(mix.order), lowest)
   readings = parallel.map(patches, patch => Reading {
     source: patch.direction,
     area: patch.area,

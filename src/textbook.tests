@@ -117,15 +117,15 @@ pub fn degrees_apart(a: (F64, F64), b: (F64, F64)) -> F64 {
 // A sound's errors, and the share of the area in reach that it stands for.
 pub data Sound { azimuth: F64, elevation: F64, area: F64, errors: Errors }
 
-// A sound at every degree of elevation from `lowest` up, and at every second degree of azimuth.
+// A sound for every degree of elevation from `lowest` up, and every second degree of azimuth. Each
+// column is shifted by its own part of a degree, so that no row lies along a border between errors.
 pub fn listen_all_around(speakers: [Source], lowest: Int) -> List<Sound> {
+  whole_area = 180.0 * (1.0 - F64(lowest).to_radians().sin()).to_degrees()
   var sounds = List<Sound>()
-  for degrees in lowest..=90 {
-    elevation = F64(degrees)
-    (bottom, top) = (max(elevation - 0.5, F64(lowest)), min(elevation + 0.5, 90.0))
-    area = (sine(top) - sine(bottom)) / (1.0 - sine(F64(lowest))) / 180.0
-    for around in -180..180 by 2 {
-      azimuth = F64(around)
+  for row in lowest..90 {
+    for column in 0..180 {
+      (azimuth, elevation) = (F64(2 * column), F64(row) + (F64(column * 67 % 180) + 0.5) / 180.0)
+      area = elevation.to_radians().cos() / whole_area
       sounds.push(Sound { azimuth, elevation, area, errors: listen(speakers, azimuth, elevation) })
     }
   }
@@ -133,17 +133,15 @@ pub fn listen_all_around(speakers: [Source], lowest: Int) -> List<Sound> {
   sounds
 }
 
-fn sine(degrees: F64) -> F64 { degrees.to_radians().sin() }
-
 // The largest error, from ever finer grids around the worst of `sounds`.
-pub fn worst(speakers: [Source], sounds: [Sound], measure: fn(Errors) -> F64) -> F64 {
+pub fn worst(speakers: [Source], sounds: [Sound], lowest: Int, measure: fn(Errors) -> F64) -> F64 {
   var found = sounds.max_by(sound => measure(sound.errors)) else panic("there are sounds")
   for step in [0.5, 0.1, 0.02, 0.004] {
     middle = (found.azimuth, found.elevation)
     for across in -15..=15 {
       for up in -15..=15 {
         azimuth = middle.0 + step * F64(across)
-        elevation = (middle.1 + step * F64(up)).clamp(sounds[0].elevation, 90.0)
+        elevation = (middle.1 + step * F64(up)).clamp(F64(lowest), 90.0)
         errors = listen(speakers, azimuth, elevation)
         if measure(errors) > measure(found.errors) {
           found = Sound { azimuth, elevation, area: 0.0, errors }
@@ -153,4 +151,14 @@ pub fn worst(speakers: [Source], sounds: [Sound], measure: fn(Errors) -> F64) ->
   }
 
   measure(found.errors)
+}
+
+// The ideal spread of orders 0 to 3, from the published max-rE values: 0, 0.577, 0.775 and 0.861.
+pub fn ideal_spread(speakers: [Source]) -> F64 {
+  [90.0, 54.7356, 39.2315, 30.5556][speakers[0].gains.size.isqrt() - 1]
+}
+
+// By README.md, a direction is good up to 1, and fair up to 2.
+pub fn severity(errors: Errors, speakers: [Source]) -> F64 {
+  max(max(errors.direction, errors.spread - ideal_spread(speakers)) / 10.0, errors.loudness.abs())
 }
