@@ -2,7 +2,7 @@
 import csv
 import ./delays { Timing }
 import ./harmonics
-import ./layout { Distance, Speaker }
+import ./layout { Distance, Speaker, are_playing, playing_before }
 import ./mixing { Mix }
 
 // How the piece's channels are weighted.
@@ -13,7 +13,6 @@ pub type Gain = Decimal(9)
 // `delay` is in samples, and there's a gain for each channel.
 pub data Feed { name: Text, delay: Int, gains: List<Gain> }
 
-// `mix` has a row for each speaker that plays, in the same order.
 pub fn feeds(
   speakers: [Speaker],
   mix: Mix,
@@ -21,11 +20,24 @@ pub fn feeds(
   normalization: Normalization,
 ) -> List<Feed> {
   require speakers.any(speaker => not speaker.is_muted)
+  proved require are_playing(mix.speakers, speakers)
 
   claim result.size == speakers.size
   claim every at, feed in result { feed.name == speakers[at].name and feed.delay >= 0 }
   claim every at, feed in result {
     if speakers[at].is_muted { feed.delay == 0 and feed.gains.all(gain => gain == 0) }
+  }
+
+  // Every feed has a gain for each channel, and a speaker that plays gets its own row of the mix.
+  claim every feed in result { feed.gains.size == (mix.order + 1) * (mix.order + 1) }
+  claim every at, speaker in speakers {
+    speaker.is_muted
+      or result[at].gains == real_gains(
+        mix.row(playing_before(speakers, at)),
+        speaker.distance,
+        delays.farthest(speakers),
+        normalization,
+      )
   }
 
   // The farthest speaker that plays has no delay, and every other's sound arrives with its sound.
@@ -41,7 +53,7 @@ pub fn feeds(
   farthest = delays.farthest(speakers)
   var made = List<Feed>(), row = 0
   for done, speaker in speakers {
-    invariant made.size == done
+    invariant made.size == done and row == playing_before(speakers, done)
     invariant every at, feed in made {
       speakers[at].is_muted
         or delays.arrives_with(feed.delay, speakers[at].distance, farthest, timing)

@@ -113,6 +113,8 @@ simd fn add_scaled(edit total: [F64], factor: F64, xs: [F64]) {
 pub fn best_mix(speakers: [Direction], order: Order, lowest: Lowest) -> Mix {
   require not speakers.is_empty()
 
+  claim result.order == order and identical(result.speakers, speakers)
+
   // At order 0 a piece has no directions to keep, so all the speakers share it.
   if order == 0 {
     return Mix { order, speakers, matrix: speakers.map(_ => 1.0 / F64(speakers.size).sqrt()) }

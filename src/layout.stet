@@ -18,6 +18,41 @@ table Coordinates | columns: [Str; 3] {
   polar           | ["azimuth", "elevation", "distance"]
 }
 
+// The directions of the speakers that play. A mix is made from these alone.
+pub fn playing(speakers: [Speaker]) -> List<Direction> {
+  claim are_playing(result, speakers)
+
+  var directions = List<Direction>()
+  for done, speaker in speakers {
+    invariant directions.size == playing_before(speakers, done)
+    invariant every at in 0..done {
+      speakers[at].is_muted
+        or (playing_before(speakers, at) < directions.size
+          and identical(directions[playing_before(speakers, at)], speakers[at].direction))
+    }
+
+    if not speaker.is_muted { directions.push(speaker.direction) }
+  }
+
+  directions
+}
+
+// Whether `directions` are those of the speakers that play, in the same order, and no others.
+pub spec fn are_playing(directions: [Direction], speakers: [Speaker]) -> Bool {
+  directions.size == speakers.count(speaker => not speaker.is_muted)
+    and every at, speaker in speakers {
+      speaker.is_muted
+        or (directions.get(playing_before(speakers, at)) is some(direction)
+          and identical(direction, speaker.direction))
+    }
+}
+
+pub spec fn playing_before(speakers: [Speaker], at: Int) -> Int {
+  require 0 <= at <= speakers.size
+
+  speakers[..at].count(speaker => not speaker.is_muted)
+}
+
 // Returns the speakers in the file's order. At least one of them isn't muted.
 pub fn parse(text: Str) -> List<Speaker> {
   claim if succeeds { result.any(speaker => not speaker.is_muted) }

@@ -57,7 +57,7 @@ fn read_layout(path: Path) -> List<layout.Speaker> {
 data Results { decoder_csv: Text, map_svg: Text, report: List<Text> }
 
 fn design(speakers: [layout.Speaker], options: Options) -> Results {
-  playing = speakers.filter(speaker => not speaker.is_muted).map(speaker => speaker.direction)
+  playing = layout.playing(speakers)
   order = harmonics.usable_order(options.order, playing.size)
   mix = fit.best_mix(playing, order, options.lowest)
   timing = delays.Timing {
