@@ -99,15 +99,72 @@ fn real_gains(
 
 // The delays and the matrix share a file, so that they can't come from different runs.
 pub fn to_csv(all: [Feed], channel_count: Size) -> Text {
-  var writer = csv.Writer.for_programs(',', line_ending: :lf)
-  headings: List<Text> = ["name", "delay_samples"]
-  writer.write_row(headings + List.filled_by(channel_count, channel => "acn{channel}"))
-  for feed in all {
-    writer.write_cell(feed.name)
-    writer.write_cell("{feed.delay}")
-    for gain in feed.gains { writer.write_cell(gain.text().without_trailing_zeros()) }
-    writer.end_row()
+  claim reads_as(result, all, channel_count)
+
+  rows = [heading(channel_count)] + all.map(feed => cells(feed))
+  write(rows)
+}
+
+// Whether `text` is CSV that has a heading, then a row for each of these feeds, and nothing else.
+pub spec fn reads_as(text: [u8], all: [Feed], channel_count: Int) -> Bool {
+  rows = csv.table_of(text, ',')
+  rows.size == 1 + all.size
+    and rows[0].size == 2 + channel_count
+    and rows[0][0] == "name"
+    and rows[0][1] == "delay_samples"
+    and (every channel in 0..channel_count { rows[0][2 + channel] == "acn{channel}" })
+    and every at, feed in all {
+      row = rows[1 + at]
+      row.size == 2 + feed.gains.size
+        and row[0] == feed.name
+        and row[1] == "{feed.delay}"
+        and every channel, gain in feed.gains { row[2 + channel] == gain_text(gain) }
+    }
+}
+
+fn heading(channel_count: Size) -> List<Text> {
+  claim result.size == 2 + channel_count and result[0] == "name" and result[1] == "delay_samples"
+  claim every channel in 0..channel_count { result[2 + channel] == "acn{channel}" }
+
+  first: List<Text> = ["name", "delay_samples"]
+  first + List.filled_by(channel_count, channel => "acn{channel}")
+}
+
+fn cells(feed: Feed) -> List<Text> {
+  claim result.size == 2 + feed.gains.size
+    and result[0] == feed.name
+    and result[1] == "{feed.delay}"
+  claim every channel, gain in feed.gains { result[2 + channel] == gain_text(gain) }
+
+  first: List<Text> = [feed.name, "{feed.delay}"]
+  first + feed.gains.map(gain => gain_text(gain))
+}
+
+fn gain_text(gain: Gain) -> Text {
+  claim if gain == 0 { result == "0" }
+
+  gain.text().without_trailing_zeros()
+}
+
+fn write(rows: [List<Text>]) -> Text {
+  proved require every row in rows { not row.is_empty() }
+
+  claim csv.table_of(result, ',').size == rows.size
+  claim every at, row in rows {
+    csv.table_of(result, ',')[at].size == row.size
+      and every column, cell in row { csv.table_of(result, ',')[at][column] == cell }
   }
 
+  var writer = csv.Writer.for_programs(',', line_ending: :lf)
+  for done, row in rows {
+    invariant not writer.escapes_formulas() and writer.separator_byte() == ','
+    invariant csv.is_written_table(writer.pending_text(), rows[..done], ',', false)
+
+    spec before = writer.pending_text()
+    writer.write_row(row)
+    proof csv.written_table_grows(writer.pending_text(), before, rows, done, writer)
+  }
+
+  proof csv.written_table_reads_back(writer.pending_text(), rows, ',', false)
   writer.take_text()
 }

@@ -29,3 +29,13 @@ test "a near speaker is delayed and turned down, and a muted one keeps its place
 test "SN3D's higher channels are weaker, so their gains are higher" {
   expect written(:sn3d).lines()[2] == "far,0,0.5,0,0,0.433012702"
 }
+
+test "a gain is written as its exact value" (gain: Gain) {
+  expect Gain.read(gain_text(gain)) == gain
+}
+
+test gain_text {
+  10           => "10"
+  -0.000000001 => "-0.000000001"
+  1.05         => "1.05"
+}
