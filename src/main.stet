@@ -2,6 +2,7 @@
 //
 // The command line and the files. The other modules only compute.
 import cli
+import csv
 import io
 import system
 import ./decoder
@@ -57,6 +58,42 @@ fn read_layout(path: Path) -> List<layout.Speaker> {
 data Results { decoder_csv: Text, map_svg: Text, report: List<Text> }
 
 fn design(speakers: [layout.Speaker], options: Options) -> Results {
+  require speakers.any(speaker => not speaker.is_muted)
+
+  spec count = speakers.count(speaker => not speaker.is_muted)
+  spec used = harmonics.usable_order(options.order, count)
+  spec rows = csv.table_of(result.decoder_csv, ',')
+
+  // decoder.csv has a row for each speaker, and a column for each channel of the usable order.
+  claim rows.size == 1 + speakers.size
+  claim every row in rows { row.size == 2 + (used + 1) * (used + 1) }
+
+  // The report names that order, and says that it was lowered just if there are too few speakers.
+  claim if count >= (options.order + 1) * (options.order + 1) {
+    result.report[1] == "Order: {options.order}"
+  } else {
+    result.report[1].starts_with("Order: lowered from {options.order} to {used},")
+  }
+
+  // A muted speaker's row has nothing but zeros.
+  claim every at, speaker in speakers {
+    rows[1 + at][0] == speaker.name
+      and if speaker.is_muted {
+        every cell in rows[1 + at][1..] { cell == "0" }
+      }
+  }
+
+  // The rows are the feeds of these speakers, with the options that were given, and the mix is
+  // worked out from nothing but the directions of those that play.
+  claim any decoder.feeds(fed, mix, timing, normalization) returned feeds {
+    identical(fed, speakers)
+      and identical(mix, fit.best_mix(layout.playing(speakers), used, options.lowest))
+      and timing.sample_rate == options.sample_rate
+      and timing.speed_of_sound == options.speed_of_sound
+      and normalization == options.normalization
+      and decoder.reads_as(result.decoder_csv, feeds, (used + 1) * (used + 1))
+  }
+
   playing = layout.playing(speakers)
   order = harmonics.usable_order(options.order, playing.size)
   mix = fit.best_mix(playing, order, options.lowest)

@@ -87,13 +87,16 @@ test "delays follow the sample rate and the speed of sound" with scenarios {
 
 test "a muted speaker gets zeros, and the others get what they would without it" with scenarios {
   with_layout(room, () => {
-    expect run_command("room.csv -o out").exit_code == 0
+    with_muted = run_command("room.csv -o out")
+    expect with_muted.exit_code == 0
     var rows = decoder_rows()
     expect rows.remove(2) == ["broken", "0", "0", "0", "0", "0"]
 
     write_file("room.csv", room.replace("broken,180,0,9,yes\n", ""))
-    expect run_command("room.csv -o out").exit_code == 0
+    without = run_command("room.csv -o out")
+    expect without.exit_code == 0
     expect decoder_rows() == rows
+    expect without.stdout == with_muted.stdout.replace("1 muted", "0 muted")
   })
 }
 
