@@ -38,6 +38,11 @@ Options is cli.Cli {
   lowest as "--lowest DEGREES"
 }
 
+// Files are only changed in the ways that the claims on `run` cover.
+claim never uses files except [files.read, io.make_folders, io.lock, io.remove, io.save]
+claim never uses io.save except [run]
+claim never uses io.remove except [run]
+
 data Failure { exit_code: u8, message: Text }
 
 const invalid_layout: u8 = 1
@@ -115,9 +120,22 @@ fn design(speakers: [layout.Speaker], options: Options) -> Results {
   }
 }
 
+fn decoder_in(folder: Path) -> Path { "{folder}/decoder.csv" }
+
+fn map_in(folder: Path) -> Path { "{folder}/map.svg" }
+
 fn save(results: Results, folder: Path, layout_path: Path) {
-  decoder_path: Path = "{folder}/decoder.csv"
-  map_path: Path = "{folder}/map.svg"
+  claim if succeeds {
+    any io.save(path, saved, _) returned _ {
+      path == decoder_in(folder) and saved == results.decoder_csv
+    }
+  }
+
+  claim if succeeds {
+    any io.save(path, saved, _) returned _ { path == map_in(folder) and saved == results.map_svg }
+  }
+
+  (decoder_path, map_path) = (decoder_in(folder), map_in(folder))
   io.make_folders(folder)
   if io.is_same_file(layout_path, decoder_path) or io.is_same_file(layout_path, map_path) {
     fail Failure { exit_code: cannot_start, message: "the results would overwrite the layout" }
@@ -131,12 +149,34 @@ fn save(results: Results, folder: Path, layout_path: Path) {
 }
 
 fn run(options: Options) {
+  // Nothing is replaced or removed unless the layout was accepted, and is some other file.
+  claim before io.save(path, _, _) { is_safe_to_change(path, options.layout.path()) }
+  claim before io.remove(path, _) { is_safe_to_change(path, options.layout.path()) }
+
+  // What's saved and printed is one design, of the layout that was named.
+  claim if succeeds {
+    any design(speakers, given) returned results {
+      identical(given, options)
+        and (any read_layout(path) returned read {
+          path == options.layout.path() and identical(read, speakers)
+        })
+        and (any save(saved, folder, _) returned _ {
+          saved == results and folder == options.out.path()
+        })
+        and Console.print.calls.map(call => call.args.t) == results.report
+    }
+  }
+
   results = design(read_layout(options.layout.path()), options)
   save(results, options.out.path(), options.layout.path()) catch io.Error(e) {
     fail Failure { exit_code: cannot_write, message: e.unquoted() }
   }
 
   for line in results.report { Console.print(line) }
+}
+
+spec fn is_safe_to_change(path: Path, layout_path: Path) -> Bool {
+  layout.parse returned _ and io.is_same_file(layout_path, path) returned false
 }
 
 fn main() -> u8 {
