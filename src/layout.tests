@@ -1,3 +1,5 @@
+import random
+
 test "positions can be angles and a distance" {
   expect parse("name,azimuth,elevation,distance\nleft,90,0,2.5\n")
     == [Speaker { name: "left", direction: vec3(0.0, 1.0, 0.0), distance: 2.5, is_muted: false }]
@@ -28,6 +30,51 @@ test "each way to mute a speaker" {
   expect speakers.map(speaker => speaker.is_muted) == [is_muted, false]
 }
 
+// A row of a layout, with its position in quarters of a metre.
+data Entry { x: i8, y: i8, z: i8, is_muted: Bool }
+
+fn quarters(count: i8) -> F64 { F64(count) / 4.0 }
+
+test "any layout reads as it was written, with any separator and order of columns" (
+  entries: List<Entry>,
+  seed: u32,
+) {
+  var rng = random.new(seed), columns: List<Int> = [0, 1, 2, 3, 4, 5]
+  rng.shuffle(edit columns)
+  (separator, decimal_mark) = each((",", "."), (";", ","), (";", "."), ("\t", ","))
+
+  var rows: List<List<Text>> = [["name", "x", "y", "z", "muted", "note"]]
+  for at, entry in entries {
+    position =
+      [entry.x, entry.y, entry.z].map(count => "{quarters(count)}".replace(".", decimal_mark))
+    rows.push([
+      "\"a, b; {at}\"",
+      position[0],
+      position[1],
+      position[2],
+      if entry.is_muted { "yes" } else { "no" },
+      "1",
+    ])
+  }
+
+  text = rows.map(row => columns.map(column => row[column]).join(separator)).join("\n")
+  if entries.all(entry => entry.is_muted)
+      or entries.any(entry => (entry.x, entry.y, entry.z) == (0, 0, 0)) {
+    expect parse(text) fails Invalid { .. }
+    return
+  }
+
+  speakers = parse(text)
+  expect speakers.size == entries.size
+  for at, entry in entries {
+    speaker = speakers[at]
+    expect (speaker.name, speaker.is_muted) == ("a, b; {at}", entry.is_muted)
+    position = speaker.direction * (F64(speaker.distance.units) / 1e6)
+    expect (position - vec3(quarters(entry.x), quarters(entry.y), quarters(entry.z))).length()
+      < 1e-6
+  }
+}
+
 fn refusal(text: Str) -> Text {
   _ = parse(text) catch e { return e.message }
   "accepted"
@@ -35,28 +82,39 @@ fn refusal(text: Str) -> Text {
 
 const bad_header = "the header needs name,x,y,z or name,azimuth,elevation,distance"
 const bad_distance = "line 2: the speaker must be from 0.01 to 10000 metres from the listener"
+const bad_row = "line 2: a row has a different number of cells than the header"
 const polar = "name,azimuth,elevation,distance"
 
 test refusal {
-  ""                                  => bad_header
-  "x,y,z\n1,0,0"                      => bad_header
-  "name,x,y\na,1,0"                   => bad_header
-  "name,x,y,z,mute\na,1,0,0,yes"      => `the header has an unexpected column, "mute"`
-  "{polar},x,y,z"                     => `the header has an unexpected column, "azimuth"`
-  "name,x,y,z"                        => "there are no speakers"
-  "name,x,y,z,muted\na,1,0,0,yes"     => "every speaker is muted"
-  "name,x,y,z,muted\na,1,0,0,maybe"   => "line 2: muted must be yes or no"
-  "name,x,y,z\n,1,0,0"                => "line 2: the speaker has no name"
-  "name,x,y,z\na,1,0,0\n\na,0,1,0"    => "line 4: another speaker is named a"
-  "name,x,y,z\na,1,,0"                => "line 2: y must be a number"
-  "name,x,y,z\na,nan,0,0"             => "line 2: x must be a number"
-  "name,x,y,z\na,\"1,5\",0,0"         => "line 2: x must be a number"
-  "name,x,y,z\n\"a,1,0,0"             => "line 2: a quote isn't closed"
-  "name,x,y,z\na,0,0,0"               => bad_distance
-  "name,x,y,z\na,1e300,1e300,0"       => bad_distance
-  "{polar}\na,0,0,-2"                 => bad_distance
-  "{polar}\na,0,0,10000.001"          => bad_distance
-  "{polar}\na,361,0,2"                => "line 2: azimuth must be from -360 to 360"
-  "{polar}\na,0,-91,2"                => "line 2: elevation must be from -90 to 90"
-  "{polar}\na,360,90,0.01\nb,0,0,1e4" => "accepted"
+  ""                                         => bad_header
+  "x,y,z\n1,0,0"                             => bad_header
+  "name,x,y\na,1,0"                          => bad_header
+  "name,x,y,z,mute\na,1,0,0,yes"             => `the header has an unexpected column, "mute"`
+  "{polar},x,y,z"                            => `the header has an unexpected column, "azimuth"`
+  "name,x,y,z"                               => "there are no speakers"
+  "name,x,y,z,muted\na,1,0,0,yes"            => "every speaker is muted"
+  "name,x,y,z,muted\na,1,0,0,maybe"          => "line 2: muted must be yes or no"
+  "name,x,y,z\n,1,0,0"                       => "line 2: the speaker has no name"
+  "name,x,y,z\na,1,0,0\n\na,0,1,0"           => "line 4: another speaker is named a"
+  "name,x,y,z\na,1,,0"                       => "line 2: y must be a number"
+  "name,x,y,z\na,nan,0,0"                    => "line 2: x must be a number"
+  "name,x,y,z\na,\"1,5\",0,0"                => "line 2: x must be a number"
+  "name,x,y,z\n\"a,1,0,0"                    => "line 2: a quote isn't closed"
+  "name,x,y,z,muted,Muted\na,1,0,0,no,yes"   => "line 1: two columns have the same name"
+  "name,x,y,z,muted\na,1,0,0"                => bad_row
+  "name,x,y,z\na,1,5,0,0"                    => bad_row
+  "name;x;y;z\na;1.234,5;0;0"                => "line 2: x must be a number"
+  "name,x,y,z,muted\na,1,0,0,no\nb,1,,0,yes" => "line 3: y must be a number"
+  "name,x,y,z,muted\na,1,0,0,yes\n a ,0,1,0,no" => "line 3: another speaker is named a"
+  "name,x,y,z,muted\na,1,0,0,no\n,,,,yes"    => "line 3: the speaker has no name"
+  "{polar}\na,0,0,0.0099"                    => bad_distance
+  "{polar}\na,-361,0,2"                      => "line 2: azimuth must be from -360 to 360"
+  "{polar}\na,0,91,2"                        => "line 2: elevation must be from -90 to 90"
+  "name,x,y,z\na,0,0,0"                      => bad_distance
+  "name,x,y,z\na,1e300,1e300,0"              => bad_distance
+  "{polar}\na,0,0,-2"                        => bad_distance
+  "{polar}\na,0,0,10000.001"                 => bad_distance
+  "{polar}\na,361,0,2"                       => "line 2: azimuth must be from -360 to 360"
+  "{polar}\na,0,-91,2"                       => "line 2: elevation must be from -90 to 90"
+  "{polar}\na,360,90,0.01\nb,0,0,1e4"        => "accepted"
 }

@@ -32,6 +32,24 @@ expect_text stdout '4 playing, 1 muted'
 expect_text result/decoder.csv broken,0,0,0,0,0
 expect_text result/map.svg '</svg>'
 
+# The layout is safe under another name too.
+mkdir soft hard
+cp room.csv soft/room.csv
+ln -s room.csv soft/decoder.csv
+ln soft/room.csv hard/map.svg
+for folder in soft hard; do
+  expect_exit 2 "$PROGRAM" soft/room.csv --out $folder
+  expect_text stderr 'would overwrite the layout'
+  cmp soft/room.csv room.csv
+done
+
+# A link that leaves the results' folder isn't followed at all, by the limits in package.stet.
+mkdir outward
+ln -s ../soft/room.csv outward/decoder.csv
+expect_exit 3 "$PROGRAM" soft/room.csv --out outward
+expect_text stderr 'access is denied'
+cmp soft/room.csv room.csv
+
 expect_exit 2 "$PROGRAM" missing.csv --out result
 expect_text stderr 'no such file or folder'
 
