@@ -65,6 +65,18 @@ test "wherever the speakers hang, the loudness holds to a decibel" (seed: u32) {
   expect probes().all(source => mix.hear(source).loudness().abs() < 1.0)
 }
 
+test "wherever the speakers hang, sounds from there keep their direction and focus" (seed: u32) {
+  var rng = random.new(seed)
+  (count, lowest) = (4 + rng.below(14), -rng.below(91))
+  speakers = rigs.scattered(edit rng, count, lowest)
+  mix = best_mix(speakers, harmonics.usable_order(3, count), lowest)
+
+  // An order can't tell apart directions that are much closer than its ideal spread.
+  ideal = mixing.ideal_spread(mix.order)
+  expect mean_direction_error(mix, speakers) < ideal / 2.0
+  expect speakers.sum(source => mix.hear(source).spread()) / F64(count) < ideal + 10.0
+}
+
 test "a speaker with close neighbors still plays" {
   mix = best_mix(rigs.lopsided(), 2, -90)
   for speaker in 0..10 { expect mix.row(speaker).sum(gain => gain * gain) > 0.009 }

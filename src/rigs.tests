@@ -1,4 +1,5 @@
 // Sets of speakers that several tests use.
+import random
 import ./sphere { Direction }
 
 pub fn ring(count: Int, elevation: F64, turn: F64 = 0.0) -> List<Direction> {
@@ -27,4 +28,13 @@ pub fn lopsided() -> List<Direction> {
     (120.0, -50.0),
     (-20.0, -65.0),
   ].map(((azimuth, elevation)) => sphere.direction(azimuth, elevation))
+}
+
+// Speakers anywhere from the elevation `lowest` up, with no regard for each other.
+pub fn scattered(edit rng: random.Rng, count: Int, lowest: Int) -> List<Direction> {
+  floor = sphere.direction(0.0, F64(lowest)).z
+  List.filled_by(count, _ => {
+    up = (floor + rng.float() * (1.0 - floor)).asin().to_degrees()
+    sphere.direction(rng.float() * 360.0, up)
+  })
 }

@@ -1,3 +1,4 @@
+import random
 import ./rigs
 
 fn verdict_for(direction: F64, blur: F64, loudness: F64) -> Verdict {
@@ -39,6 +40,25 @@ test "a poor patch that's too small for the grid still has a share" {
   rise = (F64(10).pow(2.00001 / 20.0) - 1.0) / F64(3).sqrt()
   measured = Survey(Mix { order: 1, speakers: rigs.ring(1, 0.0), matrix: [1.0, 0.0, rise, 0.0] }, 0)
   expect 0.0 < measured.mean(errors => if errors.loudness > 2.0 { 1.0 } else { 0.0 }) < 1e-6
+}
+
+test "wherever the speakers hang, no sound is worse than the worst that's reported" (seed: u32) {
+  var rng = random.new(seed)
+  (count, lowest) = (1 + rng.below(10), -rng.below(91))
+  speakers = rigs.scattered(edit rng, count, -rng.below(91))
+  mix = fit.best_mix(speakers, harmonics.usable_order(3, count), lowest)
+  measured = Survey(mix, lowest)
+  sources =
+    rigs.ring(1, 90.0) + rigs.ring(360, F64(lowest)) + rigs.scattered(edit rng, 2000, lowest)
+  tried = sources.map(source => errors_at(mix, source))
+
+  // The allowances are the last places that the report prints.
+  (direction, spread) =
+    (measured.largest(errors => errors.direction), measured.largest(errors => errors.spread))
+  loudness = measured.largest(errors => errors.loudness.abs())
+  expect tried.all(errors => errors.direction < direction + 0.1)
+  expect tried.all(errors => errors.spread < spread + 0.1)
+  expect tried.all(errors => errors.loudness.abs() < loudness + 0.01)
 }
 
 test "an even layout is good everywhere" {
