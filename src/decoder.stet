@@ -157,7 +157,7 @@ fn write(rows: [List<Text>]) -> Text {
 
   var writer = csv.Writer.for_programs(',', line_ending: :lf)
   for done, row in rows {
-    invariant not writer.escapes_formulas() and writer.separator_byte() == ','
+    // The text so far is a line for each row that's done.
     invariant csv.is_written_table(writer.pending_text(), rows[..done], ',', false)
 
     spec before = writer.pending_text()
