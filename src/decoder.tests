@@ -39,3 +39,11 @@ test gain_text {
   -0.000000001 => "-0.000000001"
   1.05         => "1.05"
 }
+
+test "each channel of a high order gets its own SN3D weight" {
+  var expected = List<F64>()
+  for n in 0..=15 { expected.grow_by(2 * n + 1, F64(2 * n + 1).sqrt() / 8.0) }
+  gains = real_gains(List.filled(256, 0.5), 2, 8, :sn3d)
+  expect gains.size == 256
+  for at, gain in gains { expect (F64(gain.units) / 1e9).is_near(expected[at], 1e-9) }
+}

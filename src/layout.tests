@@ -5,6 +5,12 @@ test "positions can be angles and a distance" {
     == [Speaker { name: "left", direction: vec3(0.0, 1.0, 0.0), distance: 2.5, is_muted: false }]
 }
 
+test "angles needn't be whole degrees" {
+  speaker = parse("name,azimuth,elevation,distance\na,-22.5,35.26,2")[0]
+  expect sphere.azimuth(speaker.direction).is_near(-22.5, 1e-9)
+  expect sphere.elevation(speaker.direction).is_near(35.26, 1e-9)
+}
+
 test "positions can be coordinates, with the columns in any order" {
   expect parse("Z, Y, X, Name, Note\n4, 0, -3, truss, by the bar\n")
     == [Speaker { name: "truss", direction: vec3(-0.6, 0.0, 0.8), distance: 5, is_muted: false }]

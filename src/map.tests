@@ -21,7 +21,9 @@ test "a speaker's name can't break the picture" {
 test "a row of cells at the lowest elevation isn't speckled with gray" {
   lowest = each(-19, -35, -47)
   mix = fit.best_mix([sphere.direction(0.0, 90.0)], 0, lowest)
-  panel = pictures.panels(draw(mix, [], mix.speakers[0], lowest, []))[0]
+  svg = draw(mix, [], mix.speakers[0], lowest, [])
+  expect svg.contains("Directions below {lowest}° are ignored, and gray.")
+  panel = pictures.panels(svg)[0]
   for azimuth in -179..180 by 2 {
     expect panel.color_at(azimuth, lowest) == "#e8703f"
     expect panel.color_at(azimuth, lowest - 2) == "#e6e6e6"
@@ -42,4 +44,29 @@ test "each panel's title and legend say what its colors mean" {
     "Spread beyond the order&#39;s ideal: {angles}",
     "Loudness error: {legend_of(["0.25 dB", "0.5 dB", "1 dB", "2 dB", "4 dB"])}",
   ]
+}
+
+test "a sound that's too quiet is shown like one that's too loud" {
+  (decibels, color) =
+    each((-0.2, "#e3f1f7"), (-1.5, "#fbd36b"), (1.5, "#fbd36b"), (-5.0, "#a8243a"))
+  front = sphere.direction(0.0, 0.0)
+  mix = Mix { order: 0, speakers: [front], matrix: [F64(10).pow(decibels / 20.0)] }
+  expect pictures.panels(draw(mix, [], front, -90, []))[3].color_at(1, 1) == color
+}
+
+test "the axes are labeled as the map is drawn" {
+  svg = drawn("name,x,y,z\na,1,0,0")
+  (x, y, words) = each(
+    (181.4, 376.0, "back 180°"),
+    (250.7, 376.0, "left 90°"),
+    (320.0, 376.0, "front 0°"),
+    (389.3, 376.0, "right -90°"),
+    (458.6, 376.0, "back -180°"),
+    (81.7, 97.3, "60°"),
+    (42.7, 257.3, "-30°"),
+  )
+
+  labels = svg.lines().filter(line => line.ends_with(">{words}</text>"))
+  expect labels.size == 4
+  expect labels[0].starts_with("<text x='{x.to_fixed(1)}' y='{y.to_fixed(1)}'")
 }

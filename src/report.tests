@@ -7,3 +7,20 @@ test percent {
 }
 
 expect place(sphere.direction(250.0, -0.2)) == "azimuth -110°, elevation 0°"
+
+// What follows the spot's own line, up to the figures, for a room whose lowest speaker is at
+// `floor`.
+fn remarks(spot_elevation: F64, floor: F64, lowest: Lowest) -> Text {
+  speakers = [sphere.direction(0.0, 60.0), sphere.direction(90.0, floor)]
+  direction = sphere.direction(180.0, spot_elevation)
+  suggestion = Suggestion { direction, mix: fit.best_mix(speakers + [direction], 0, lowest) }
+  lines = suggestion_lines(suggestion, fit.best_mix(speakers, 0, lowest), lowest)
+  lines[1..lines.size - 4].join("\n")
+}
+
+test remarks {
+  -30.0, -20.0, -90 => "  That's below all the others. If nothing can go so low, set --lowest.\nWith it:"
+  -30.0, -40.0, -90 => "With it:"
+  -30.0, -20.0, -45 => "With it:"
+  10.0, 20.0, -90   => "With it:"
+}

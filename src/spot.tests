@@ -23,8 +23,9 @@ test "a lone speaker gets a partner opposite it" {
 }
 
 test "trying every point of a grid finds nothing better" {
-  speakers = rigs.lopsided()[..5]
-  lowest = each(-90, -10)
+  // In the last room, a search from the widest gap alone ends far from the best spot.
+  (count, lowest) = each((5, -90), (5, -10), (8, -30))
+  speakers = rigs.lopsided()[..count]
   sounds = TestSounds(1, lowest)
   suggested = sounds.score(suggest(speakers, 1, lowest).mix).cost
   for patch in sphere.grid(40) {

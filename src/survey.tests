@@ -61,6 +61,28 @@ test "wherever the speakers hang, no sound is worse than the worst that's report
   expect tried.all(errors => errors.loudness.abs() < loudness + 0.01)
 }
 
+test "wherever the speakers hang, there are at most three weak places, well apart" (seed: u32) {
+  var rng = random.new(seed)
+  (count, lowest) = (4 + rng.below(14), -rng.below(91))
+  mix = Mix.panned(rigs.scattered(edit rng, count, -90), harmonics.usable_order(3, count))
+  places = Survey(mix, lowest).weak_places()
+  expect places.size <= 3
+  for at, place in places {
+    expect sphere.elevation(place.source).round() >= F64(lowest)
+    expect places[..at].all(other => sphere.degrees_between(other.source, place.source) > 24.999)
+  }
+}
+
+// Order 9's last channel has 18 lobes around the horizon. Here each is far too loud, and more so
+// toward the front, so that the worst ones are neighbors.
+test "poor peaks that are 20° apart are named as one place" {
+  var matrix = List.filled(200, 0.0)
+  (matrix[0], matrix[3], matrix[199]) = (300.0, 100.0, 300.0)
+  places = Survey(Mix { order: 9, speakers: rigs.ring(2, 0.0), matrix }, 0).weak_places()
+  expect places.size == 1
+  expect sphere.degrees_between(places[0].source, sphere.direction(0.0, 0.0)) < 2.0
+}
+
 test "an even layout is good everywhere" {
   even = Survey(fit.best_mix(rigs.octahedron(), 1, -90), -90)
   expect even.share(:good) == 1.0
