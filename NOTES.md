@@ -23,6 +23,8 @@
 - At order 0, which is all that one to three speakers get, every speaker plays the same signal, and
   the suggested spot is simply the widest gap.
 - The suggested spot is a direction, in whole degrees. Any distance will do, as delay and gain make up for it.
+- The figures after the spot are for exactly that direction. Rounding it to x, y and z can move "at
+  worst" by many degrees, where a sound has almost no direction.
 - A spot is always suggested, even if it would gain nothing. The figures after it show what it's worth.
 - The optimizer avoids giving a speaker that plays much less than a tenth of an even share of the energy.
 - Sounds from below `--lowest` keep their loudness, but their direction and focus count for little.
@@ -34,4 +36,5 @@
 - A layout may be separated by semicolons or tabs, and its numbers may then have decimal commas.
 - `muted` also takes true, false, 1 and 0, in any case, and an empty cell means no.
 - Distances are rounded to micrometres and gains to nine places. Half a sample of delay rounds up.
+- If decoder.csv or map.svg is a link that leads out of the folder, the run is refused with exit code 3.
 - A run replaces the folder's earlier results. One that's interrupted may leave no map.

@@ -11,15 +11,14 @@ loudness. It also works out the delays, maps the errors, and finds the best spot
 Speakers: 17 playing, 1 muted
 Order: 3
 From elevation -20° up:
-  Direction: off by 1.8° on average, 10.3° at worst
-  Focus: spread over 34.5° on average, 54.5° at worst (order 3's ideal is 30.6°)
+  Direction: off by 1.8° on average, 10.6° at worst
+  Focus: spread over 34.4° on average, 54.7° at worst (order 3's ideal is 30.6°)
   Loudness: within 0.08 dB
   Coverage: 86% good, 10% fair, 5% poor
-  Weak at azimuth -121°, elevation -19°: off by 6.9°, spread over 54.5°
-  Weak at azimuth -136°, elevation 5°: off by 0.6°, spread over 54.1°
+  Weak at azimuth -120°, elevation -20°: off by 7.3°, spread over 54.7°
 Best spot for one more speaker: azimuth -132°, elevation -6°
 With it:
-  Direction: off by 1.4° on average, 9.7° at worst
+  Direction: off by 1.4° on average, 10.0° at worst
   Focus: spread over 32.0° on average, 42.1° at worst (order 3's ideal is 30.6°)
   Loudness: within 0.07 dB
   Coverage: 98% good, 2% fair, 0% poor
@@ -54,21 +53,43 @@ the results can't be saved. On four cores, 64 speakers at order 7 take about hal
 at order 15 about 20 seconds.
 
 ## What's proved, and what's tested
-**Proved,** for any speakers and any matrix:
+**Proved,** of the text of decoder.csv and of the report, for any speakers and options, in a run that
+finishes:
+- The file has a row for each speaker, in order and under its name. Every row has a column for each
+  channel of the highest order, up to the one requested, that has a playing speaker for each channel.
+- The report names that order, and says that it was lowered exactly when it was.
 - Delays are whole samples and never negative, and the farthest speaker that plays has none. Every
-  playing speaker's sound arrives within half a sample of the farthest one's.
-- A muted speaker's gains and delay are exactly zero.
-- The order that's chosen is the highest, up to the one requested, that has a speaker for each channel.
+  playing speaker's sound arrives within half a sample of the farthest one's, at the sample rate and
+  the speed of sound that were given.
+- A muted speaker's delay and every one of its gains are written as `0`. The matrix is worked out
+  without it.
+- A playing speaker's gains are made from its own row of the matrix, its own distance, the farthest
+  playing speaker's, and the normalization that was given.
+- A run that succeeds has saved both files, and printed the whole report, all from one design of the
+  layout that was named.
 
-Reading the layout, passing its speakers to those rules, writing decoder.csv and saying that the
-order was lowered are only tested.
+It's also proved that no run saves or removes a file until the layout has been accepted, and that file
+has been found not to be the layout.
+
+The proofs start at the speakers that were read, and say nothing of the matrix's numbers. They don't
+show that a run finishes, or cover another program that moves files during one.
 
 **Only tested:**
+- Reading the layout, and refusing its mistakes.
+- Taking a row out of the matrix, scaling it for distance and normalization, and writing the digits of
+  a gain that isn't zero.
+- The channels, against AmbiX's definition up to order 20.
 - Direction, focus and loudness. Even layouts reach the theoretical optimum, and the written matrix is
-  played through separate textbook formulas, which also check the report's figures and the map's
-  colors. The search finds a local optimum, which needn't be the best of all.
-- The best spot, against trying every point of a grid, and by adding the speaker and running again.
+  played through separate textbook formulas, up to order 4, and as N3D at order 3. In random rooms,
+  the loudness holds to 1 dB, and sounds from the speakers' own directions keep their direction and
+  focus on average. The search finds a local optimum, which needn't be the best of all.
+- The report's figures and weak places, and the map's colors, against those formulas up to order 3,
+  and the map's marks and labels. Averages and shares come from over 10,000 directions. "At worst"
+  comes from climbing the highest of them, so it could still miss a very narrow peak elsewhere.
+- The best spot, against trying every point of a grid in three rooms, and by adding the speaker and
+  running again. It's a local optimum too.
 - That a failing disk, a crash or a second run never leaves half a file, or a map beside another
   run's decoder.
 
-**Checked on each run:** the layout's values, and that the results don't overwrite the layout.
+**Checked on each run:** the options' ranges, the layout's values, and whether a result's path leads to
+the layout.
