@@ -71,11 +71,11 @@ finishes:
 It's also proved that no run saves or removes a file until the layout has been accepted, and that file
 has been found not to be the layout.
 
-The proofs start at the speakers that were read, and say nothing of the matrix's numbers. They don't
-show that a run finishes, or cover another program that moves files during one.
+The proofs start at the options and the speakers that were read, and say nothing of the matrix's
+numbers. They don't show that a run finishes, or cover another program that moves files during one.
 
 **Only tested:**
-- Reading the layout, and refusing its mistakes.
+- Reading the options and the layout, and refusing their mistakes.
 - Taking a row out of the matrix, scaling it for distance and normalization, and writing the digits of
   a gain that isn't zero.
 - The channels, against AmbiX's definition up to order 20.
