@@ -350,6 +350,37 @@ test "the promise holds at any distance, in any row, with --lowest and at a high
   })
 }
 
+// Speakers at ear height, each named after its azimuth.
+fn flat_room(azimuths: [Int]) -> Text {
+  rows = azimuths.map(azimuth => "s{azimuth},{azimuth},0,3,no")
+  "name,azimuth,elevation,distance,muted\n{rows.join("\n")}"
+}
+
+test "the promise holds in the first row, where a sound has almost no direction" with scenarios {
+  layout_text = flat_room([77, 65, 108, -87, 56, -28])
+  with_layout(layout_text, () => {
+    advice = run_command("room.csv -o out").stdout.cut_text("Best spot").1
+      else panic("there's a suggestion")
+    place = figures_in(advice.lines()[0])
+    write_file(
+      "room.csv",
+      layout_text.replace("muted\n", "muted\nnew,{place[0]},{place[1]},3,no\n"),
+    )
+    expect run_command("room.csv -o out").stdout.lines()[3..7] == advice.lines().last_items(4)
+  })
+}
+
+test "a layout that's listed backwards gets the same gains and the same report" with scenarios {
+  azimuths: List<Int> = [-116, -65, -171, -53, -124, 35]
+  with_layout(flat_room(azimuths), () => {
+    forwards = run_command("room.csv -o out")
+    rows = decoder_rows()
+    write_file("room.csv", flat_room(azimuths.reversed()))
+    expect run_command("room.csv -o out") == forwards
+    expect decoder_rows() == rows.reversed()
+  })
+}
+
 test "a flat room is told about --lowest, and about a higher order" with scenarios {
   with_layout("name,x,y,z\na,2,0,1\nb,-1,2,1\nc,-1,-2,1", () => {
     hint = "  That's below all the others. If nothing can go so low, set --lowest.\n"
