@@ -1,7 +1,10 @@
 // These tests run the real main on a simulated machine.
 import csv
+import random
 import server/scenarios { CommandResult, check_concurrent, read_file, run_command, write_file }
 import ./pictures
+import ./rigs
+import ./sphere
 import ./textbook
 
 const room = """
@@ -378,6 +381,26 @@ test "a layout that's listed backwards gets the same gains and the same report" 
     write_file("room.csv", flat_room(azimuths.reversed()))
     expect run_command("room.csv -o out") == forwards
     expect decoder_rows() == rows.reversed()
+  })
+}
+
+test "in any room, the order of the rows changes no gain and no figure" (seed: u32) with scenarios {
+  var rng = random.new(seed), rows = List<Text>()
+  for at, speaker in rigs.planned(edit rng) {
+    rows.push("s{at},{sphere.azimuth(speaker).round()},{sphere.elevation(speaker).round()},3")
+  }
+
+  heading = "name,azimuth,elevation,distance"
+  command = "room.csv -o out --lowest={-45 * rng.below(3)}"
+  with_layout("{heading}\n{rows.join("\n")}", () => {
+    listed = run_command(command)
+    expect listed.exit_code == 0
+    feeds = decoder_rows()
+
+    rng.shuffle(edit rows)
+    write_file("room.csv", "{heading}\n{rows.join("\n")}")
+    expect run_command(command) == listed
+    expect decoder_rows().sorted() == feeds.sorted()
   })
 }
 

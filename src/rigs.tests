@@ -38,3 +38,19 @@ pub fn scattered(edit rng: random.Rng, count: Int, lowest: Int) -> List<Directio
     sphere.direction(rng.float() * 360.0, up)
   })
 }
+
+// From 4 to 10 speakers, in whole degrees. Most of these rooms have a symmetry, which those that
+// are scattered never do: they're flat, or a ring, or the same on the left as on the right.
+pub fn planned(edit rng: random.Rng) -> List<Direction> {
+  count = 4 + rng.below(7)
+  speakers = match rng.below(4) {
+    0 => List.filled_by(count, _ => sphere.direction(F64(rng.below(360)), 0.0))
+    1 => ring(count, F64(10 * rng.below(5)))
+    2 => scattered(edit rng, count / 2, 0).flat_map(left => mirrored(left))
+    else => scattered(edit rng, count, -90)
+  }
+
+  speakers.map(speaker => sphere.in_whole_degrees(speaker))
+}
+
+fn mirrored(left: Direction) -> List<Direction> { [left, Direction { ..left, y: -left.y }] }
