@@ -121,11 +121,14 @@ pub fn best_mix(speakers: [Direction], order: Order, lowest: Lowest) -> Mix {
   }
 
   sounds = TestSounds(order, lowest)
-  start = Mix.panned(speakers, order)
+  positions = sphere.search_order(speakers)
+  start = Mix.panned(positions.map(at => speakers[at]), order)
   found = minimize.search(start.matrix, max_steps, matrix => {
     score = sounds.score(Mix { ..start, matrix })
     Slope { cost: score.cost, gradient: score.by_matrix }
   })
 
-  Mix { ..start, matrix: found.point }
+  // The rows go back into the order that the speakers were given in.
+  rows = List.filled_by(speakers.size, row => row).sorted_by(row => positions[row])
+  Mix { order, speakers, matrix: Mix { ..start, matrix: found.point }.reordered(rows).matrix }
 }

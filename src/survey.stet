@@ -49,7 +49,8 @@ pub data Reading { source: Direction, area: F64, errors: Errors }
 // where each error is worst.
 pub type Survey { mix: Mix, readings: List<Reading> }
 
-pub fn Survey.new(mix: Mix, lowest: Lowest) -> Survey {
+pub fn Survey.new(given: Mix, lowest: Lowest) -> Survey {
+  mix = given.reordered(sphere.search_order(given.speakers))
   patches = sphere.spiral(10_000 + 16 * harmonics.channel_count(mix.order), lowest)
   readings = parallel.map(patches, patch => Reading {
     source: patch.direction,
