@@ -77,6 +77,15 @@ test "wherever the speakers hang, sounds from there keep their direction and foc
   expect speakers.sum(source => mix.hear(source).spread()) / F64(count) < ideal + 10.0
 }
 
+test "an exact ring does as well as one that hangs a tenth of a degree off" {
+  exact = rigs.ring(8, 30.0)
+  askew = exact[1..] + [sphere.direction(0.1, 30.1)]
+  above = probes().filter(source => source.z > 0.0)
+  (even, uneven) = (best_mix(exact, 1, 0), best_mix(askew, 1, 0))
+  expect mean_direction_error(even, above) < mean_direction_error(uneven, above) + 0.5
+  expect above.all(source => even.hear(source).loudness().abs() < 0.1)
+}
+
 test "a speaker with close neighbors still plays" {
   mix = best_mix(rigs.lopsided(), 2, -90)
   for speaker in 0..10 { expect mix.row(speaker).sum(gain => gain * gain) > 0.009 }
