@@ -86,6 +86,28 @@ test "an exact ring does as well as one that hangs a tenth of a degree off" {
   expect above.all(source => even.hear(source).loudness().abs() < 0.1)
 }
 
+test "in any room, no much better matrix lies downhill from the one that's found" (seed: u32) {
+  var rng = random.new(seed)
+  (speakers, lowest) = (rigs.planned(edit rng), -45 * rng.below(3))
+  mix = best_mix(speakers, harmonics.usable_order(3, speakers.size), lowest)
+
+  // Each row is shaken a little. Speakers that share a direction act as one, and are shaken alike.
+  var shaken = List<F64>()
+  for at, speaker in speakers {
+    var noise = random.new(seed + (speakers.find(speaker) else panic("it's one of them")))
+    shaken.append(mix.row(at).map(gain => gain + 1e-4 * (noise.float() - 0.5)))
+  }
+
+  sounds = TestSounds(mix.order, lowest)
+  nearby = minimize.search(shaken, 100, matrix => {
+    score = sounds.score(Mix { ..mix, matrix })
+    Slope { cost: score.cost, gradient: score.by_matrix }
+  })
+
+  // A cost of 1 is poor. The allowance is for the last steps, which the search leaves out.
+  expect sounds.score(mix).cost < nearby.cost + 0.03
+}
+
 test "a speaker with close neighbors still plays" {
   mix = best_mix(rigs.lopsided(), 2, -90)
   for speaker in 0..10 { expect mix.row(speaker).sum(gain => gain * gain) > 0.009 }
