@@ -27,6 +27,7 @@
   worst" by many degrees, where a sound has almost no direction.
 - A spot is always suggested, even if it would gain nothing. The figures after it show what it's worth.
 - The order of a layout's rows changes no gain and no figure.
+- A symmetrical room needn't get a symmetrical matrix. Speakers in one direction get the same mix.
 - The optimizer avoids giving a speaker that plays much less than a tenth of an even share of the energy.
 - Sounds from below `--lowest` keep their loudness, but their direction and focus count for little.
 - The report names at most three weak places, at least 25° apart. Each is a poor direction in whole

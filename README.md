@@ -49,8 +49,8 @@ room's echoes. A direction is *good* if it's off by at most 10°, spread at most
 order's ideal, and within 1 dB of its loudness. It's *fair* up to twice those, and otherwise *poor*.
 
 The exit code is 1 for a mistake in the layout, 2 for a wrong option or an unreadable layout, and 3 if
-the results can't be saved. On four cores, 64 speakers at order 7 take about half a second, and 256
-at order 15 about 20 seconds.
+the results can't be saved. On four cores, 64 speakers at order 7 take a second or two, and 256
+at order 15 about a minute.
 
 ## What's proved, and what's tested
 **Proved,** of the text of decoder.csv and of the report, for any speakers and options, in a run that

@@ -1,6 +1,7 @@
 // Optimizes a mixing matrix, so that test sounds from all around are reproduced well.
 import math
 import parallel
+import vectors { vec3 }
 import ./harmonics { Order }
 import ./minimize { Slope }
 import ./mixing { Mix }
@@ -18,7 +19,10 @@ const weight_below_lowest = 0.03
 const least_share = 0.1
 
 // Later steps change the errors by much less than anyone could hear.
-const max_steps = 200
+const max_steps = 400
+
+// How far a search starts from plain panning, as a share of a typical gain.
+const nudge = 0.01
 
 // A fixed number, so that the sums of floats are the same on any number of cores.
 const parts = 8
@@ -110,6 +114,21 @@ simd fn add_scaled(edit total: [F64], factor: F64, xs: [F64]) {
   for at in 0..xs.size { total[at] += factor * xs[at] }
 }
 
+// Where a search starts. In a symmetrical room, panning and its gradient are symmetrical too, so a
+// search from there would stay on the ridge between better, lopsided matrices. So each gain is
+// moved a little, by a wave across the directions that lines up with no room's axes.
+pub fn first_guess(speakers: [Direction], order: Order) -> Mix {
+  var mix = Mix.panned(speakers, order)
+  width = harmonics.channel_count(order)
+  size = nudge / F64(mix.matrix.size).sqrt()
+  for at, edit gain in mix.matrix {
+    phase = 1.0 + speakers[at / width].dot(vec3(3.1, 4.7, 5.9))
+    gain += size * (phase * F64(1 + at % width)).sin()
+  }
+
+  mix
+}
+
 pub fn best_mix(speakers: [Direction], order: Order, lowest: Lowest) -> Mix {
   require not speakers.is_empty()
 
@@ -122,7 +141,7 @@ pub fn best_mix(speakers: [Direction], order: Order, lowest: Lowest) -> Mix {
 
   sounds = TestSounds(order, lowest)
   positions = sphere.search_order(speakers)
-  start = Mix.panned(positions.map(at => speakers[at]), order)
+  start = first_guess(positions.map(at => speakers[at]), order)
   found = minimize.search(start.matrix, max_steps, matrix => {
     score = sounds.score(Mix { ..start, matrix })
     Slope { cost: score.cost, gradient: score.by_matrix }

@@ -86,12 +86,11 @@ test "an exact ring does as well as one that hangs a tenth of a degree off" {
   expect above.all(source => even.hear(source).loudness().abs() < 0.1)
 }
 
-test "in any room, no much better matrix lies downhill from the one that's found" (seed: u32) {
-  var rng = random.new(seed)
-  (speakers, lowest) = (rigs.planned(edit rng), -45 * rng.below(3))
+// How much the cost falls if the best mix is shaken a little, and then searched from again.
+fn cost_left(speakers: [Direction], lowest: Lowest, seed: u32) -> F64 {
   mix = best_mix(speakers, harmonics.usable_order(3, speakers.size), lowest)
 
-  // Each row is shaken a little. Speakers that share a direction act as one, and are shaken alike.
+  // Speakers that share a direction act as one, so they're shaken alike.
   var shaken = List<F64>()
   for at, speaker in speakers {
     var noise = random.new(seed + (speakers.find(speaker) else panic("it's one of them")))
@@ -104,8 +103,22 @@ test "in any room, no much better matrix lies downhill from the one that's found
     Slope { cost: score.cost, gradient: score.by_matrix }
   })
 
-  // A cost of 1 is poor. The allowance is for the last steps, which the search leaves out.
-  expect sounds.score(mix).cost < nearby.cost + 0.03
+  sounds.score(mix).cost - nearby.cost
+}
+
+// A cost of 1 is poor. This allows for the last steps, which the search leaves out.
+const negligible_cost = 0.03
+
+test "in any room, no much better matrix lies downhill from the one that's found" (seed: u32) {
+  var rng = random.new(seed)
+  expect cost_left(rigs.planned(edit rng), -45 * rng.below(3), seed) < negligible_cost
+}
+
+test "the search goes on for long enough to leave a gentle ridge" {
+  speakers = [(168.0, 64.0), (134.0, 34.0), (157.0, 3.0), (150.0, 46.0)].flat_map(
+    ((azimuth, elevation)) => rigs.mirrored(sphere.direction(azimuth, elevation))
+  )
+  expect cost_left(speakers, 0, 0) < negligible_cost
 }
 
 test "a speaker with close neighbors still plays" {

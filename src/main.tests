@@ -263,7 +263,8 @@ const square = """
 test "speakers on the horizon aren't reported to do better than they can" with scenarios {
   with_layout(square, () => {
     printed = run_command("room.csv -o out --lowest 0").stdout
-    expect printed.lines()[3] == "  Direction: off by 32.7° on average, 90.0° at worst"
+    aim = figures_in(printed.lines()[3])
+    expect aim[0] >= 32.7 and aim[1] >= 90.0
   })
 }
 

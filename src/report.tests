@@ -1,3 +1,5 @@
+import ./rigs
+
 test percent {
   0.0   => "0%"
   0.002 => "under 1%"
@@ -7,6 +9,13 @@ test percent {
 }
 
 expect place(sphere.direction(250.0, -0.2)) == "azimuth -110°, elevation 0°"
+
+// Each sound keeps its azimuth here, so it's off by its elevation. That averages 90° less a radian.
+test "a square's panning is reported exactly" {
+  mix = Mix.panned(rigs.ring(4, 0.0, 45.0), 1)
+  expect quality_lines(mix, Survey(mix, 0), 0)[1]
+    == "  Direction: off by 32.7° on average, 90.0° at worst"
+}
 
 // What follows the spot's own line, up to the figures, for a room whose lowest speaker is at
 // `floor`.

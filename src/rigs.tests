@@ -53,4 +53,4 @@ pub fn planned(edit rng: random.Rng) -> List<Direction> {
   speakers.map(speaker => sphere.in_whole_degrees(speaker))
 }
 
-fn mirrored(left: Direction) -> List<Direction> { [left, Direction { ..left, y: -left.y }] }
+pub fn mirrored(left: Direction) -> List<Direction> { [left, Direction { ..left, y: -left.y }] }

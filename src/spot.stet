@@ -54,7 +54,7 @@ data Trial { direction: Direction, cost: F64 }
 fn best_of(gaps: [Direction], speakers: [Direction], order: Order, lowest: Lowest) -> Direction {
   sounds = TestSounds(order, lowest)
   others = sphere.search_order(speakers).map(at => speakers[at])
-  trials = parallel.map(gaps, gap => settle(Mix.panned(others + [gap], order), sounds, lowest))
+  trials = parallel.map(gaps, gap => settle(fit.first_guess(others + [gap], order), sounds, lowest))
   (trials.min_by(trial => trial.cost) else panic("gaps were tried")).direction
 }
 

@@ -90,6 +90,6 @@ test "an even layout is good everywhere" {
 }
 
 test "a flat ring is weak straight up and straight down" {
-  places = Survey(fit.best_mix(rigs.ring(6, 0.0), 1, -90), -90).weak_places()
+  places = Survey(Mix.panned(rigs.ring(6, 0.0), 1), -90).weak_places()
   expect places.map(place => place.source.z.round_to(2)).sorted() == [-1.0, 1.0]
 }

@@ -138,9 +138,12 @@ pub fn worst(speakers: [Source], sounds: [Sound], lowest: Int, measure: fn(Error
   var found = sounds.max_by(sound => measure(sound.errors)) else panic("there are sounds")
   for step in [0.5, 0.1, 0.02, 0.004] {
     middle = (found.azimuth, found.elevation)
+
+    // Near a pole it takes more degrees of azimuth to go as far, up to the whole way around.
+    turn = min(step / middle.1.to_radians().cos(), 12.0)
     for across in -15..=15 {
       for up in -15..=15 {
-        azimuth = middle.0 + step * F64(across)
+        azimuth = middle.0 + turn * F64(across)
         elevation = (middle.1 + step * F64(up)).clamp(F64(lowest), 90.0)
         errors = listen(speakers, azimuth, elevation)
         if measure(errors) > measure(found.errors) {
