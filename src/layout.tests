@@ -86,6 +86,21 @@ fn refusal(text: Str) -> Text {
   "accepted"
 }
 
+test "a name that only looks filled in, or only looks different, is refused" {
+  (name, reason) = each(
+    ("\u{a0}", "the speaker has no name"),
+    ("Bühne\u{a0}", "another speaker is named Bühne"),
+    ("Bu\u{308}hne", "another speaker is named Bu\u{308}hne"),
+  )
+
+  expect refusal("name,x,y,z\nBühne,1,0,0\n{name},0,1,0") == "line 3: {reason}"
+}
+
+test "names may differ in just their case or an accent, and are kept as they're written" {
+  speakers = parse("name,x,y,z\nBu\u{308}hne,1,0,0\nbühne,0,1,0\nBuhne,0,0,1")
+  expect speakers.map(speaker => speaker.name) == ["Bu\u{308}hne", "bühne", "Buhne"]
+}
+
 const bad_header = "the header needs name,x,y,z or name,azimuth,elevation,distance"
 const bad_distance = "line 2: the speaker must be from 0.01 to 10000 metres from the listener"
 const bad_row = "line 2: a row has a different number of cells than the header"
