@@ -35,6 +35,7 @@
 - "At worst" counts any direction from `--lowest` up, however small the patch around it.
 - A layout is refused if it has an unknown column, a blank or repeated name, no speaker that plays,
   or a speaker that's nearer than 1 cm or farther than 10 km. A muted speaker needs a valid position too.
+- Spaces of any kind around a cell are dropped. Names that differ in case are different names.
 - A layout may be separated by semicolons or tabs, and its numbers may then have decimal commas.
 - `muted` also takes true, false, 1 and 0, in any case, and an empty cell means no.
 - Distances are rounded to micrometres and gains to nine places. Half a sample of delay rounds up.

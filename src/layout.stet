@@ -1,5 +1,6 @@
 // Reads a layout: a CSV file with a row for each loudspeaker.
 import csv
+import unicode
 import vectors { vec3 }
 import ./sphere { Direction }
 
@@ -81,8 +82,10 @@ fn read_rows(text: Str) -> List<Speaker> {
     if reader.row.all(cell => cell.is_blank()) { continue }
     row = Row { reader, allows_decimal_comma: separator != ',' }
     speaker = row.speaker(coordinates)
-    if names.has(speaker.name) { fail row.invalid("another speaker is named {speaker.name}") }
-    names.add(speaker.name)
+    if not names.add(unicode.nfc(speaker.name)) {
+      fail row.invalid("another speaker is named {speaker.name}")
+    }
+
     speakers.push(speaker)
   }
 
@@ -159,7 +162,7 @@ fn Row.number(self, column: Str) -> F64 {
 }
 
 // An optional column that the file lacks reads as empty.
-fn Row.cell(self, column: Str) -> Text { (@reader.get(column) else "").trim() }
+fn Row.cell(self, column: Str) -> Text { unicode.trim(@reader.get(column) else "") }
 
 fn Row.invalid(self, reason: Str) -> Invalid {
   Invalid { message: "line {@reader.line}: {reason}" }
