@@ -50,6 +50,12 @@ expect_exit 3 "$PROGRAM" soft/room.csv --out outward
 expect_text stderr 'access is denied'
 cmp soft/room.csv room.csv
 
+# One file can't hold both results.
+mkdir joined
+ln -s map.svg joined/decoder.csv
+expect_exit 3 "$PROGRAM" room.csv --out joined
+expect_text stderr 'decoder.csv is a link to map.svg'
+
 expect_exit 2 "$PROGRAM" missing.csv --out result
 expect_text stderr 'no such file or folder'
 
