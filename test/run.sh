@@ -50,6 +50,33 @@ expect_exit 3 "$PROGRAM" soft/room.csv --out outward
 expect_text stderr 'access is denied'
 cmp soft/room.csv room.csv
 
+# Whatever the results' names were before, a run either fails or leaves each result under its own.
+plant() {
+  case $2 in
+    nothing) ;;
+    file) echo old > "$1" ;;
+    folder) mkdir "$1" ;;
+    hard-link) ln planted/other "$1" ;;
+    *) ln -s "$2" "$1" ;;
+  esac
+}
+
+kinds='nothing file folder hard-link other missing decoder.csv map.svg'
+for decoder in $kinds; do
+  for map in $kinds; do
+    rm -rf planted
+    mkdir planted
+    echo old > planted/other
+    plant planted/decoder.csv $decoder
+    plant planted/map.svg $map
+    code=0
+    "$PROGRAM" room.csv --out planted > stdout 2> stderr || code=$?
+    if [ $code = 3 ]; then continue; fi
+    [ $code = 0 ] && cmp -s planted/decoder.csv result/decoder.csv && cmp -s planted/map.svg result/map.svg ||
+      { echo "decoder.csv: $decoder, map.svg: $map: exit code $code, and wrong results"; exit 1; }
+  done
+done
+
 # One file can't hold both results.
 mkdir joined
 ln -s map.svg joined/decoder.csv
