@@ -40,4 +40,5 @@
 - `muted` also takes true, false, 1 and 0, in any case, and an empty cell means no.
 - Distances are rounded to micrometres and gains to nine places. Half a sample of delay rounds up.
 - If decoder.csv or map.svg is a link that leads out of the folder, the run is refused with exit code 3.
+  It also fails with 3, and writes no map, if decoder.csv is a link to map.svg.
 - A run replaces the folder's earlier results. One that's interrupted may leave no map.

@@ -145,6 +145,12 @@ fn save(results: Results, folder: Path, layout_path: Path) {
   _lock = io.lock("{folder}/")
   io.remove(map_path)
   io.save(decoder_path, results.decoder_csv)
+
+  // A link to a missing file only shows where it leads once it's been saved through.
+  if io.is_same_file(decoder_path, map_path) {
+    fail Failure { exit_code: cannot_write, message: "decoder.csv is a link to map.svg" }
+  }
+
   io.save(map_path, results.map_svg)
 }
 
