@@ -13,6 +13,12 @@ pub fn speakers_line(speakers: [Speaker]) -> Text {
 }
 
 pub fn order_line(requested: Order, used: Order) -> Text {
+  claim if used == requested {
+    result == "Order: {requested}"
+  } else {
+    result.starts_with("Order: lowered from {requested} to {used},")
+  }
+
   if used == requested { return "Order: {used}" }
   next = "Order {used + 1} needs {harmonics.channel_count(used + 1)}."
   "Order: lowered from {requested} to {used}, as there are too few speakers. {next}"
