@@ -34,6 +34,12 @@ test "trying every point of a grid finds nothing better" {
   }
 }
 
+test "the search ends at the very same spot, however the speakers are listed" {
+  speakers = rigs.lopsided()
+  gaps = widest_gaps(speakers, -90)[..2]
+  expect best_of(gaps, speakers, 1, -90) == best_of(gaps, speakers.reversed(), 1, -90)
+}
+
 test "a position's derivatives agree with small moves" {
   (sounds, mix) = (TestSounds(1, -30), Mix.panned(rigs.lopsided(), 1))
   here = Position.near(mix.speakers[3], -30)
