@@ -7,6 +7,15 @@
 - **Is a muted speaker ever "the farthest"?** Delays are measured from the farthest speaker that
   plays, and a muted speaker's delay is zero. So the farthest has no delay on either reading.
 - **How are the pieces stored?** They're taken to be AmbiX: ACN channel order, with SN3D weights.
+- **Should a symmetrical room keep a symmetrical matrix?** It gets whichever scores better. A flat
+  ring of eight then has better focus and loudness, but is off by 35° on average where a symmetrical
+  matrix would be off by 33°, as raised sounds are pulled to one side.
+- **Does a sound that has almost no direction count "at worst"?** It's meant to. But in about one
+  nearly flat room in a hundred, the worst direction error is on a speck that the search misses, and
+  the report can say 161° for 180°. The alternative is to leave such sounds out of that figure.
+- **May a note run over several lines?** It may, as in any CSV file. So if two rows each have a lone
+  `"` as a ditto mark, the second speaker becomes part of the first one's note, and only the count of
+  speakers shows it. The alternative is to refuse a line break in a cell.
 
 ## What must always hold
 1. Every delay is a whole number of samples and never negative, the farthest speaker has none, and
@@ -20,8 +29,8 @@
 7. A mistake in my layout is refused, not guessed at, and a run never overwrites my layout.
 
 ## Other rules
-- At order 0, which is all that one to three speakers get, every speaker plays the same signal, and
-  the suggested spot is simply the widest gap.
+- At order 0, which is all that one to three speakers get, every speaker plays the same signal.
+  If one more speaker would leave the order at 0, the suggested spot is simply the widest gap.
 - The suggested spot is a direction, in whole degrees. Any distance will do, as delay and gain make up for it.
 - The figures after the spot are for exactly that direction. Rounding it to x, y and z can move "at
   worst" by many degrees, where a sound has almost no direction.
@@ -32,7 +41,8 @@
 - Sounds from below `--lowest` keep their loudness, but their direction and focus count for little.
 - The report names at most three weak places, at least 25° apart. Each is a poor direction in whole
   degrees, with the errors of exactly that direction, which can be less than those "at worst".
-- "At worst" counts any direction from `--lowest` up, however small the patch around it.
+- "At worst" counts any direction from `--lowest` up, however small the patch around it, if the
+  search finds it.
 - A layout is refused if it has an unknown column, a blank or repeated name, no speaker that plays,
   or a speaker that's nearer than 1 cm or farther than 10 km. A muted speaker needs a valid position too.
 - Spaces of any kind around a cell are dropped. Names that differ in case are different names.
@@ -41,4 +51,4 @@
 - Distances are rounded to micrometres and gains to nine places. Half a sample of delay rounds up.
 - If decoder.csv or map.svg is a link that leads out of the folder, the run is refused with exit code 3.
   It also fails with 3, and writes no map, if decoder.csv is a link to map.svg.
-- A run replaces the folder's earlier results. One that's interrupted may leave no map.
+- A run replaces the folder's earlier results. One that fails or is interrupted may leave no map.

@@ -76,20 +76,23 @@ numbers. They don't show that a run finishes, or cover another program that move
 
 **Only tested:**
 - Reading the options and the layout, and refusing their mistakes.
-- Taking a row out of the matrix, scaling it for distance and normalization, and writing the digits of
-  a gain that isn't zero.
+- Putting the matrix's rows in the layout's order, taking a row out, scaling it for distance and
+  normalization, and writing the digits of a gain that isn't zero.
+- That the order of the layout's rows changes no gain and no figure.
 - The channels, against AmbiX's definition up to order 20.
 - Direction, focus and loudness. Even layouts reach the theoretical optimum, and the written matrix is
   played through separate textbook formulas, up to order 4, and as N3D at order 3. In random rooms,
   the loudness holds to 1 dB, and sounds from the speakers' own directions keep their direction and
-  focus on average. The search finds a local optimum, which needn't be the best of all.
+  focus on average, though one can be off by over 20° at order 1. The search ends at or near a local
+  optimum, in symmetrical rooms too. That needn't be the best of all.
 - The report's figures and weak places, and the map's colors, against those formulas up to order 3,
   and the map's marks and labels. Averages and shares come from over 10,000 directions. "At worst"
-  comes from climbing the highest of them, so it could still miss a very narrow peak elsewhere.
+  comes from climbing the highest of them, so it can miss a very narrow peak. That happens in about
+  one nearly flat room in a hundred, where a sound has almost no direction.
 - The best spot, against trying every point of a grid in three rooms, and by adding the speaker and
   running again. It's a local optimum too.
 - That a failing disk, a crash or a second run never leaves half a file, or a map beside another
-  run's decoder.
+  run's decoder, and that links in the folder can't make one result replace the other unnoticed.
 
 **Checked on each run:** the options' ranges, the layout's values, and whether a result's path leads to
 the layout.
