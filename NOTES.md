@@ -1,15 +1,6 @@
 # Notes
 
 ## Open questions
-- **When are there too few speakers?** Order N is taken to need (N + 1)² unmuted speakers, one for
-  each channel, wherever they hang. So a flat ring of eight gets order 1, although a decoder for
-  the horizon alone could give it order 3.
-- **Is a muted speaker ever "the farthest"?** Delays are measured from the farthest speaker that
-  plays, and a muted speaker's delay is zero. So the farthest has no delay on either reading.
-- **How are the pieces stored?** They're taken to be AmbiX: ACN channel order, with SN3D weights.
-- **Should a symmetrical room keep a symmetrical matrix?** It gets whichever scores better. A flat
-  ring of eight then has better focus and loudness, but is off by 35° on average where a symmetrical
-  matrix would be off by 33°, as raised sounds are pulled to one side.
 - **Does a sound that has almost no direction count "at worst"?** It's meant to. But in about one
   nearly flat room in a hundred, the worst direction error is on a speck that the search misses, and
   the report can say 161° for 180°. The alternative is to leave such sounds out of that figure.
@@ -29,6 +20,9 @@
 7. A mistake in my layout is refused, not guessed at, and a run never overwrites my layout.
 
 ## Other rules
+- Order N needs (N + 1)² playing speakers, wherever they hang. So a flat ring of eight gets order 1.
+- Delays are measured from the farthest speaker that plays. A muted speaker's delay is zero.
+- Pieces are AmbiX: ACN channel order, with SN3D weights unless `--normalization` says otherwise.
 - At order 0, which is all that one to three speakers get, every speaker plays the same signal.
   If one more speaker would leave the order at 0, the suggested spot is simply the widest gap.
 - The suggested spot is a direction, in whole degrees. Any distance will do, as delay and gain make up for it.
@@ -36,7 +30,8 @@
   worst" by many degrees, where a sound has almost no direction.
 - A spot is always suggested, even if it would gain nothing. The figures after it show what it's worth.
 - The order of a layout's rows changes no gain and no figure.
-- A symmetrical room needn't get a symmetrical matrix. Speakers in one direction get the same mix.
+- A symmetrical room gets whichever matrix scores better, symmetrical or not. Speakers in one
+  direction get the same mix.
 - The optimizer avoids giving a speaker that plays much less than a tenth of an even share of the energy.
 - Sounds from below `--lowest` keep their loudness, but their direction and focus count for little.
 - The report names at most three weak places, at least 25° apart. Each is a poor direction in whole
