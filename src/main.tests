@@ -44,6 +44,29 @@ test "a mistake in the layout is refused, with its line" with scenarios {
   })
 }
 
+test "a line break in a cell is refused, and the earlier results are left alone" with scenarios {
+  layout_text = each(
+    """
+      name,azimuth,elevation,distance,note
+      FL,45,0,3,on the truss
+      FR,-45,0,3,"
+      BL,135,0,3,"
+      BR,-135,0,3,floor
+      """,
+    "name;x;y;z\r\nL;2;1;0\r\n\"R\r\n\";2;-1;0\r\n",
+  )
+
+  with_layout(layout_text, () => {
+    write_file("out/decoder.csv", "old decoder")
+    write_file("out/map.svg", "old map")
+    reason = "a quote isn't closed on this line, and a cell can't hold a line break"
+    expect run_command("room.csv --out out")
+      == CommandResult { exit_code: 1, stderr: "gains: room.csv: line 3: {reason}\n" }
+    expect read_file("out/decoder.csv") == "old decoder"
+    expect read_file("out/map.svg") == "old map"
+  })
+}
+
 test "a missing layout is reported" with scenarios {
   with_layout(room, () => {
     expect run_command("hall.csv -o out")
