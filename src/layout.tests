@@ -86,6 +86,44 @@ fn refusal(text: Str) -> Text {
   "accepted"
 }
 
+// What people type in a note. Several of these together needn't be valid CSV.
+table Scrap | text: Str {
+  nothing   | ""
+  word      | "truss"
+  ditto     | `"`
+  quoted    | `"a, b"`
+  comma     | ","
+  space     | " "
+}
+
+test "whatever the notes hold, every row is a speaker or the layout is refused" (
+  notes: List<(Scrap, Scrap)>,
+) {
+  var text = "name,x,y,z,note"
+  ending = each("\n", "\r\n", "\r")
+  for at, (first, second) in notes { text.add("{ending}s{at},1,0,0,{first.text}{second.text}") }
+  speakers = parse(text) catch _ { return }
+  expect speakers.map(speaker => speaker.name) == List.filled_by(notes.size, at => "s{at}")
+}
+
+test "a line break anywhere in any cell is refused, with the line on which its row begins" {
+  (separator, ending) = each((",", "\n"), (";", "\r\n"), ("\t", "\n"))
+  var rows: List<List<Text>> = [
+    ["name", "x", "y", "z", "note"],
+    ["left", "1", "1", "0", "truss"],
+    [],
+    ["", "", "", "", ""],
+    ["right", "1", "-1", "0", ""],
+  ]
+
+  (row, column, line_break) = (each(0, 1, 3, 4), each(0, 2, 4), each("\n", "\r", "\r\n"))
+  cell = rows[row][column]
+  at = each(0, cell.size / 2, cell.size)
+  rows[row][column] = "\"{cell[..at]}{line_break}{cell[at..]}\""
+  reason = refusal(rows.map(cells => cells.join(separator)).join(ending))
+  expect reason.starts_with("line {row + 1}: ") and reason.contains("line break")
+}
+
 test "a name that only looks filled in, or only looks different, is refused" {
   (name, reason) = each(
     ("\u{a0}", "the speaker has no name"),
