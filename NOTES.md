@@ -4,9 +4,6 @@
 - **Does a sound that has almost no direction count "at worst"?** It's meant to. But in about one
   nearly flat room in a hundred, the worst direction error is on a speck that the search misses, and
   the report can say 161° for 180°. The alternative is to leave such sounds out of that figure.
-- **May a note run over several lines?** It may, as in any CSV file. So if two rows each have a lone
-  `"` as a ditto mark, the second speaker becomes part of the first one's note, and only the count of
-  speakers shows it. The alternative is to refuse a line break in a cell.
 
 ## What must always hold
 1. Every delay is a whole number of samples and never negative, the farthest speaker has none, and
@@ -18,6 +15,7 @@
 5. The map and the report tell the truth about the matrix that was written.
 6. If I hang a speaker at the suggested spot and run the command again, I get what was promised.
 7. A mistake in my layout is refused, not guessed at, and a run never overwrites my layout.
+8. Every speaker row in my layout has its row in the decoder, or the layout is refused.
 
 ## Other rules
 - Order N needs (N + 1)² playing speakers, wherever they hang. So a flat ring of eight gets order 1.
@@ -40,6 +38,8 @@
   search finds it.
 - A layout is refused if it has an unknown column, a blank or repeated name, no speaker that plays,
   or a speaker that's nearer than 1 cm or farther than 10 km. A muted speaker needs a valid position too.
+- A line break (LF or CR) in any cell, even in the header or an empty row, is reported before any
+  other mistake, with the line on which its row begins.
 - Spaces of any kind around a cell are dropped. Names that differ in case are different names.
 - A layout may be separated by semicolons or tabs, and its numbers may then have decimal commas.
 - `muted` also takes true, false, 1 and 0, in any case, and an empty cell means no.

@@ -29,6 +29,9 @@ A UTF-8 CSV file with the columns `name,x,y,z` or `name,azimuth,elevation,distan
 `muted` (yes or no) and `note`. Positions are in metres and degrees from the listener's head: x is to
 the front, y and azimuth 90 are to the left, and z and elevation 90 are up.
 
+A quoted cell may hold separators and doubled quotes, but no cell may hold a line break. So a lone `"`
+as a ditto mark is refused.
+
 | Option | Default | Meaning |
 |-|-|-|
 | `--out FOLDER` | | Where to write the results |

@@ -72,6 +72,7 @@ pub fn parse(text: Str) -> List<Speaker> {
 
 fn read_rows(text: Str) -> List<Speaker> {
   separator = csv.guess_separator(text)
+  refuse_line_breaks(text, separator)
   var reader = csv.named_reader(text, separator)
   reader.rename_columns(name => name.trim().lower_ascii())
   coordinates = coordinates_of(reader.names)
@@ -90,6 +91,28 @@ fn read_rows(text: Str) -> List<Speaker> {
   }
 
   speakers
+}
+
+// CSV lets a quoted cell run on, so two ditto marks would make one note of the rows between them.
+// Each line is read by itself here, since a row that runs on may have any other mistake as well.
+fn refuse_line_breaks(text: Str, separator: csv.Separator) {
+  lines = text.lines()
+  for at, line in lines {
+    cause = if line.has('\r') {
+      "a CR isn't followed by an LF"
+    } else if at < lines.size - 1 and leaves_quote_open(line, separator) {
+      "a quote isn't closed on this line"
+    } else {
+      continue
+    }
+
+    fail Invalid { message: "line {at + 1}: {cause}, and a cell can't hold a line break" }
+  }
+}
+
+fn leaves_quote_open(line: Str, separator: csv.Separator) -> Bool {
+  _ = csv.rows(line, separator) catch e { return e.kind is :unclosed_quote }
+  false
 }
 
 // An unknown column is refused, or a heading such as "mute" would leave a muted speaker playing.

@@ -142,6 +142,8 @@ test "names may differ in just their case or an accent, and are kept as they're 
 const bad_header = "the header needs name,x,y,z or name,azimuth,elevation,distance"
 const bad_distance = "line 2: the speaker must be from 0.01 to 10000 metres from the listener"
 const bad_row = "line 2: a row has a different number of cells than the header"
+const open_quote = "line 2: a quote isn't closed on this line, and a cell can't hold a line break"
+const lone_cr = "line 2: a CR isn't followed by an LF, and a cell can't hold a line break"
 const polar = "name,azimuth,elevation,distance"
 
 test refusal {
@@ -159,6 +161,10 @@ test refusal {
   "name,x,y,z\na,nan,0,0"                    => "line 2: x must be a number"
   "name,x,y,z\na,\"1,5\",0,0"                => "line 2: x must be a number"
   "name,x,y,z\n\"a,1,0,0"                    => "line 2: a quote isn't closed"
+  "name,x,y,z,note\na,1,0,0,\"\n\"b\",0,1,0," => open_quote
+  "name,x,y,z,note\na,1,0,\"\nb,0,1,0,\""    => open_quote
+  "name,x,y,z,note\na,1,0,0,by\rthe bar"     => lone_cr
+  "name,x,y,z,note\r\na,1,0,0,\"\"\",\"\r\n" => "accepted"
   "name,x,y,z,muted,Muted\na,1,0,0,no,yes"   => "line 1: two columns have the same name"
   "name,x,y,z,muted\na,1,0,0"                => bad_row
   "name,x,y,z\na,1,5,0,0"                    => bad_row
