@@ -61,12 +61,13 @@ test "the axes are labeled as the map is drawn" {
     (250.7, 376.0, "left 90°"),
     (320.0, 376.0, "front 0°"),
     (389.3, 376.0, "right -90°"),
-    (458.6, 376.0, "back -180°"),
+    (458.6, 376.0, "back 180°"),
     (81.7, 97.3, "60°"),
     (42.7, 257.3, "-30°"),
   )
 
-  labels = svg.lines().filter(line => line.ends_with(">{words}</text>"))
+  start = "<text x='{x.to_fixed(1)}' y='{y.to_fixed(1)}'"
+  labels = svg.lines().filter(line => line.starts_with(start))
   expect labels.size == 4
-  expect labels[0].starts_with("<text x='{x.to_fixed(1)}' y='{y.to_fixed(1)}'")
+  expect labels.all(line => line.ends_with(">{words}</text>"))
 }

@@ -8,7 +8,15 @@ test percent {
   1.0   => "100%"
 }
 
-expect place(sphere.direction(250.0, -0.2)) == "azimuth -110°, elevation 0°"
+fn name_of(azimuth: F64, elevation: F64) -> Text { place(sphere.direction(azimuth, elevation)) }
+
+test name_of {
+  250.0, -0.2  => "azimuth -110°, elevation 0°"
+  -179.4, 89.4 => "azimuth -179°, elevation 89°"
+  -179.6, 0.0  => "azimuth 180°, elevation 0°"
+  -179.6, 89.6 => "azimuth 0°, elevation 90°"
+  40.0, -89.6  => "azimuth 0°, elevation -90°"
+}
 
 // Each sound keeps its azimuth here, so it's off by its elevation. That averages 90° less a radian.
 test "a square's panning is reported exactly" {
