@@ -113,7 +113,13 @@ fn design(speakers: [layout.Speaker], options: Options) -> Results {
   advice = report.suggestion_lines(suggestion, mix, options.lowest)
   Results {
     decoder_csv: decoder.to_csv(feeds, harmonics.channel_count(order)),
-    map_svg: map.draw(mix, speakers, suggestion.direction, options.lowest, heading + advice[..1]),
+    map_svg: map.draw(
+      mix,
+      speakers,
+      suggestion.place.direction(),
+      options.lowest,
+      heading + advice[..1],
+    ),
     report: heading
       + report.quality_lines(mix, Survey(mix, options.lowest), options.lowest)
       + advice,

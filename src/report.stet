@@ -3,7 +3,7 @@ import ./fit { Lowest }
 import ./harmonics { Order }
 import ./layout { Speaker }
 import ./mixing { Mix }
-import ./sphere { Direction }
+import ./sphere { Place }
 import ./spot { Suggestion }
 import ./survey { Survey }
 
@@ -29,7 +29,7 @@ pub fn quality_lines(mix: Mix, measured: Survey, lowest: Lowest) -> List<Text> {
   var lines = [heading] + figures(mix.order, measured)
   for weak in measured.weak_places() {
     errors = "off by {degrees(weak.errors.direction)}, spread over {degrees(weak.errors.spread)}"
-    lines.push("  Weak at {place(weak.source)}: {errors}")
+    lines.push("  Weak at {name(Place.nearest(weak.source))}: {errors}")
   }
 
   lines
@@ -37,8 +37,8 @@ pub fn quality_lines(mix: Mix, measured: Survey, lowest: Lowest) -> List<Text> {
 
 pub fn suggestion_lines(suggestion: Suggestion, current: Mix, lowest: Lowest) -> List<Text> {
   order = suggestion.mix.order
-  var lines: List<Text> = ["Best spot for one more speaker: {place(suggestion.direction)}"]
-  height = suggestion.direction.z
+  var lines: List<Text> = ["Best spot for one more speaker: {name(suggestion.place)}"]
+  height = suggestion.place.direction().z
   if lowest == -90 and height < 0.0 and current.speakers.all(speaker => speaker.z > height) {
     lines.push("  That's below all the others. If nothing can go so low, set --lowest.")
   }
@@ -63,9 +63,7 @@ fn shares(measured: Survey) -> Text {
   survey.Verdict.all.map(verdict => "{percent(measured.share(verdict))} {verdict.name}").join(", ")
 }
 
-pub fn place(toward: Direction) -> Text {
-  "azimuth {whole(sphere.azimuth(toward))}°, elevation {whole(sphere.elevation(toward))}°"
-}
+fn name(place: Place) -> Text { "azimuth {place.azimuth}°, elevation {place.elevation}°" }
 
 fn mean_and_worst(measured: Survey, measure: fn(survey.Errors) -> F64) -> Text {
   "{degrees(measured.mean(measure))} on average, {degrees(measured.largest(measure))} at worst"
@@ -77,9 +75,5 @@ fn degrees(angle: F64) -> Text { "{angle.to_fixed(1)}°" }
 fn percent(share: F64) -> Text {
   if 0.0 < share < 0.01 { return "under 1%" }
   if 0.99 < share < 1.0 { return "over 99%" }
-  "{whole(share * 100.0)}%"
-}
-
-fn whole(number: F64) -> Int {
-  number.round().to_int() else panic("angles and shares are small")
+  "{(share * 100.0).round()}%"
 }

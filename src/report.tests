@@ -8,7 +8,9 @@ test percent {
   1.0   => "100%"
 }
 
-fn name_of(azimuth: F64, elevation: F64) -> Text { place(sphere.direction(azimuth, elevation)) }
+fn name_of(azimuth: F64, elevation: F64) -> Text {
+  name(Place.nearest(sphere.direction(azimuth, elevation)))
+}
 
 test name_of {
   250.0, -0.2  => "azimuth -110°, elevation 0°"
@@ -30,7 +32,11 @@ test "a square's panning is reported exactly" {
 fn remarks(spot_elevation: F64, floor: F64, lowest: Lowest) -> Text {
   speakers = [sphere.direction(0.0, 60.0), sphere.direction(90.0, floor)]
   direction = sphere.direction(180.0, spot_elevation)
-  suggestion = Suggestion { direction, mix: fit.best_mix(speakers + [direction], 0, lowest) }
+  suggestion = Suggestion {
+    place: Place.nearest(direction),
+    mix: fit.best_mix(speakers + [direction], 0, lowest),
+  }
+
   lines = suggestion_lines(suggestion, fit.best_mix(speakers, 0, lowest), lowest)
   lines[1..lines.size - 4].join("\n")
 }

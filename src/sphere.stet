@@ -18,9 +18,21 @@ pub fn azimuth(toward: Direction) -> F64 { toward.y.atan2(toward.x).to_degrees()
 
 pub fn elevation(toward: Direction) -> F64 { toward.z.atan2(toward.xy().length()).to_degrees() }
 
-pub fn in_whole_degrees(toward: Direction) -> Direction {
-  direction(azimuth(toward).round(), elevation(toward).round())
+// A direction in whole degrees, as the report names it.
+pub type Place { pub readonly azimuth: Int, pub readonly elevation: Int }
+  // No direction has two names.
+  claim -179 <= @azimuth <= 180 and -90 <= @elevation <= 90
+  claim if @elevation.abs() == 90 { @azimuth == 0 }
+
+pub fn Place.nearest(toward: Direction) -> Place {
+  around = azimuth(toward).round().to_int(-180, 180) else panic("it's an azimuth")
+  up = elevation(toward).round().to_int(-90, 90) else panic("it's an elevation")
+  Place { azimuth: around, elevation: up }
 }
+
+pub fn Place.direction(self) -> Direction { direction(F64(@azimuth), F64(@elevation)) }
+
+pub fn in_whole_degrees(toward: Direction) -> Direction { Place.nearest(toward).direction() }
 
 pub fn degrees_between(a: Direction, b: Direction) -> F64 { space.angle_between(a, b).to_degrees() }
 

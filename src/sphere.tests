@@ -12,6 +12,11 @@ test "a direction gives its angles back" {
   expect elevation(toward).is_near(up, 1e-9)
 }
 
+test "the nearest place is within half a degree each way" (around: i16, up: i16) {
+  toward = direction(F64(around) / 10.0, F64(up) / 10.0)
+  expect degrees_between(Place.nearest(toward).direction(), toward) < 0.71
+}
+
 expect degrees_between(direction(170.0, 0.0), direction(-170.0, 0.0)).is_near(20.0, 1e-9)
 
 test "a grid covers the sphere once, and leans to no side" {

@@ -6,15 +6,15 @@ import ./fit { Lowest, TestSounds }
 import ./harmonics { Order }
 import ./minimize { Slope }
 import ./mixing { Mix }
-import ./sphere { Direction }
+import ./sphere { Direction, Place }
 
 const gaps_to_try = 12
 
 // Enough to settle a position and to tell the gaps apart. The winner is then fitted in full.
 const max_steps = 60
 
-// `mix` is what the room would get with a speaker in `direction`, which is in whole degrees.
-pub data Suggestion { direction: Direction, mix: Mix }
+// `mix` is what the room would get with a speaker at `place`.
+pub data Suggestion { place: Place, mix: Mix }
 
 pub fn suggest(speakers: [Direction], requested: Order, lowest: Lowest) -> Suggestion {
   require not speakers.is_empty()
@@ -24,8 +24,8 @@ pub fn suggest(speakers: [Direction], requested: Order, lowest: Lowest) -> Sugge
 
   // At order 0 there are no directions to keep, so it only fills the room more evenly.
   best = if order == 0 { gaps[0] } else { best_of(gaps, speakers, order, lowest) }
-  direction = sphere.in_whole_degrees(best)
-  Suggestion { direction, mix: fit.best_mix(speakers + [direction], order, lowest) }
+  place = Place.nearest(best)
+  Suggestion { place, mix: fit.best_mix(speakers + [place.direction()], order, lowest) }
 }
 
 // Each is the direction in reach that's farthest from the speakers and from the gaps before it.

@@ -3,13 +3,13 @@ import ./rigs
 test "a speaker that's missing from an even layout is put back" {
   var speakers = rigs.octahedron()
   missing = speakers.remove(each(0, 2, 5))
-  expect sphere.degrees_between(suggest(speakers, 1, -90).direction, missing) < 5.0
+  expect sphere.degrees_between(suggest(speakers, 1, -90).place.direction(), missing) < 5.0
 }
 
 test "the spot is never below the lowest elevation" {
   lowest = each(0, -15)
-  spot = suggest(rigs.ring(3, 40.0) + rigs.ring(1, 90.0), each(0, 1), lowest).direction
-  expect sphere.elevation(spot).round() >= F64(lowest)
+  spot = suggest(rigs.ring(3, 40.0) + rigs.ring(1, 90.0), each(0, 1), lowest).place
+  expect spot.elevation >= lowest
 }
 
 test "it allows for the order that one more speaker makes possible" {
@@ -18,7 +18,7 @@ test "it allows for the order that one more speaker makes possible" {
 }
 
 test "a lone speaker gets a partner opposite it" {
-  spot = suggest(rigs.ring(1, 0.0), 3, -90).direction
+  spot = suggest(rigs.ring(1, 0.0), 3, -90).place.direction()
   expect sphere.degrees_between(spot, sphere.direction(180.0, 0.0)) < 5.0
 }
 
