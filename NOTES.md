@@ -26,6 +26,8 @@
 - The suggested spot is a direction, in whole degrees. Any distance will do, as delay and gain make up for it.
 - The figures after the spot are for exactly that direction. Rounding it to x, y and z can move "at
   worst" by many degrees, where a sound has almost no direction.
+- Wherever a place is named, its azimuth is from -179° to 180°, and is 0° at elevation 90° or -90°.
+  So both edges of the map are labeled 180°.
 - A spot is always suggested, even if it would gain nothing. The figures after it show what it's worth.
 - The order of a layout's rows changes no gain and no figure.
 - A symmetrical room gets whichever matrix scores better, symmetrical or not. Speakers in one

@@ -4,7 +4,7 @@ import parallel
 import ./fit { Lowest }
 import ./layout { Speaker }
 import ./mixing { Mix }
-import ./sphere { Direction }
+import ./sphere { Direction, Place }
 import ./survey { Errors }
 
 // In degrees.
@@ -154,7 +154,8 @@ fn graticule() -> Html {
     (-180, "back"),
   ] {
     (x, y) = project(F64(azimuth), -90.0)
-    labels.push(label(x, y + 16.0, "middle", 11, "{side} {azimuth}°"))
+    named = Place.nearest(sphere.direction(F64(azimuth), 0.0)).azimuth
+    labels.push(label(x, y + 16.0, "middle", 11, "{side} {named}°"))
   }
 
   "<path fill='none' stroke='#000000' stroke-opacity='0.2' d='{lines}'/>\n{labels}"

@@ -27,7 +27,8 @@ pub type Place { pub readonly azimuth: Int, pub readonly elevation: Int }
 pub fn Place.nearest(toward: Direction) -> Place {
   around = azimuth(toward).round().to_int(-180, 180) else panic("it's an azimuth")
   up = elevation(toward).round().to_int(-90, 90) else panic("it's an elevation")
-  Place { azimuth: around, elevation: up }
+  if up.abs() == 90 { return Place { azimuth: 0, elevation: up } }
+  Place { azimuth: if around == -180 { 180 } else { around }, elevation: up }
 }
 
 pub fn Place.direction(self) -> Direction { direction(F64(@azimuth), F64(@elevation)) }
