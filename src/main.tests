@@ -383,6 +383,27 @@ fn flat_room(azimuths: [Int]) -> Text {
   "name,azimuth,elevation,distance,muted\n{rows.join("\n")}"
 }
 
+// The limits are about what the mirror image of each spot, under the floor, would give.
+test "a room at ear height gets a spot overhead, which is as useful as one below" with scenarios {
+  (layout_text, direction, spread, good) = each(
+    (flat_room([0, 45, 90, 135, 180, -135, -90, -45]), 19.0, 42.5, 46.0),
+    (flat_room([0, 30, -30, 110, -110]), 22.5, 55.7, 41.0),
+  )
+
+  with_layout("{layout_text}\nsub,0,-30,3,yes", () => {
+    advice = run_command("room.csv -o out").stdout.cut_text("Best spot").1
+      else panic("there's a suggestion")
+    place = figures_in(advice.lines()[0])
+    expect place[1] > 0.0
+    expect figure_after(advice, "off by") <= direction
+    expect figure_after(advice, "spread over") <= spread
+    expect figure_after(advice, "Coverage:") >= good
+
+    write_file("room.csv", "{layout_text}\nnew,{place[0]},{place[1]},3,no")
+    expect run_command("room.csv -o out").stdout.lines()[3..7] == advice.lines().last_items(4)
+  })
+}
+
 test "the promise holds in the first row, where a sound has almost no direction" with scenarios {
   layout_text = flat_room([77, 65, 108, -87, 56, -28])
   with_layout(layout_text, () => {
