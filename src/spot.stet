@@ -19,6 +19,19 @@ pub data Suggestion { place: Place, mix: Mix }
 pub fn suggest(speakers: [Direction], requested: Order, lowest: Lowest) -> Suggestion {
   require not speakers.is_empty()
 
+  // A room that's all at ear height is never told to hang a speaker lower.
+  claim if speakers.all(speaker => speaker.z == 0.0) { result.place.elevation >= 0 }
+
+  // The promise is worked out for exactly the place that's named.
+  claim identical(
+    result.mix,
+    fit.best_mix(
+      speakers + [result.place.direction()],
+      harmonics.usable_order(requested, speakers.size + 1),
+      lowest,
+    ),
+  )
+
   order = harmonics.usable_order(requested, speakers.size + 1)
   gaps = widest_gaps(speakers, lowest)
 

@@ -1,3 +1,5 @@
+import random
+import ./layout
 import ./rigs
 
 test "a speaker that's missing from an even layout is put back" {
@@ -10,6 +12,20 @@ test "the spot is never below the lowest elevation" {
   lowest = each(0, -15)
   spot = suggest(rigs.ring(3, 40.0) + rigs.ring(1, 90.0), each(0, 1), lowest).place
   expect spot.elevation >= lowest
+}
+
+test "no layout at ear height gets a lower spot, at any order and any lowest elevation" (
+  seed: u32,
+) {
+  var rng = random.new(seed)
+  is_polar = rng.below(2) == 0
+  var text: Text = if is_polar { "name,azimuth,elevation,distance" } else { "name,x,z,y" }
+  for at in 0..=rng.below(10) {
+    text.add("\ns{at},{rng.below(361) - 180},0,{1 + rng.below(99)}")
+  }
+
+  lowest = if rng.below(2) == 0 { -90 } else { -rng.below(91) }
+  expect suggest(layout.playing(layout.parse(text)), rng.below(4), lowest).place.elevation >= 0
 }
 
 test "it allows for the order that one more speaker makes possible" {
