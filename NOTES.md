@@ -13,9 +13,10 @@
    they can, and I'm told.
 4. Wherever I have speakers, a sound keeps its direction and focus. Its loudness holds everywhere.
 5. The map and the report tell the truth about the matrix that was written.
-6. If I hang a speaker at the suggested spot and run the command again, I get what was promised.
+6. If I hang a speaker at the spot as it's printed and run the command again, I get what was promised.
 7. A mistake in my layout is refused, not guessed at, and a run never overwrites my layout.
 8. Every speaker row in my layout has its row in the decoder, or the layout is refused.
+9. If all my playing speakers are at ear height, I'm never told to hang one lower.
 
 ## Other rules
 - Order N needs (N + 1)² playing speakers, wherever they hang. So a flat ring of eight gets order 1.
@@ -28,6 +29,8 @@
   worst" by many degrees, where a sound has almost no direction.
 - Wherever a place is named, its azimuth is from -179° to 180°, and is 0° at elevation 90° or -90°.
   So both edges of the map are labeled 180°.
+- If every speaker that plays is at exactly elevation 0, a spot below that gives way to its mirror
+  image overhead.
 - A spot is always suggested, even if it would gain nothing. The figures after it show what it's worth.
 - The order of a layout's rows changes no gain and no figure.
 - A symmetrical room gets whichever matrix scores better, symmetrical or not. Speakers in one

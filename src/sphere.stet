@@ -31,6 +31,9 @@ pub fn Place.nearest(toward: Direction) -> Place {
   Place { azimuth: if around == -180 { 180 } else { around }, elevation: up }
 }
 
+// Its mirror image above the horizon, if it's below.
+pub fn Place.mirrored_up(self) -> Place { Place { ..self, elevation: @elevation.abs() } }
+
 pub fn Place.direction(self) -> Direction { direction(F64(@azimuth), F64(@elevation)) }
 
 pub fn in_whole_degrees(toward: Direction) -> Direction { Place.nearest(toward).direction() }

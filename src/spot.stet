@@ -37,7 +37,10 @@ pub fn suggest(speakers: [Direction], requested: Order, lowest: Lowest) -> Sugge
 
   // At order 0 there are no directions to keep, so it only fills the room more evenly.
   best = if order == 0 { gaps[0] } else { best_of(gaps, speakers, order, lowest) }
-  place = Place.nearest(best)
+
+  // A room at ear height is its own mirror image, so a spot overhead is as good as one below.
+  is_flat = speakers.all(speaker => speaker.z == 0.0)
+  place = if is_flat { Place.nearest(best).mirrored_up() } else { Place.nearest(best) }
   Suggestion { place, mix: fit.best_mix(speakers + [place.direction()], order, lowest) }
 }
 
