@@ -449,6 +449,51 @@ test "in any room, the order of the rows changes no gain and no figure" (seed: u
   })
 }
 
+test "a stereo pair is told to fill the gap straight behind" with scenarios {
+  layout_text = """
+    name,azimuth,elevation,distance,note
+    L,30,0,3,"12"" cone, on a stand"
+    R,-30,0,3,\"\"\"\"
+    """
+
+  with_layout(layout_text, () => {
+    expect run_command("room.csv --out out").stdout.lines() == [
+      "Speakers: 2 playing, 0 muted",
+      "Order: lowered from 3 to 0, as there are too few speakers. Order 1 needs 4.",
+      "All around:",
+      "  Direction: off by 90.0° on average, 180.0° at worst",
+      "  Focus: spread over 30.0° on average, 30.0° at worst (order 0's ideal is 90.0°)",
+      "  Loudness: within 0.00 dB",
+      "  Coverage: under 1% good, 2% fair, 97% poor",
+      "  Weak at azimuth 180°, elevation 0°: off by 180.0°, spread over 30.0°",
+      "Best spot for one more speaker: azimuth 180°, elevation 0°",
+      "With it:",
+      "  Direction: off by 90.0° on average, 180.0° at worst",
+      "  Focus: spread over 75.9° on average, 75.9° at worst (order 0's ideal is 90.0°)",
+      "  Loudness: within 0.00 dB",
+      "  Coverage: under 1% good, 2% fair, 97% poor",
+    ]
+  })
+}
+
+test "at order 0, the spot is the widest gap among the speakers that play" with scenarios {
+  raised = "L,30,20,3,no\nR,-30,20,3,no"
+  (rows, options, place, is_below, spread) = each(
+    ("A,10,0,3,no\nB,70,0,4,no\nC,-140,-30,3,yes", "--order 0", "-140°, elevation 0°", false, 75.9),
+    (raised, "", "180°, elevation -23°", true, 75.2),
+    (raised, "--lowest 0", "180°, elevation 0°", false, 72.0),
+    ("L,90,60,3,no\nR,-90,60,3,no", "", "0°, elevation -90°", true, 75.9),
+  )
+
+  with_layout("name,azimuth,elevation,distance,muted\n{rows}", () => {
+    printed = run_command("room.csv --out out {options}".trim()).stdout.lines()
+    expect printed[7].starts_with("  Weak at azimuth {place}:")
+    expect printed[8] == "Best spot for one more speaker: azimuth {place}"
+    expect printed[9].contains("That's below all the others") == is_below
+    expect figure_after(printed.last_items(3)[0], "spread over") == spread
+  })
+}
+
 test "a flat room is told about --lowest, and about a higher order" with scenarios {
   with_layout("name,x,y,z\na,2,0,1\nb,-1,2,1\nc,-1,-2,1", () => {
     hint = "  That's below all the others. If nothing can go so low, set --lowest.\n"
