@@ -53,4 +53,13 @@ pub fn planned(edit rng: random.Rng) -> List<Direction> {
   speakers.map(speaker => sphere.in_whole_degrees(speaker))
 }
 
+// Azimuths and elevations of 1 to 12 speakers. Half of these rooms use only a few angles, so that
+// speakers coincide, face each other, share a circle or hang at a pole.
+pub fn angles(edit rng: random.Rng) -> List<(F64, F64)> {
+  (count, step) = (1 + rng.below(1 + rng.below(12)), [1, 1, 45, 90][rng.below(4)])
+  List.filled_by(count, _ => {
+    (F64(step * rng.below(360 / step)), F64(step * rng.below(180 / step + 1) - 90))
+  })
+}
+
 pub fn mirrored(left: Direction) -> List<Direction> { [left, Direction { ..left, y: -left.y }] }

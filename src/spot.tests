@@ -1,6 +1,7 @@
 import random
 import ./layout
 import ./rigs
+import ./textbook
 
 test "a speaker that's missing from an even layout is put back" {
   var speakers = rigs.octahedron()
@@ -34,8 +35,21 @@ test "it allows for the order that one more speaker makes possible" {
 }
 
 test "a lone speaker gets a partner opposite it" {
-  spot = suggest(rigs.ring(1, 0.0), 3, -90).place.direction()
-  expect sphere.degrees_between(spot, sphere.direction(180.0, 0.0)) < 5.0
+  spot = suggest(rigs.ring(1, 0.0), 3, -90).place
+  expect (spot.azimuth, spot.elevation) == (180, 0)
+}
+
+test "at order 0, no direction in reach is farther from the speakers than the spot" (seed: u32) {
+  var rng = random.new(seed)
+  (angles, lowest) = (rigs.angles(edit rng), [-90, 0, -rng.below(91)][rng.below(3)])
+  speakers = angles.map(((azimuth, elevation)) => sphere.direction(azimuth, elevation))
+  spot = suggest(speakers, 0, lowest).place
+  expect spot.elevation >= lowest
+
+  // Rounding can move it by half a degree each way.
+  width = textbook.clearance(angles, (F64(spot.azimuth), F64(spot.elevation)))
+  expect width > textbook.largest_clearance(angles, lowest) - 0.71
+  expect suggest(speakers.reversed(), 0, lowest).place == spot
 }
 
 test "trying every point of a grid finds nothing better" {

@@ -165,3 +165,26 @@ pub fn ideal_spread(speakers: [Source]) -> F64 {
 pub fn severity(errors: Errors, speakers: [Source]) -> F64 {
   max(max(errors.direction, errors.spread - ideal_spread(speakers)) / 10.0, errors.loudness.abs())
 }
+
+// How far a direction is from the nearest of `speakers`. All are an azimuth and an elevation.
+pub fn clearance(speakers: [(F64, F64)], place: (F64, F64)) -> F64 {
+  speakers.map(speaker => degrees_apart(speaker, place)).min() else panic("there's a speaker")
+}
+
+// The largest clearance from `lowest` up, by a grid and then by ever finer ones around its best.
+pub fn largest_clearance(speakers: [(F64, F64)], lowest: Int) -> F64 {
+  var best = (0.0, 0.0), largest = 0.0
+  for (step, reach) in [(4.0, 45), (1.0, 8), (0.2, 8), (0.04, 8), (0.008, 8)] {
+    middle = best
+    for across in -reach..=reach {
+      for up in -reach..=reach {
+        elevation = (middle.1 + step * F64(up)).clamp(F64(lowest), 90.0)
+        place = (middle.0 + step * F64(across), elevation)
+        width = clearance(speakers, place)
+        if width > largest { (best, largest) = (place, width) }
+      }
+    }
+  }
+
+  largest
+}
