@@ -23,7 +23,9 @@
 - Delays are measured from the farthest speaker that plays. A muted speaker's delay is zero.
 - Pieces are AmbiX: ACN channel order, with SN3D weights unless `--normalization` says otherwise.
 - At order 0, which is all that one to three speakers get, every speaker plays the same signal.
-  If one more speaker would leave the order at 0, the suggested spot is simply the widest gap.
+  If one more speaker would leave the order at 0, the spot is the direction from `--lowest` up
+  that's farthest in angle from its nearest playing speaker, rounded to whole degrees. Among equally
+  wide gaps it may be any, so long as rule 9 holds.
 - The suggested spot is a direction, in whole degrees. Any distance will do, as delay and gain make up for it.
 - The figures after the spot are for exactly that direction. Rounding it to x, y and z can move "at
   worst" by many degrees, where a sound has almost no direction.

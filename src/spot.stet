@@ -3,6 +3,7 @@
 import parallel
 import vectors { vec3 }
 import ./fit { Lowest, TestSounds }
+import ./gap
 import ./harmonics { Order }
 import ./minimize { Slope }
 import ./mixing { Mix }
@@ -33,10 +34,13 @@ pub fn suggest(speakers: [Direction], requested: Order, lowest: Lowest) -> Sugge
   )
 
   order = harmonics.usable_order(requested, speakers.size + 1)
-  gaps = widest_gaps(speakers, lowest)
 
   // At order 0 there are no directions to keep, so it only fills the room more evenly.
-  best = if order == 0 { gaps[0] } else { best_of(gaps, speakers, order, lowest) }
+  best = if order == 0 {
+    gap.widest(speakers, lowest)
+  } else {
+    best_of(widest_gaps(speakers, lowest), speakers, order, lowest)
+  }
 
   // A room at ear height is its own mirror image, so a spot overhead is as good as one below.
   is_flat = speakers.all(speaker => speaker.z == 0.0)
@@ -44,7 +48,8 @@ pub fn suggest(speakers: [Direction], requested: Order, lowest: Lowest) -> Sugge
   Suggestion { place, mix: fit.best_mix(speakers + [place.direction()], order, lowest) }
 }
 
-// Each is the direction in reach that's farthest from the speakers and from the gaps before it.
+// Where the searches start. Each is the point of a grid that's in reach, and is farthest from the
+// speakers and from the gaps before it.
 fn widest_gaps(speakers: [Direction], lowest: Lowest) -> List<Direction> {
   places = sphere.grid(1000 + 16 * speakers.size)
     .map(patch => patch.direction)
@@ -70,7 +75,8 @@ data Trial { direction: Direction, cost: F64 }
 fn best_of(gaps: [Direction], speakers: [Direction], order: Order, lowest: Lowest) -> Direction {
   sounds = TestSounds(order, lowest)
   others = sphere.search_order(speakers).map(at => speakers[at])
-  trials = parallel.map(gaps, gap => settle(fit.first_guess(others + [gap], order), sounds, lowest))
+  trials =
+    parallel.map(gaps, start => settle(fit.first_guess(others + [start], order), sounds, lowest))
   (trials.min_by(trial => trial.cost) else panic("gaps were tried")).direction
 }
 
