@@ -225,6 +225,35 @@ test "the report's figures are those of the written matrix" with scenarios {
   })
 }
 
+// From 4 to 17 speakers within a few degrees of ear height. Such a room has specks, high up and low
+// down, where a sound loses its direction, and the direction's error peaks sharply around them.
+fn nearly_flat(edit rng: random.Rng) -> Text {
+  tilt = [0, 1, 2, 5, 10][rng.below(5)]
+  rows = List.filled_by(4 + rng.below(14), at => {
+    "s{at},{rng.below(360)},{rng.below(2 * tilt + 1) - tilt},3,no"
+  })
+
+  "name,azimuth,elevation,distance,muted\n{rows.join("\n")}"
+}
+
+test "no sound that's spread over 85° or less is over 1° worse than \"at worst\"" (seed: u32)
+    with scenarios {
+  set_time_limit(120s)
+  var rng = random.new(seed)
+  (layout_text, lowest) = (nearly_flat(edit rng), [-90, 0, -rng.below(91)][rng.below(3)])
+  with_layout(layout_text, () => {
+    printed = run_command("room.csv -o out --lowest={lowest}").stdout.lines()
+    speakers = as_written(layout_text)
+    all_around = textbook.listen_all_around(speakers, lowest)
+    sounds = all_around + textbook.listen_closely(speakers, all_around, lowest)
+    worst = textbook.worst(speakers, sounds, lowest, errors => {
+      if errors.spread <= 85.0 { errors.direction } else { 0.0 }
+    })
+
+    expect worst <= figures_in(printed[3])[1] + 1.0
+  })
+}
+
 test "the coverage is that of the written matrix" with scenarios {
   (layout_text, lowest) = each((one_sided(), -45), (dome(), -90), (dome(), -35))
   with_layout(layout_text, () => {

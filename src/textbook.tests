@@ -156,6 +156,23 @@ pub fn worst(speakers: [Source], sounds: [Sound], lowest: Int, measure: fn(Error
   measure(found.errors)
 }
 
+// Sounds a quarter of a degree apart, around each of `sounds` that has all but lost its direction.
+pub fn listen_closely(speakers: [Source], sounds: [Sound], lowest: Int) -> List<Sound> {
+  var close = List<Sound>()
+  for sound in sounds.filter(sound => sound.errors.spread > 80.0) {
+    for across in -4..4 {
+      for up in -2..2 {
+        azimuth = sound.azimuth + F64(across) / 4.0
+        elevation = (sound.elevation + F64(up) / 4.0).clamp(F64(lowest), 90.0)
+        errors = listen(speakers, azimuth, elevation)
+        close.push(Sound { azimuth, elevation, area: 0.0, errors })
+      }
+    }
+  }
+
+  close
+}
+
 // The ideal spread of orders 0 to 3, from the published max-rE values: 0, 0.577, 0.775 and 0.861.
 pub fn ideal_spread(speakers: [Source]) -> F64 {
   [90.0, 54.7356, 39.2315, 30.5556][speakers[0].gains.size.isqrt() - 1]
