@@ -254,6 +254,23 @@ test "no sound that's spread over 85° or less is over 1° worse than \"at worst
   })
 }
 
+test "\"at worst\" counts a sound that's just above the lowest elevation" with scenarios {
+  layout_text = """
+    name,azimuth,elevation,distance,muted
+    a,91,3,3,no
+    b,58,10,3,no
+    c,-151,8,3,no
+    d,-1,3,3,no
+    """
+
+  with_layout(layout_text, () => {
+    printed = run_command("room.csv -o out --lowest -68").stdout.lines()
+    errors = textbook.listen(as_written(layout_text), -91.15, -67.4)
+    expect errors.spread <= 85.0
+    expect errors.direction <= figures_in(printed[3])[1] + 1.0
+  })
+}
+
 test "the coverage is that of the written matrix" with scenarios {
   (layout_text, lowest) = each((one_sided(), -45), (dome(), -90), (dome(), -35))
   with_layout(layout_text, () => {
