@@ -1,3 +1,5 @@
+import random
+
 fn highest_of(lowest: Lowest, height: pure fn(Direction) -> F64) -> Direction {
   samples = sphere.spiral(2000, lowest)
     .map(patch => Sample { direction: patch.direction, height: height(patch.direction) })
@@ -23,4 +25,18 @@ test "a sharp peak wins over a broad hill whose samples are higher" {
   )
 
   expect sphere.degrees_between(found, peak) < 0.01
+}
+
+test "the top of a narrow ridge is found, on either side of the lowest elevation" (seed: u32) {
+  var rng = random.new(seed)
+  lowest = -rng.below(86)
+  (azimuth, elevation) = (360.0 * rng.float(), F64(lowest) + 3.0 * rng.float() - 1.0)
+  (top, sideways) = (sphere.direction(azimuth, elevation), sphere.direction(azimuth + 90.0, 0.0))
+  steepness = 500.0 * rng.float()
+  found = highest_of(
+    lowest,
+    toward => -sphere.degrees_between(toward, top).hypot(steepness * toward.dot(sideways)),
+  )
+
+  expect sphere.degrees_between(found, sphere.direction(azimuth, max(elevation, F64(lowest)))) < 0.1
 }
