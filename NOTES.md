@@ -1,9 +1,7 @@
 # Notes
 
 ## Open questions
-- **Does a sound that has almost no direction count "at worst"?** It's meant to. But in about one
-  nearly flat room in a hundred, the worst direction error is on a speck that the search misses, and
-  the report can say 161° for 180°. The alternative is to leave such sounds out of that figure.
+None.
 
 ## What must always hold
 1. Every delay is a whole number of samples and never negative, the farthest speaker has none, and
@@ -41,8 +39,8 @@
 - Sounds from below `--lowest` keep their loudness, but their direction and focus count for little.
 - The report names at most three weak places, at least 25° apart. Each is a poor direction in whole
   degrees, with the errors of exactly that direction, which can be less than those "at worst".
-- "At worst" counts any direction from `--lowest` up, however small the patch around it, if the
-  search finds it.
+- "At worst" counts every direction from `--lowest` up. No sound from there that's spread over 85° or
+  less is off by more than 1° beyond the printed figure. One that's spread wider may be missed.
 - A layout is refused if it has an unknown column, a blank or repeated name, no speaker that plays,
   or a speaker that's nearer than 1 cm or farther than 10 km. A muted speaker needs a valid position too.
 - A line break (LF or CR) in any cell, even in the header or an empty row, is reported before any

@@ -51,6 +51,10 @@ Errors are predicted by the energy vector, for one listener and identical speake
 room's echoes. A direction is *good* if it's off by at most 10°, spread at most 10° beyond the
 order's ideal, and within 1 dB of its loudness. It's *fair* up to twice those, and otherwise *poor*.
 
+"At worst" counts every direction from `--lowest` up. No sound from there that's spread over 85° or
+less is off by more than 1° beyond the printed figure. A sound that's spread wider has almost no
+direction, and may be missed.
+
 The exit code is 1 for a mistake in the layout, 2 for a wrong option or an unreadable layout, and 3 if
 the results can't be saved. On four cores, 64 speakers at order 7 take a second or two, and 256
 at order 15 about a minute.
@@ -90,8 +94,8 @@ numbers. They don't show that a run finishes, or cover another program that move
   optimum, in symmetrical rooms too. That needn't be the best of all.
 - The report's figures and weak places, and the map's colors, against those formulas up to order 3,
   and the map's marks and labels. Averages and shares come from over 10,000 directions. "At worst"
-  comes from climbing the highest of them, so it can miss a very narrow peak. That happens in about
-  one nearly flat room in a hundred, where a sound has almost no direction.
+  comes from climbing the highest of them. Its limit of 1° is tested in drawn, nearly flat rooms, by
+  looking closely around where sounds lose their direction.
 - The best spot, against trying every point of a grid in three rooms, and by adding the speaker and
   running again. It's a local optimum too.
 - That a failing disk, a crash or a second run never leaves half a file, or a map beside another

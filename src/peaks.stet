@@ -15,13 +15,19 @@ const max_steps = 40
 const radius = 57.0
 const nudge = 1e-5
 
+// What becomes of a step that ends below the lowest elevation. Sliding finds a peak on the edge,
+// but there's no slope down there to lead back to one that's just above it. So each climb is made
+// twice.
+type Edge = slide | bounce
+
 pub data Sample { direction: Direction, height: F64 }
 
 // Returns a direction in reach that's at least as high as the highest of `samples`.
 pub fn highest(samples: [Sample], lowest: Lowest, height: pure fn(Direction) -> F64) -> Direction {
   require not samples.is_empty()
 
-  tops = parallel.map(starts(samples), start => climb(start, lowest, height))
+  routes = Edge.all.flat_map(edge => starts(samples).map(start => (start, edge)))
+  tops = parallel.map(routes, ((start, edge)) => climb(start, lowest, edge, height))
   (tops.max_by(top => top.height) else panic("there's a sample")).direction
 }
 
@@ -37,24 +43,35 @@ fn starts(samples: [Sample]) -> List<Direction> {
   chosen
 }
 
-fn climb(start: Direction, lowest: Lowest, height: pure fn(Direction) -> F64) -> Sample {
+fn climb(
+  start: Direction,
+  lowest: Lowest,
+  edge: Edge,
+  height: pure fn(Direction) -> F64,
+) -> Sample {
   far = start * radius
   found = minimize.search([far.x, far.y, far.z], max_steps, point => {
-    here = height(in_reach(point, lowest))
+    here = height(in_reach(point, lowest, edge))
     gradient = List.filled_by(3, axis => {
       var moved = [point[0], point[1], point[2]]
       moved[axis] += nudge
-      (here - height(in_reach(moved, lowest))) / nudge
+      (here - height(in_reach(moved, lowest, edge))) / nudge
     })
 
     Slope { cost: -here, gradient }
   })
 
-  Sample { direction: in_reach(found.point, lowest), height: -found.cost }
+  Sample { direction: in_reach(found.point, lowest, edge), height: -found.cost }
 }
 
-// The direction of a point, raised to the lowest elevation if it's below that.
-fn in_reach(point: [F64], lowest: Lowest) -> Direction {
+// The direction of a point, brought up into reach if it's below the lowest elevation.
+fn in_reach(point: [F64], lowest: Lowest, edge: Edge) -> Direction {
   position = vec3(point[0], point[1], point[2])
-  sphere.direction(sphere.azimuth(position), max(sphere.elevation(position), F64(lowest)))
+  elevation = sphere.elevation(position)
+  raised = match edge {
+    :slide => F64(lowest)
+    :bounce => 2.0 * F64(lowest) - elevation
+  }
+
+  sphere.direction(sphere.azimuth(position), max(elevation, raised))
 }
