@@ -329,11 +329,16 @@ const square = """
   """
 
 // No sound can be off by less than its elevation here, and that averages 90° less one radian.
-test "speakers on the horizon aren't reported to do better than they can" with scenarios {
+test "a square does nearly as well as speakers on the horizon can, and no better" with scenarios {
   with_layout(square, () => {
     printed = run_command("room.csv -o out --lowest 0").stdout
     aim = figures_in(printed.lines()[3])
-    expect aim[0] >= 32.7 and aim[1] >= 90.0
+    expect 32.7 <= aim[0] <= 34.5 and aim[1] >= 90.0
+
+    speakers = as_written(square)
+    for tenths in 0..3600 {
+      expect textbook.listen(speakers, F64(tenths) / 10.0, 0.0).direction <= 10.0
+    }
   })
 }
 
