@@ -99,6 +99,14 @@ fn design(speakers: [layout.Speaker], options: Options) -> Results {
       and decoder.reads_as(result.decoder_csv, feeds, (used + 1) * (used + 1))
   }
 
+  // The report names the spot that's suggested for the speakers that play, with these options.
+  claim any spot.suggest(others, requested, lowest) returned suggested {
+    identical(others, layout.playing(speakers))
+      and requested == options.order
+      and lowest == options.lowest
+      and result.report.has(report.spot_line(suggested.place))
+  }
+
   playing = layout.playing(speakers)
   order = harmonics.usable_order(options.order, playing.size)
   mix = fit.best_mix(playing, order, options.lowest)

@@ -35,9 +35,13 @@ pub fn quality_lines(mix: Mix, measured: Survey, lowest: Lowest) -> List<Text> {
   lines
 }
 
+pub fn spot_line(place: Place) -> Text { "Best spot for one more speaker: {name(place)}" }
+
 pub fn suggestion_lines(suggestion: Suggestion, current: Mix, lowest: Lowest) -> List<Text> {
+  claim result.size > 0 and result[0] == spot_line(suggestion.place)
+
   order = suggestion.mix.order
-  var lines: List<Text> = ["Best spot for one more speaker: {name(suggestion.place)}"]
+  var lines: List<Text> = [spot_line(suggestion.place)]
   height = suggestion.place.direction().z
   if lowest == -90 and height < 0.0 and current.speakers.all(speaker => speaker.z > height) {
     lines.push("  That's below all the others. If nothing can go so low, set --lowest.")
