@@ -72,6 +72,8 @@ finishes:
   without it.
 - A playing speaker's gains are made from its own row of the matrix, its own distance, the farthest
   playing speaker's, and the normalization that was given.
+- The report names the spot that was suggested for the speakers that play. Its azimuth is from -179°
+  to 180°, and is 0° straight up or down. If they're all at ear height, it's never below elevation 0.
 - A run that succeeds has saved both files, and printed the whole report, all from one design of the
   layout that was named.
 
@@ -82,7 +84,8 @@ The proofs start at the options and the speakers that were read, and say nothing
 numbers. They don't show that a run finishes, or cover another program that moves files during one.
 
 **Only tested:**
-- Reading the options and the layout, and refusing their mistakes.
+- Reading the options and the layout, and refusing their mistakes. That includes that no note can
+  swallow a speaker's row, and that a speaker at elevation 0 is read as exactly at ear height.
 - Putting the matrix's rows in the layout's order, taking a row out, scaling it for distance and
   normalization, and writing the digits of a gain that isn't zero.
 - That the order of the layout's rows changes no gain and no figure.
@@ -97,7 +100,8 @@ numbers. They don't show that a run finishes, or cover another program that move
   comes from climbing the highest of them. Its limit of 1° is tested in drawn, nearly flat rooms, by
   looking closely around where sounds lose their direction.
 - The best spot, against trying every point of a grid in three rooms, and by adding the speaker and
-  running again. It's a local optimum too.
+  running again. It's a local optimum too. At order 0 it's the widest gap, which is checked against
+  ever finer grids in drawn rooms.
 - That a failing disk, a crash or a second run never leaves half a file, or a map beside another
   run's decoder, and that links in the folder can't make one result replace the other unnoticed.
 
