@@ -74,6 +74,7 @@ finishes:
   playing speaker's, and the normalization that was given.
 - The report names the spot that was suggested for the speakers that play. Its azimuth is from -179°
   to 180°, and is 0° straight up or down. If they're all at ear height, it's never below elevation 0.
+  Rounding it to whole degrees and writing out the two angles are only tested.
 - A run that succeeds has saved both files, and printed the whole report, all from one design of the
   layout that was named.
 
