@@ -10,21 +10,35 @@ None.
 3. I get the order that I asked for if my speakers can carry it. Otherwise I get the highest that
    they can, and I'm told.
 4. Wherever I have speakers, a sound keeps its direction and focus. Its loudness holds everywhere.
+   With `--horizon`, direction and focus are those of sounds on the horizon, with the height dropped.
 5. The map and the report tell the truth about the matrix that was written.
 6. If I hang a speaker at the spot as it's printed and run the command again, I get what was promised.
 7. A mistake in my layout is refused, not guessed at, and a run never overwrites my layout.
 8. Every speaker row in my layout has its row in the decoder, or the layout is refused.
 9. If all my playing speakers are at ear height, I'm never told to hang one lower.
+10. With `--horizon`, no part of my piece is lost: a sound from any direction keeps its loudness
+    within 2 dB, and one on the horizon within 1 dB.
 
 ## Other rules
 - Order N needs (N + 1)² playing speakers, wherever they hang. So a flat ring of eight gets order 1.
+  With `--horizon` it needs 2N + 1, and that ring gets order 3, with all 16 channels.
+- With `--horizon`, on an even ring at ear height with at least 2N + 2 speakers, for N from 1, every
+  sound on the horizon is off by at most 1° and spread at most 3° beyond the ideal, and every sound
+  up to 45° above or below it is within 10° of its azimuth.
+- With `--horizon`, figures, shares and weak places come from azimuths at most 0.1° apart. The
+  loudness "at any height" is the worst of all directions, the horizon included.
+- `--horizon` with `--lowest`, of any value, is refused with exit code 2 before any file is touched.
+- The hint about `--horizon` is printed if every playing speaker is from -20° to 20° in elevation, and
+  the option would give a higher order. It's printed with `--lowest` too, and is never in the map.
 - Delays are measured from the farthest speaker that plays. A muted speaker's delay is zero.
 - Pieces are AmbiX: ACN channel order, with SN3D weights unless `--normalization` says otherwise.
-- At order 0, which is all that one to three speakers get, every speaker plays the same signal.
-  If one more speaker would leave the order at 0, the spot is the direction from `--lowest` up
-  that's farthest in angle from its nearest playing speaker, rounded to whole degrees. Among equally
-  wide gaps it may be any, so long as rule 9 holds.
+- At order 0, which is all that one to three speakers get (one or two with `--horizon`), every speaker
+  plays the same signal. If one more speaker would leave the order at 0, the spot is the direction
+  from `--lowest` up, or on the horizon with `--horizon`, that's farthest in angle from its nearest
+  playing speaker, rounded to whole degrees. Among equally wide gaps it may be any, so long as rule 9
+  holds.
 - The suggested spot is a direction, in whole degrees. Any distance will do, as delay and gain make up for it.
+  With `--horizon` it's at elevation 0.
 - The figures after the spot are for exactly that direction. Rounding it to x, y and z can move "at
   worst" by many degrees, where a sound has almost no direction.
 - Wherever a place is named, its azimuth is from -179° to 180°, and is 0° at elevation 90° or -90°.
@@ -39,8 +53,9 @@ None.
 - Sounds from below `--lowest` keep their loudness, but their direction and focus count for little.
 - The report names at most three weak places, at least 25° apart. Each is a poor direction in whole
   degrees, with the errors of exactly that direction, which can be less than those "at worst".
-- "At worst" counts every direction from `--lowest` up. No sound from there that's spread over 85° or
-  less is off by more than 1° beyond the printed figure. One that's spread wider may be missed.
+- "At worst" counts every direction from `--lowest` up, or on the horizon with `--horizon`. No sound
+  from there that's spread over 85° or less is off by more than 1° beyond the printed figure. One
+  that's spread wider may be missed.
 - A layout is refused if it has an unknown column, a blank or repeated name, no speaker that plays,
   or a speaker that's nearer than 1 cm or farther than 10 km. A muted speaker needs a valid position too.
 - A line break (LF or CR) in any cell, even in the header or an empty row, is reported before any
