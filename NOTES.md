@@ -25,6 +25,8 @@ None.
 - With `--horizon`, on an even ring at ear height with at least 2N + 2 speakers, for N from 1, every
   sound on the horizon is off by at most 1° and spread at most 3° beyond the ideal, and every sound
   up to 45° above or below it is within 10° of its azimuth.
+- With `--horizon`, a sound from below is played like its mirror image overhead. So the columns of
+  the channels that tell the two apart, such as acn2, are all zero.
 - With `--horizon`, figures, shares and weak places come from azimuths at most 0.1° apart. The
   loudness "at any height" is the worst of all directions, the horizon included.
 - `--horizon` with `--lowest`, of any value, is refused with exit code 2 before any file is touched.

@@ -6,6 +6,7 @@ import ./harmonics { Order }
 import ./minimize { Slope }
 import ./mixing { Mix }
 import ./penalty { Goal }
+import ./scopes { Scope }
 import ./sphere { Direction, Vector }
 
 // The elevation below which the room has nothing to offer, in degrees. The horizon always counts.
@@ -13,6 +14,19 @@ pub type Lowest = Int where -90 <= it <= 0
 
 // Sounds from below `Lowest` should still come from somewhere sensible, but mustn't cost the rest.
 const weight_below_lowest = 0.03
+
+// Nor must sounds with height cost those on the horizon, in a room that's designed for the horizon.
+const weight_with_height = 0.1
+
+// How far the loudness may stray at no cost in such a room, in decibels.
+data Slack { on_horizon: F64, with_height: F64 }
+
+// At order 1, a matrix that focuses the horizon is some 2 dB quieter at the poles, and no channel
+// can lift both. So the horizon has to be a little loud.
+table slack_at(order: Order) -> Slack {
+  1    => Slack { on_horizon: 0.5, with_height: 1.2 }
+  else => Slack { on_horizon: 0.0, with_height: 0.5 }
+}
 
 // The errors alone would often silence a speaker that has close neighbors, for a gain that nobody
 // could hear. So it costs something to give a speaker less than this much of an even share.
@@ -32,15 +46,24 @@ pub fn is_in_reach(source: Direction, lowest: Lowest) -> Bool {
   source.z >= sphere.direction(0.0, F64(lowest)).z
 }
 
-// `area` is the share of the sphere that the sound stands for.
+// `area` is the share of all the sounds that this one stands for.
 data TestSound { goal: Goal, channels: List<F64>, area: F64 }
 
-pub type TestSounds { order: Order, sounds: List<TestSound> }
+pub type TestSounds { order: Order, scope: Scope, sounds: List<TestSound> }
 
 // There are many more sounds than channels, so that a matrix can't go astray between them.
-pub fn TestSounds.new(order: Order, lowest: Lowest) -> TestSounds {
+pub fn TestSounds.new(order: Order, scope: Scope) -> TestSounds {
+  sounds = match scope {
+    :above(lowest) => sounds_all_around(order, lowest)
+    :horizon => sounds_on_horizon(order) + sounds_with_height(order)
+  }
+
+  TestSounds { order, scope, sounds }
+}
+
+fn sounds_all_around(order: Order, lowest: Lowest) -> List<TestSound> {
   spread = mixing.ideal_spread(order)
-  sounds = sphere.grid(200 + 16 * harmonics.channel_count(order)).map(patch => {
+  sphere.grid(200 + 16 * harmonics.channel_count(order)).map(patch => {
     weight = if is_in_reach(patch.direction, lowest) { 1.0 } else { weight_below_lowest }
     TestSound {
       goal: Goal { source: patch.direction, spread, weight },
@@ -48,17 +71,48 @@ pub fn TestSounds.new(order: Order, lowest: Lowest) -> TestSounds {
       area: patch.area,
     }
   })
+}
 
-  TestSounds { order, sounds }
+fn sounds_on_horizon(order: Order) -> List<TestSound> {
+  spread = Scope.horizon.ideal_spread(order)
+  slack = slack_at(order).on_horizon
+  sphere.horizon(120 + 24 * order).map(patch => TestSound {
+    goal: Goal { source: patch.direction, spread, weight: 1.0, slack },
+    channels: harmonics.encode(patch.direction, order),
+    area: patch.area,
+  })
+}
+
+// Each should be heard at its azimuth, which means less toward the poles, where it may spread all
+// around. A sound below the horizon is played like its mirror image, so the upper half will do.
+fn sounds_with_height(order: Order) -> List<TestSound> {
+  focus = Scope.horizon.ideal_spread(order).to_radians().cos()
+  slack = slack_at(order).with_height
+  sphere.grid(200 + 16 * harmonics.channel_count(order))
+    .filter(patch => patch.direction.z > 0.0)
+    .map(patch => {
+      across = patch.direction.xy().length()
+      TestSound {
+        goal: Goal {
+          source: Scope.horizon.judged(patch.direction) / across,
+          spread: mixing.spread_of(focus * across),
+          weight: weight_with_height * across.powi(2),
+          slack,
+        },
+        channels: harmonics.same_above_and_below(harmonics.encode(patch.direction, order), order),
+        area: 2.0 * patch.area,
+      }
+    })
 }
 
 // The cost of a mix, and its gradients by the matrix and by each speaker's direction.
 pub data Score { cost: F64, by_matrix: List<F64>, by_speaker: List<Vector> }
 
 // The cost is mostly the mean of the sounds' costs.
-pub fn TestSounds.score(self, mix: Mix) -> Score {
-  require mix.order == @order
+pub fn TestSounds.score(self, given: Mix) -> Score {
+  require given.order == @order
 
+  mix = Mix { ..given, speakers: given.speakers.map(speaker => @scope.judged(speaker)) }
   var score = parallel.fold(
     @sounds.size,
     parts,
@@ -117,7 +171,7 @@ simd fn add_scaled(edit total: [F64], factor: F64, xs: [F64]) {
 // Where a search starts. In a symmetrical room, panning and its gradient are symmetrical too, so a
 // search from there would stay on the ridge between better, lopsided matrices. So each gain is
 // moved a little, by a wave across the directions that lines up with no room's axes.
-pub fn first_guess(speakers: [Direction], order: Order) -> Mix {
+pub fn first_guess(speakers: [Direction], order: Order, scope: Scope) -> Mix {
   var mix = Mix.panned(speakers, order)
   width = harmonics.channel_count(order)
   size = nudge / F64(mix.matrix.size).sqrt()
@@ -126,10 +180,15 @@ pub fn first_guess(speakers: [Direction], order: Order) -> Mix {
     gain += size * (phase * F64(1 + at % width)).sin()
   }
 
+  // The test sounds have nothing in the channels that are left out here, so those stay at zero.
+  if scope is :horizon {
+    mix.matrix = harmonics.same_above_and_below(mix.matrix, order)
+  }
+
   mix
 }
 
-pub fn best_mix(speakers: [Direction], order: Order, lowest: Lowest) -> Mix {
+pub fn best_mix(speakers: [Direction], order: Order, scope: Scope) -> Mix {
   require not speakers.is_empty()
 
   claim result.order == order and identical(result.speakers, speakers)
@@ -139,9 +198,9 @@ pub fn best_mix(speakers: [Direction], order: Order, lowest: Lowest) -> Mix {
     return Mix { order, speakers, matrix: speakers.map(_ => 1.0 / F64(speakers.size).sqrt()) }
   }
 
-  sounds = TestSounds(order, lowest)
+  sounds = TestSounds(order, scope)
   positions = sphere.search_order(speakers)
-  start = first_guess(positions.map(at => speakers[at]), order)
+  start = first_guess(positions.map(at => speakers[at]), order, scope)
   found = minimize.search(start.matrix, max_steps, matrix => {
     score = sounds.score(Mix { ..start, matrix })
     Slope { cost: score.cost, gradient: score.by_matrix }

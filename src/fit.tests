@@ -10,7 +10,7 @@ fn mean_direction_error(mix: Mix, sources: [Direction]) -> F64 {
 
 test "even layouts reach the best that theory allows" {
   (speakers, order, spread) = each((rigs.octahedron(), 1, 54.74), (rigs.icosahedron(), 2, 39.23))
-  mix = best_mix(speakers, order, -90)
+  mix = best_mix(speakers, order, :above(-90))
   for source in probes() {
     heard = mix.hear(source)
     expect heard.direction_error(source) < 0.1
@@ -20,7 +20,7 @@ test "even layouts reach the best that theory allows" {
 }
 
 test "on a lopsided layout, it does much better than panning" {
-  (panned, fitted) = (Mix.panned(rigs.lopsided(), 2), best_mix(rigs.lopsided(), 2, -90))
+  (panned, fitted) = (Mix.panned(rigs.lopsided(), 2), best_mix(rigs.lopsided(), 2, :above(-90)))
   expect mean_direction_error(fitted, probes()) < 0.7 * mean_direction_error(panned, probes())
   expect probes().any(source => panned.hear(source).loudness().abs() > 0.5)
   expect probes().all(source => fitted.hear(source).loudness().abs() < 0.2)
@@ -28,7 +28,7 @@ test "on a lopsided layout, it does much better than panning" {
 
 test "a dome that gives up on the floor is sharper above it, and as loud everywhere" {
   dome = rigs.ring(6, 0.0) + rigs.ring(4, 45.0, 45.0) + rigs.ring(1, 90.0)
-  (whole, upper) = (best_mix(dome, 2, -90), best_mix(dome, 2, 0))
+  (whole, upper) = (best_mix(dome, 2, :above(-90)), best_mix(dome, 2, :above(0)))
   above = probes().filter(source => source.z > 0.0)
   sharpening = above.sum(source => whole.hear(source).spread() - upper.hear(source).spread())
   expect sharpening / F64(above.size) > 2.0
@@ -47,7 +47,7 @@ test "awkward layouts keep the loudness, and don't cancel the bass" {
     (rigs.ring(9, 0.0), 2),
   )
 
-  mix = best_mix(speakers, order, each(-90, 0))
+  mix = best_mix(speakers, order, :above(each(-90, 0)))
   for source in probes() {
     expect mix.hear(source).loudness().abs() < 1.5
     expect mix.gains(harmonics.encode(source, order)).sum() > 0.5
@@ -61,7 +61,7 @@ test "wherever the speakers hang, the loudness holds to a decibel" (seed: u32) {
     sphere.direction(rng.float() * 360.0, (rng.float() - 0.5) * height)
   })
 
-  mix = best_mix(speakers, harmonics.usable_order(3, speakers.size), -rng.below(91))
+  mix = best_mix(speakers, harmonics.usable_order(3, speakers.size), :above(-rng.below(91)))
   expect probes().all(source => mix.hear(source).loudness().abs() < 1.0)
 }
 
@@ -69,7 +69,7 @@ test "wherever the speakers hang, sounds from there keep their direction and foc
   var rng = random.new(seed)
   (count, lowest) = (4 + rng.below(14), -rng.below(91))
   speakers = rigs.scattered(edit rng, count, lowest)
-  mix = best_mix(speakers, harmonics.usable_order(3, count), lowest)
+  mix = best_mix(speakers, harmonics.usable_order(3, count), :above(lowest))
 
   // An order can't tell apart directions that are much closer than its ideal spread.
   ideal = mixing.ideal_spread(mix.order)
@@ -81,14 +81,14 @@ test "an exact ring does as well as one that hangs a tenth of a degree off" {
   exact = rigs.ring(8, 30.0)
   askew = exact[1..] + [sphere.direction(0.1, 30.1)]
   above = probes().filter(source => source.z > 0.0)
-  (even, uneven) = (best_mix(exact, 1, 0), best_mix(askew, 1, 0))
+  (even, uneven) = (best_mix(exact, 1, :above(0)), best_mix(askew, 1, :above(0)))
   expect mean_direction_error(even, above) < mean_direction_error(uneven, above) + 0.5
   expect above.all(source => even.hear(source).loudness().abs() < 0.1)
 }
 
 // How much the cost falls if the best mix is shaken a little, and then searched from again.
 fn cost_left(speakers: [Direction], lowest: Lowest, seed: u32) -> F64 {
-  mix = best_mix(speakers, harmonics.usable_order(3, speakers.size), lowest)
+  mix = best_mix(speakers, harmonics.usable_order(3, speakers.size), :above(lowest))
 
   // Speakers that share a direction act as one, so they're shaken alike.
   var shaken = List<F64>()
@@ -97,7 +97,7 @@ fn cost_left(speakers: [Direction], lowest: Lowest, seed: u32) -> F64 {
     shaken.append(mix.row(at).map(gain => gain + 1e-4 * (noise.float() - 0.5)))
   }
 
-  sounds = TestSounds(mix.order, lowest)
+  sounds = TestSounds(mix.order, :above(lowest))
   nearby = minimize.search(shaken, 100, matrix => {
     score = sounds.score(Mix { ..mix, matrix })
     Slope { cost: score.cost, gradient: score.by_matrix }
@@ -122,7 +122,7 @@ test "the search goes on for long enough to leave a gentle ridge" {
 }
 
 test "a speaker with close neighbors still plays" {
-  mix = best_mix(rigs.lopsided(), 2, -90)
+  mix = best_mix(rigs.lopsided(), 2, :above(-90))
   for speaker in 0..10 { expect mix.row(speaker).sum(gain => gain * gain) > 0.009 }
 }
 
@@ -136,7 +136,7 @@ test "the lowest elevation is in reach all the way around, and nothing below it"
 }
 
 test "the gradient agrees with small changes to the matrix" {
-  sounds = TestSounds(2, -20)
+  sounds = TestSounds(2, each(Scope.above(-20), Scope.horizon))
   var mix = Mix.panned(rigs.lopsided(), 2)
   for channel in 0..9 { mix.matrix[channel] *= 0.2 }  // The first speaker is nearly idle.
 
@@ -146,4 +146,51 @@ test "the gradient agrees with small changes to the matrix" {
   below.matrix[at] -= 1e-6
   measured = (sounds.score(above).cost - sounds.score(below).cost) / 2e-6
   expect sounds.score(mix).by_matrix[at].is_near(measured, 1e-5)
+}
+
+// A sound's error of direction and its spread, with the height dropped.
+fn heard_around(mix: Mix, azimuth: F64, elevation: F64) -> (F64, F64) {
+  heard = mix.hear(sphere.direction(azimuth, elevation)).energy_vector
+  error = sphere.degrees_between(vec3(heard.x, heard.y, 0.0), sphere.direction(azimuth, 0.0))
+  (error, heard.xy().length().acos().to_degrees())
+}
+
+fn check_even_ring(order: Order, count: Int, turn: F64) {
+  mix = best_mix(rigs.ring(count, 0.0, turn), order, :horizon)
+  for azimuth in 0..360 {
+    (error, spread) = heard_around(mix, F64(azimuth), 0.0)
+    expect error <= 1.0 and spread <= 90.0 / F64(order + 1) + 3.0
+    for elevation in -45..=45 by 15 {
+      expect heard_around(mix, F64(azimuth), F64(elevation)).0 <= 10.0
+    }
+  }
+}
+
+test "the smallest even ring for an order is sharp on the horizon, and true above and below" {
+  order = each(1, 2, 3, 4, 7)
+  check_even_ring(order, 2 * order + 2, 0.0)
+}
+
+test "so is any larger ring, however it's turned" (seed: u32) {
+  var rng = random.new(seed)
+  order = 1 + rng.below(4)
+  check_even_ring(order, 2 * order + 2 + rng.below(1 + rng.below(30)), 360.0 * rng.float())
+}
+
+test "on the horizon, sounds from the speakers' azimuths keep their direction and focus" (
+  seed: u32,
+) {
+  var rng = random.new(seed)
+  azimuths = List.filled_by(3 + rng.below(10), _ => 360.0 * rng.float())
+  speakers = azimuths.map(azimuth => sphere.direction(azimuth, 40.0 * rng.float() - 20.0))
+  mix = best_mix(speakers, Scope.horizon.usable_order(3, speakers.size), :horizon)
+  heard = azimuths.map(azimuth => heard_around(mix, azimuth, 0.0))
+  ideal = 90.0 / F64(mix.order + 1)
+  expect heard.sum(errors => errors.0) / F64(heard.size) < ideal / 2.0
+  expect heard.sum(errors => errors.1) / F64(heard.size) < ideal + 10.0
+}
+
+test "on the horizon, a sound from below is played like its mirror image" {
+  mix = best_mix(rigs.lopsided(), 3, :horizon)
+  expect mix.hear(sphere.direction(50.0, -35.0)) == mix.hear(sphere.direction(50.0, 35.0))
 }

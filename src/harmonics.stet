@@ -51,6 +51,14 @@ pub fn encode(source: Direction, order: Order) -> List<F64> {
   channels
 }
 
+// Rows of channels, without those that change sign when a sound is mirrored in the horizon.
+pub fn same_above_and_below(rows: [F64], order: Order) -> List<F64> {
+  List.filled_by(rows.size, at => {
+    channel = at % channel_count(order)
+    if (channel - degree(channel)) % 2 == 0 { rows[at] } else { 0.0 }
+  })
+}
+
 // The sharpest focus that an even sphere of speakers can give at this order, as the length of the
 // energy vector. It's the largest root of the next Legendre polynomial, found by Newton's method
 // from Zotter and Frank's estimate.

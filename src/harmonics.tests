@@ -46,3 +46,10 @@ test "the ideal focus and its weights are the published ones" {
   weights = focus_weights(3)
   expect [0, 3, 4, 15].map(channel => weights[channel].round_to(3)) == [1.0, 0.861, 0.612, 0.305]
 }
+
+test "what's the same above and below is the mean of a sound and its mirror image" {
+  (up, down) = (encode(sphere.direction(25.0, 40.0), 5), encode(sphere.direction(25.0, -40.0), 5))
+  for at, value in same_above_and_below(up + down, 5) {
+    expect value.is_near((up[at % 36] + down[at % 36]) / 2.0, 1e-12)
+  }
+}

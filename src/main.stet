@@ -92,7 +92,7 @@ fn design(speakers: [layout.Speaker], options: Options) -> Results {
   // worked out from nothing but the directions of those that play.
   claim any decoder.feeds(fed, mix, timing, normalization) returned feeds {
     identical(fed, speakers)
-      and identical(mix, fit.best_mix(layout.playing(speakers), used, options.lowest))
+      and identical(mix, fit.best_mix(layout.playing(speakers), used, :above(options.lowest)))
       and timing.sample_rate == options.sample_rate
       and timing.speed_of_sound == options.speed_of_sound
       and normalization == options.normalization
@@ -109,7 +109,7 @@ fn design(speakers: [layout.Speaker], options: Options) -> Results {
 
   playing = layout.playing(speakers)
   order = harmonics.usable_order(options.order, playing.size)
-  mix = fit.best_mix(playing, order, options.lowest)
+  mix = fit.best_mix(playing, order, :above(options.lowest))
   timing = delays.Timing {
     sample_rate: options.sample_rate,
     speed_of_sound: options.speed_of_sound,

@@ -2,7 +2,7 @@ import ./pictures
 
 fn drawn(layout_text: Str) -> Text {
   speakers = layout.parse(layout_text)
-  mix = fit.best_mix([speakers[0].direction], 0, -90)
+  mix = fit.best_mix([speakers[0].direction], 0, :above(-90))
   draw(mix, speakers, sphere.direction(0.0, 90.0), -90, ["Order: 0"])
 }
 
@@ -20,7 +20,7 @@ test "a speaker's name can't break the picture" {
 
 test "a row of cells at the lowest elevation isn't speckled with gray" {
   lowest = each(-19, -35, -47)
-  mix = fit.best_mix([sphere.direction(0.0, 90.0)], 0, lowest)
+  mix = fit.best_mix([sphere.direction(0.0, 90.0)], 0, :above(lowest))
   svg = draw(mix, [], mix.speakers[0], lowest, [])
   expect svg.contains("Directions below {lowest}° are ignored, and gray.")
   panel = pictures.panels(svg)[0]

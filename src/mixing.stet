@@ -73,7 +73,7 @@ pub fn Mix.panned(speakers: [Direction], order: Order) -> Mix {
   width = harmonics.channel_count(order)
   weights = harmonics.focus_weights(order)
   var matrix = List.filled(speakers.size * width, 0.0)
-  for patch in sphere.grid(200 + 16 * speakers.size) {
+  for patch in sphere.grid(200 + 16 * max(speakers.size, width)) {
     channels = harmonics.encode(patch.direction, order)
     for speaker, gain in pan(speakers, patch.direction) {
       for channel in 0..width {

@@ -15,8 +15,9 @@ const inverted_share_scale = 0.05
 // Keeps the score smooth where the energy vector shrinks to nothing and has no direction.
 const least_focus = 1e-3
 
-// `weight` says how much the sound's direction and focus matter. Its loudness always does.
-pub data Goal { source: Direction, spread: F64, weight: F64 }
+// `weight` says how much the sound's direction and focus matter. Its loudness always does, once
+// it's off by more than `slack` decibels.
+pub data Goal { source: Direction, spread: F64, weight: F64, slack: F64 = 0.0 }
 
 // The cost, and its derivative by each speaker's gain. Its gradient by a speaker's direction is
 // `pull` times the square of that speaker's gain.
@@ -27,7 +28,7 @@ pub fn of(goal: Goal, speakers: [Direction], gains: [F64]) -> Penalty {
   inverted_share = gains.sum(gain => min(gain, 0.0).powi(2)) / heard.energy
 
   (image, by_vector) = image_cost(goal, heard.energy_vector)
-  (loudness, by_log_energy) = loudness_cost(heard)
+  (loudness, by_log_energy) = loudness_cost(heard, goal.slack)
   (polarity, by_share) = polarity_cost(inverted_share)
 
   by_gain = List.filled_by(gains.size, at => {
@@ -65,8 +66,9 @@ fn image_cost(goal: Goal, energy_vector: Vector) -> (F64, Vector) {
 }
 
 // The cost, and its derivative by the natural logarithm of the energy.
-fn loudness_cost(heard: Impression) -> (F64, F64) {
-  excess = heard.loudness() / loudness_scale
+fn loudness_cost(heard: Impression, slack: F64) -> (F64, F64) {
+  error = heard.loudness()
+  excess = (error - error.clamp(-slack, slack)) / loudness_scale
   (excess * excess, 2.0 * excess / loudness_scale * 10.0 / F64(10).ln())
 }
 

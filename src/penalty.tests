@@ -14,11 +14,18 @@ test "a sound in the right place costs nothing, and each fault costs something" 
   expect cost_of(each(misplaced, blurred, quiet, inverted)) > 0.5
 }
 
+test "loudness costs nothing within its slack, on either side" {
+  (decibels, cost) = each((0.9, 0.0), (-0.9, 0.0), (1.7, 1.0), (-1.7, 1.0))
+  gains = [F64(10).pow(decibels / 20.0), 0.0, 0.0, 0.0]
+  expect of(Goal { ..ahead, slack: 1.0 }, rigs.ring(4, 0.0), gains).cost.is_near(cost, 1e-3)
+}
+
 test "the derivatives agree with small changes to the gains" (seed: u32) {
   var rng = random.new(seed)
   speakers = rigs.lopsided()
   source = sphere.direction(rng.float() * 360.0, rng.float() * 180.0 - 90.0)
-  goal = Goal { source, spread: rng.float() * 90.0, weight: rng.float() }
+  slack = [0.0, 3.0 * rng.float()][rng.below(2)]
+  goal = Goal { source, spread: rng.float() * 90.0, weight: rng.float(), slack }
   gains = List.filled_by(speakers.size, _ => rng.float() - 0.3)
 
   for at, derivative in of(goal, speakers, gains).by_gain {

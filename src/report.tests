@@ -34,10 +34,10 @@ fn remarks(spot_elevation: F64, floor: F64, lowest: Lowest) -> Text {
   direction = sphere.direction(180.0, spot_elevation)
   suggestion = Suggestion {
     place: Place.nearest(direction),
-    mix: fit.best_mix(speakers + [direction], 0, lowest),
+    mix: fit.best_mix(speakers + [direction], 0, :above(lowest)),
   }
 
-  lines = suggestion_lines(suggestion, fit.best_mix(speakers, 0, lowest), lowest)
+  lines = suggestion_lines(suggestion, fit.best_mix(speakers, 0, :above(lowest)), lowest)
   lines[1..lines.size - 4].join("\n")
 }
 

@@ -86,3 +86,14 @@ pub fn spiral(count: Int, lowest: Int) -> List<Patch> {
     Patch { direction: direction(golden_angle * F64(at), up), area: step / 2.0 }
   })
 }
+
+// `count` points, spread evenly around the horizon. Their areas are shares of it. They're half a
+// step off the front, so that none lies on a border between good and poor in a symmetrical room.
+pub fn horizon(count: Int) -> List<Patch> {
+  require count >= 1
+
+  List.filled_by(count, at => Patch {
+    direction: direction(360.0 * (F64(at) + 0.5) / F64(count), 0.0),
+    area: 1.0 / F64(count),
+  })
+}

@@ -29,7 +29,7 @@ pub fn suggest(speakers: [Direction], requested: Order, lowest: Lowest) -> Sugge
     fit.best_mix(
       speakers + [result.place.direction()],
       harmonics.usable_order(requested, speakers.size + 1),
-      lowest,
+      :above(lowest),
     ),
   )
 
@@ -45,7 +45,7 @@ pub fn suggest(speakers: [Direction], requested: Order, lowest: Lowest) -> Sugge
   // A room at ear height is its own mirror image, so a spot overhead is as good as one below.
   is_flat = speakers.all(speaker => speaker.z == 0.0)
   place = if is_flat { Place.nearest(best).mirrored_up() } else { Place.nearest(best) }
-  Suggestion { place, mix: fit.best_mix(speakers + [place.direction()], order, lowest) }
+  Suggestion { place, mix: fit.best_mix(speakers + [place.direction()], order, :above(lowest)) }
 }
 
 // Where the searches start. Each is the point of a grid that's in reach, and is farthest from the
@@ -73,10 +73,12 @@ fn add_crowding(edit crowding: [F64], places: [Direction], occupied: Direction) 
 data Trial { direction: Direction, cost: F64 }
 
 fn best_of(gaps: [Direction], speakers: [Direction], order: Order, lowest: Lowest) -> Direction {
-  sounds = TestSounds(order, lowest)
+  sounds = TestSounds(order, :above(lowest))
   others = sphere.search_order(speakers).map(at => speakers[at])
-  trials =
-    parallel.map(gaps, start => settle(fit.first_guess(others + [start], order), sounds, lowest))
+  trials = parallel.map(
+    gaps,
+    start => settle(fit.first_guess(others + [start], order, :above(lowest)), sounds, lowest),
+  )
   (trials.min_by(trial => trial.cost) else panic("gaps were tried")).direction
 }
 

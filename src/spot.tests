@@ -56,11 +56,12 @@ test "trying every point of a grid finds nothing better" {
   // In the last room, a search from the widest gap alone ends far from the best spot.
   (count, lowest) = each((5, -90), (5, -10), (8, -30))
   speakers = rigs.lopsided()[..count]
-  sounds = TestSounds(1, lowest)
+  sounds = TestSounds(1, :above(lowest))
   suggested = sounds.score(suggest(speakers, 1, lowest).mix).cost
   for patch in sphere.grid(40) {
     if not fit.is_in_reach(patch.direction, lowest) { continue }
-    expect suggested <= sounds.score(fit.best_mix(speakers + [patch.direction], 1, lowest)).cost
+    expect suggested
+      <= sounds.score(fit.best_mix(speakers + [patch.direction], 1, :above(lowest))).cost
   }
 }
 
@@ -71,7 +72,7 @@ test "the search ends at the very same spot, however the speakers are listed" {
 }
 
 test "a position's derivatives agree with small moves" {
-  (sounds, mix) = (TestSounds(1, -30), Mix.panned(rigs.lopsided(), 1))
+  (sounds, mix) = (TestSounds(1, :above(-30)), Mix.panned(rigs.lopsided(), 1))
   here = Position.near(mix.speakers[3], -30)
   var at_here = copy mix
   at_here.speakers[3] = here.direction()

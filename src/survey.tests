@@ -18,7 +18,7 @@ test verdict_for {
 
 // With one speaker overhead, a sound's direction is off by its angle from the zenith.
 test "means and shares are by area, over the directions in reach" {
-  mix = fit.best_mix(rigs.ring(1, 90.0), 0, -90)
+  mix = fit.best_mix(rigs.ring(1, 90.0), 0, :above(-90))
   (whole, upper) = (Survey(mix, -90), Survey(mix, 0))
   expect whole.mean(errors => errors.direction).is_near(90.0, 0.01)
   expect whole.largest(errors => errors.direction).is_near(180.0, 0.01)
@@ -30,7 +30,7 @@ test "a mean doesn't lean toward the lowest elevation, or away from it" {
   lowest = each(-89, -60, -45, -21, -20, -1, 0)
   reach = F64(90 - lowest).to_radians()
   expected = (reach.sin() - reach * reach.cos()) / (1.0 - reach.cos())
-  measured = Survey(fit.best_mix(rigs.ring(1, 90.0), 0, lowest), lowest)
+  measured = Survey(fit.best_mix(rigs.ring(1, 90.0), 0, :above(lowest)), lowest)
   expect measured.mean(errors => errors.direction).is_near(expected.to_degrees(), 0.02)
 }
 
@@ -46,7 +46,7 @@ test "wherever the speakers hang, no sound is worse than the worst that's report
   var rng = random.new(seed)
   (count, lowest) = (1 + rng.below(10), -rng.below(91))
   speakers = rigs.scattered(edit rng, count, -rng.below(91))
-  mix = fit.best_mix(speakers, harmonics.usable_order(3, count), lowest)
+  mix = fit.best_mix(speakers, harmonics.usable_order(3, count), :above(lowest))
   measured = Survey(mix, lowest)
   sources =
     rigs.ring(1, 90.0) + rigs.ring(360, F64(lowest)) + rigs.scattered(edit rng, 2000, lowest)
@@ -84,7 +84,7 @@ test "poor peaks that are 20° apart are named as one place" {
 }
 
 test "an even layout is good everywhere" {
-  even = Survey(fit.best_mix(rigs.octahedron(), 1, -90), -90)
+  even = Survey(fit.best_mix(rigs.octahedron(), 1, :above(-90)), -90)
   expect even.share(:good) == 1.0
   expect even.weak_places().is_empty()
 }

@@ -1,0 +1,47 @@
+// The sounds that a room is designed and judged for, and what follows from that choice.
+import ./fit { Lowest }
+import ./harmonics { Order }
+import ./mixing
+import ./sphere { Vector }
+
+pub type Scope =
+  | above(Lowest)  // every direction from this elevation up
+  | horizon        // the directions at elevation 0
+
+// It takes a speaker for each channel, and around the horizon only 2N + 1 of them differ.
+pub fn Scope.speakers_needed(self, order: Order) -> Int {
+  match self {
+    :above(_) => harmonics.channel_count(order)
+    :horizon => 2 * order + 1
+  }
+}
+
+// The order to decode at.
+pub fn Scope.usable_order(self, requested: Order, speaker_count: Int) -> Order {
+  require speaker_count >= 1
+
+  claim result <= requested
+  claim @speakers_needed(result) <= speaker_count
+  claim result == requested or @speakers_needed(result + 1) > speaker_count
+
+  match self {
+    :above(_) => harmonics.usable_order(requested, speaker_count)
+    :horizon => min(requested, (speaker_count - 1) / 2)
+  }
+}
+
+// The spread that an even sphere of speakers gives, or an even ring.
+pub fn Scope.ideal_spread(self, order: Order) -> F64 {
+  match self {
+    :above(_) => mixing.ideal_spread(order)
+    :horizon => 90.0 / F64(order + 1)
+  }
+}
+
+// The part of a speaker's direction, or of an energy vector, that's judged.
+pub fn Scope.judged(self, vector: Vector) -> Vector {
+  match self {
+    :above(_) => vector
+    :horizon => Vector { ..vector, z: 0.0 }
+  }
+}
