@@ -27,6 +27,9 @@ None.
   up to 45° above or below it is within 10° of its azimuth.
 - With `--horizon`, a sound from below is played like its mirror image overhead. So the columns of
   the channels that tell the two apart, such as acn2, are all zero.
+- With `--horizon`, loudness outranks direction and focus. If no search keeps rule 10, every speaker
+  plays the same signal, as at order 0. No room is known to need that.
+- With `--horizon` at order 1, the horizon is usually about 0.5 dB loud, so that the poles can keep rule 10.
 - With `--horizon`, figures, shares and weak places come from azimuths at most 0.1° apart. The
   loudness "at any height" is the worst of all directions, the horizon included.
 - `--horizon` with `--lowest`, of any value, is refused with exit code 2 before any file is touched.

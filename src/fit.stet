@@ -3,6 +3,7 @@ import math
 import parallel
 import vectors { vec3 }
 import ./harmonics { Order }
+import ./loudness
 import ./minimize { Slope }
 import ./mixing { Mix }
 import ./penalty { Goal }
@@ -34,6 +35,11 @@ const least_share = 0.1
 
 // Later steps change the errors by much less than anyone could hear.
 const max_steps = 400
+
+// A matrix for the horizon that doesn't keep the loudness is searched for again, with this share of
+// the weights and the slack.
+const yielded_share = 0.5
+const max_searches = 6
 
 // How far a search starts from plain panning, as a share of a typical gain.
 const nudge = 0.01
@@ -103,6 +109,13 @@ fn sounds_with_height(order: Order) -> List<TestSound> {
         area: 2.0 * patch.area,
       }
     })
+}
+
+fn TestSounds.favor_loudness(edit self) {
+  for edit sound in @sounds {
+    sound.goal.weight *= yielded_share
+    sound.goal.slack *= yielded_share
+  }
 }
 
 // The cost of a mix, and its gradients by the matrix and by each speaker's direction.
@@ -188,25 +201,49 @@ pub fn first_guess(speakers: [Direction], order: Order, scope: Scope) -> Mix {
   mix
 }
 
-pub fn best_mix(speakers: [Direction], order: Order, scope: Scope) -> Mix {
+pub fn best_mix(
+  speakers: [Direction],
+  order: Order,
+  scope: Scope,
+  searches: Int = max_searches,
+) -> Mix {
   require not speakers.is_empty()
 
   claim result.order == order and identical(result.speakers, speakers)
 
-  // At order 0 a piece has no directions to keep, so all the speakers share it.
-  if order == 0 {
-    return Mix { order, speakers, matrix: speakers.map(_ => 1.0 / F64(speakers.size).sqrt()) }
+  // No part of a piece is lost on the horizon, even if that costs it all its directions.
+  claim if scope is :horizon {
+    loudness.holds(result) or identical(result, Mix.shared(speakers, order))
   }
 
-  sounds = TestSounds(order, scope)
+  // At order 0 a piece has no directions to keep, so all the speakers share it.
+  if order == 0 { return Mix.shared(speakers, order) }
+
+  var sounds = TestSounds(order, scope)
+  for _ in 0..searches {
+    invariant sounds.order == order
+
+    mix = sounds.fit(speakers)
+    if scope is :above(_) or loudness.holds(mix) { return mix }
+    sounds.favor_loudness()
+  }
+
+  Mix.shared(speakers, order)
+}
+
+fn TestSounds.fit(self, speakers: [Direction]) -> Mix {
   positions = sphere.search_order(speakers)
-  start = first_guess(positions.map(at => speakers[at]), order, scope)
+  start = first_guess(positions.map(at => speakers[at]), @order, @scope)
   found = minimize.search(start.matrix, max_steps, matrix => {
-    score = sounds.score(Mix { ..start, matrix })
+    score = @score(Mix { ..start, matrix })
     Slope { cost: score.cost, gradient: score.by_matrix }
   })
 
   // The rows go back into the order that the speakers were given in.
   rows = List.filled_by(speakers.size, row => row).sorted_by(row => positions[row])
-  Mix { order, speakers, matrix: Mix { ..start, matrix: found.point }.reordered(rows).matrix }
+  Mix {
+    order: @order,
+    speakers,
+    matrix: Mix { ..start, matrix: found.point }.reordered(rows).matrix,
+  }
 }

@@ -194,3 +194,37 @@ test "on the horizon, a sound from below is played like its mirror image" {
   mix = best_mix(rigs.lopsided(), 3, :horizon)
   expect mix.hear(sphere.direction(50.0, -35.0)) == mix.hear(sphere.direction(50.0, 35.0))
 }
+
+// The worst loudness error at one elevation.
+fn loudness_error_at(mix: Mix, elevation: Int) -> F64 {
+  errors = rigs.ring(180, F64(elevation)).map(source => mix.hear(source).loudness().abs())
+  errors.max() else panic("there are sources")
+}
+
+fn check_loudness(mix: Mix) {
+  expect loudness_error_at(mix, 0) <= 1.0
+  for elevation in -90..=90 by 3 { expect loudness_error_at(mix, elevation) <= 2.0 }
+}
+
+test "in any room on the horizon, no sound is lost, and the directions aren't given up" (
+  seed: u32,
+) {
+  var rng = random.new(seed)
+  speakers =
+    rigs.angles(edit rng).map(((azimuth, elevation)) => sphere.direction(azimuth, elevation))
+  order = Scope.horizon.usable_order(1 + rng.below(5), speakers.size)
+  mix = best_mix(speakers, order, :horizon)
+  check_loudness(mix)
+  expect order == 0 or mix != Mix.shared(speakers, order)
+}
+
+test "a search that strays too far in loudness is made again, and at last all share the sound" {
+  speakers = [(56.0, 56.0), (136.0, 39.0), (209.0, -39.0)].map(
+    ((azimuth, elevation)) => sphere.direction(azimuth, elevation)
+  )
+  (given_up, repeated) = (best_mix(speakers, 1, :horizon, 1), best_mix(speakers, 1, :horizon))
+  expect given_up == Mix.shared(speakers, 1)
+  check_loudness(given_up)
+  check_loudness(repeated)
+  expect heard_around(repeated, 209.0, 0.0).0 < 20.0
+}

@@ -65,6 +65,14 @@ pub fn spread_of(focus: F64) -> F64 {
 // The spread that an even sphere of speakers gives in every direction.
 pub fn ideal_spread(order: Order) -> F64 { spread_of(harmonics.ideal_focus(order)) }
 
+// Every speaker plays the first channel alone, which is as loud from any direction.
+pub fn Mix.shared(speakers: [Direction], order: Order) -> Mix {
+  width = harmonics.channel_count(order)
+  gain = 1.0 / F64(speakers.size).sqrt()
+  matrix = List.filled_by(speakers.size * width, at => if at % width == 0 { gain } else { 0.0 })
+  Mix { order, speakers, matrix }
+}
+
 // A first matrix, which takes no search. Each direction is panned to its nearest speakers, and that
 // panning is then smoothed to the detail that the order can carry.
 pub fn Mix.panned(speakers: [Direction], order: Order) -> Mix {
