@@ -100,7 +100,7 @@ fn sounds_with_height(order: Order) -> List<TestSound> {
       across = patch.direction.xy().length()
       TestSound {
         goal: Goal {
-          source: Scope.horizon.judged(patch.direction) / across,
+          source: sphere.on_horizon(patch.direction),
           spread: mixing.spread_of(focus * across),
           weight: weight_with_height * across.powi(2),
           slack,

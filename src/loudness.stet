@@ -3,7 +3,7 @@ import parallel
 import ./harmonics
 import ./mixing { Mix }
 import ./peaks { Sample }
-import ./sphere { Patch }
+import ./sphere { Direction, Patch }
 
 // In decibels.
 const limit_on_horizon = 1.0
@@ -23,6 +23,12 @@ pub fn holds(mix: Mix) -> Bool {
     and errors_all_around(mix).all(error => error.height <= limit_at_any_height - margin)
 }
 
+// The largest error of all directions, in decibels.
+pub fn worst(given: Mix) -> F64 {
+  mix = given.reordered(sphere.search_order(given.speakers))
+  error_at(mix, peaks.highest(errors_all_around(mix), -90, toward => error_at(mix, toward)))
+}
+
 fn errors_all_around(mix: Mix) -> List<Sample> {
   errors_at(mix, sphere.grid(samples_per_channel * harmonics.channel_count(mix.order)))
 }
@@ -31,6 +37,8 @@ fn errors_at(given: Mix, patches: [Patch]) -> List<Sample> {
   mix = given.reordered(sphere.search_order(given.speakers))
   parallel.map(patches, patch => Sample {
     direction: patch.direction,
-    height: mix.hear(patch.direction).loudness().abs(),
+    height: error_at(mix, patch.direction),
   })
 }
+
+fn error_at(mix: Mix, source: Direction) -> F64 { mix.hear(source).loudness().abs() }

@@ -20,14 +20,16 @@ test holds_with {
   F64.nan(), 0.0 => false
 }
 
-test "the narrowest dip or bump of an order is noticed, wherever it is" (seed: u32) {
+test "the narrowest dip or bump of an order is noticed and measured, wherever it is" (seed: u32) {
   var rng = random.new(seed)
   (order, sign) = (1 + rng.below(7), [-1.0, 1.0][rng.below(2)])
   (elevation, limit) = [(0.0, 1.0), (90.0, 2.0), (180.0 * rng.float() - 90.0, 2.0)][rng.below(3)]
   beam = harmonics.encode(sphere.direction(360.0 * rng.float(), elevation), order)
   var matrix = beam.map(channel => channel * (amplitude(sign * limit) - 1.0) / F64(beam.size))
   matrix[0] += 1.0
-  expect not holds(Mix { order, speakers: rigs.ring(1, 0.0), matrix })
+  mix = Mix { order, speakers: rigs.ring(1, 0.0), matrix }
+  expect not holds(mix)
+  expect worst(mix).is_near(limit, 0.001)
 }
 
 test "the samples are as close together as the margin needs" (seed: u32) {

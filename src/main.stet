@@ -117,8 +117,11 @@ fn design(speakers: [layout.Speaker], options: Options) -> Results {
 
   feeds = decoder.feeds(speakers, mix, timing, options.normalization)
   suggestion = spot.suggest(playing, options.order, options.lowest)
-  heading = [report.speakers_line(speakers), report.order_line(options.order, order)]
-  advice = report.suggestion_lines(suggestion, mix, options.lowest)
+  heading = [
+    report.speakers_line(speakers),
+    report.order_line(options.order, order, :above(options.lowest)),
+  ]
+  advice = report.suggestion_lines(suggestion, mix, :above(options.lowest))
   Results {
     decoder_csv: decoder.to_csv(feeds, harmonics.channel_count(order)),
     map_svg: map.draw(
@@ -129,7 +132,7 @@ fn design(speakers: [layout.Speaker], options: Options) -> Results {
       heading + advice[..1],
     ),
     report: heading
-      + report.quality_lines(mix, Survey(mix, options.lowest), options.lowest)
+      + report.quality_lines(mix, Survey(mix, :above(options.lowest)), :above(options.lowest))
       + advice,
   }
 }

@@ -88,7 +88,11 @@ fn measure_cells(mix: Mix, lowest: Lowest) -> List<Errors?> {
   parallel.filled_by(rows * columns, at => {
     (row, column) = (F64(at / columns) + 0.5, F64(at % columns) + 0.5)
     source = sphere.direction(180.0 - column * F64(cell_size), 90.0 - row * F64(cell_size))
-    if fit.is_in_reach(source, lowest) { survey.errors_at(mix, source) } else { none }
+    if fit.is_in_reach(source, lowest) {
+      survey.errors_at(mix, source, :above(lowest))
+    } else {
+      none
+    }
   })
 }
 

@@ -31,6 +31,13 @@ pub fn highest(samples: [Sample], lowest: Lowest, height: pure fn(Direction) -> 
   (tops.max_by(top => top.height) else panic("there's a sample")).direction
 }
 
+// The same, for samples that are on the horizon, and without leaving it.
+pub fn highest_on_horizon(samples: [Sample], height: pure fn(Direction) -> F64) -> Direction {
+  require not samples.is_empty()
+
+  sphere.on_horizon(highest(samples, 0, toward => height(sphere.on_horizon(toward))))
+}
+
 fn starts(samples: [Sample]) -> List<Direction> {
   near = least_separation.to_radians().cos()
   var chosen = List<Direction>()

@@ -40,3 +40,11 @@ test "the top of a narrow ridge is found, on either side of the lowest elevation
 
   expect sphere.degrees_between(found, sphere.direction(azimuth, max(elevation, F64(lowest)))) < 0.1
 }
+
+test "a peak on the horizon is found between samples, though it's higher above" {
+  top = sphere.direction(each(180.0, 33.3), 20.0)
+  samples = sphere.horizon(90)
+    .map(patch => Sample { direction: patch.direction, height: 100.0 * patch.direction.dot(top) })
+  found = highest_on_horizon(samples, toward => 100.0 * toward.dot(top))
+  expect found.z == 0.0 and sphere.degrees_between(found, top) < 20.0001
+}

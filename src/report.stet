@@ -1,8 +1,9 @@
 // The words that the command prints.
-import ./fit { Lowest }
 import ./harmonics { Order }
 import ./layout { Speaker }
+import ./loudness
 import ./mixing { Mix }
+import ./scopes { Scope }
 import ./sphere { Place }
 import ./spot { Suggestion }
 import ./survey { Survey }
@@ -12,7 +13,7 @@ pub fn speakers_line(speakers: [Speaker]) -> Text {
   "Speakers: {speakers.size - muted} playing, {muted} muted"
 }
 
-pub fn order_line(requested: Order, used: Order) -> Text {
+pub fn order_line(requested: Order, used: Order, scope: Scope) -> Text {
   claim if used == requested {
     result == "Order: {requested}"
   } else {
@@ -20,13 +21,18 @@ pub fn order_line(requested: Order, used: Order) -> Text {
   }
 
   if used == requested { return "Order: {used}" }
-  next = "Order {used + 1} needs {harmonics.channel_count(used + 1)}."
+  next = "Order {used + 1} needs {scope.speakers_needed(used + 1)}."
   "Order: lowered from {requested} to {used}, as there are too few speakers. {next}"
 }
 
-pub fn quality_lines(mix: Mix, measured: Survey, lowest: Lowest) -> List<Text> {
-  heading: Text = if lowest == -90 { "All around:" } else { "From elevation {lowest}° up:" }
-  var lines = [heading] + figures(mix.order, measured)
+pub fn quality_lines(mix: Mix, measured: Survey, scope: Scope) -> List<Text> {
+  heading: Text = match scope {
+    :above(-90) => "All around:"
+    :above(lowest) => "From elevation {lowest}° up:"
+    :horizon => "On the horizon:"
+  }
+
+  var lines = [heading] + figures(mix, measured, scope)
   for weak in measured.weak_places() {
     errors = "off by {degrees(weak.errors.direction)}, spread over {degrees(weak.errors.spread)}"
     lines.push("  Weak at {name(Place.nearest(weak.source))}: {errors}")
@@ -37,30 +43,36 @@ pub fn quality_lines(mix: Mix, measured: Survey, lowest: Lowest) -> List<Text> {
 
 pub fn spot_line(place: Place) -> Text { "Best spot for one more speaker: {name(place)}" }
 
-pub fn suggestion_lines(suggestion: Suggestion, current: Mix, lowest: Lowest) -> List<Text> {
+pub fn suggestion_lines(suggestion: Suggestion, current: Mix, scope: Scope) -> List<Text> {
   claim result.size > 0 and result[0] == spot_line(suggestion.place)
 
   order = suggestion.mix.order
   var lines: List<Text> = [spot_line(suggestion.place)]
   height = suggestion.place.direction().z
-  if lowest == -90 and height < 0.0 and current.speakers.all(speaker => speaker.z > height) {
+  if scope == :above(-90) and height < 0.0 and current.speakers.all(speaker => speaker.z > height) {
     lines.push("  That's below all the others. If nothing can go so low, set --lowest.")
   }
 
   lines.push(if order > current.order { "With it, at order {order}:" } else { "With it:" })
-  lines + figures(order, Survey(suggestion.mix, lowest))
+  lines + figures(suggestion.mix, Survey(suggestion.mix, scope), scope)
 }
 
-fn figures(order: Order, measured: Survey) -> List<Text> {
+fn figures(mix: Mix, measured: Survey, scope: Scope) -> List<Text> {
   aim = mean_and_worst(measured, errors => errors.direction)
   spread = mean_and_worst(measured, errors => errors.spread)
-  loudness = measured.largest(errors => errors.loudness.abs())
+  ideal = degrees(scope.ideal_spread(mix.order))
   [
     "  Direction: off by {aim}",
-    "  Focus: spread over {spread} (order {order}'s ideal is {degrees(mixing.ideal_spread(order))})",
-    "  Loudness: within {loudness.to_fixed(2)} dB",
+    "  Focus: spread over {spread} (order {mix.order}'s ideal is {ideal})",
+    "  Loudness: within {loudness_errors(mix, measured, scope)}",
     "  Coverage: {shares(measured)}",
   ]
+}
+
+fn loudness_errors(mix: Mix, measured: Survey, scope: Scope) -> Text {
+  in_scope = measured.largest(errors => errors.loudness.abs())
+  if scope is :above(_) { return decibels(in_scope) }
+  "{decibels(in_scope)}, and {decibels(max(in_scope, loudness.worst(mix)))} at any height"
 }
 
 fn shares(measured: Survey) -> Text {
@@ -74,6 +86,8 @@ fn mean_and_worst(measured: Survey, measure: fn(survey.Errors) -> F64) -> Text {
 }
 
 fn degrees(angle: F64) -> Text { "{angle.to_fixed(1)}°" }
+
+fn decibels(error: F64) -> Text { "{error.to_fixed(2)} dB" }
 
 // A small poor patch mustn't be rounded away.
 fn percent(share: F64) -> Text {

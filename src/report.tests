@@ -1,4 +1,5 @@
 import ./rigs
+import ./fit
 
 test percent {
   0.0   => "0%"
@@ -23,13 +24,13 @@ test name_of {
 // Each sound keeps its azimuth here, so it's off by its elevation. That averages 90° less a radian.
 test "a square's panning is reported exactly" {
   mix = Mix.panned(rigs.ring(4, 0.0, 45.0), 1)
-  expect quality_lines(mix, Survey(mix, 0), 0)[1]
+  expect quality_lines(mix, Survey(mix, :above(0)), :above(0))[1]
     == "  Direction: off by 32.7° on average, 90.0° at worst"
 }
 
 // What follows the spot's own line, up to the figures, for a room whose lowest speaker is at
 // `floor`.
-fn remarks(spot_elevation: F64, floor: F64, lowest: Lowest) -> Text {
+fn remarks(spot_elevation: F64, floor: F64, lowest: fit.Lowest) -> Text {
   speakers = [sphere.direction(0.0, 60.0), sphere.direction(90.0, floor)]
   direction = sphere.direction(180.0, spot_elevation)
   suggestion = Suggestion {
@@ -37,7 +38,7 @@ fn remarks(spot_elevation: F64, floor: F64, lowest: Lowest) -> Text {
     mix: fit.best_mix(speakers + [direction], 0, :above(lowest)),
   }
 
-  lines = suggestion_lines(suggestion, fit.best_mix(speakers, 0, :above(lowest)), lowest)
+  lines = suggestion_lines(suggestion, fit.best_mix(speakers, 0, :above(lowest)), :above(lowest))
   lines[1..lines.size - 4].join("\n")
 }
 
@@ -46,4 +47,23 @@ test remarks {
   -30.0, -40.0, -90 => "With it:"
   -30.0, -20.0, -45 => "With it:"
   10.0, 20.0, -90   => "With it:"
+}
+
+test "on the horizon, the order is lowered by the horizon's count" {
+  expect order_line(5, 2, :horizon)
+    == "Order: lowered from 5 to 2, as there are too few speakers. Order 3 needs 7."
+}
+
+// The gain is 1 on the horizon, and falls to 0.9 straight down, which is 0.92 dB.
+test "on the horizon, a raised speaker is spread by its elevation, and any height has a loudness" {
+  matrix: List<F64> = [1.0, 0.0, 0.1 / F64(3).sqrt(), 0.0]
+  mix = Mix { order: 1, speakers: [sphere.direction(40.0, 60.0)], matrix }
+  expect quality_lines(mix, Survey(mix, :horizon), :horizon) == [
+    "On the horizon:",
+    "  Direction: off by 90.0° on average, 180.0° at worst",
+    "  Focus: spread over 60.0° on average, 60.0° at worst (order 1's ideal is 45.0°)",
+    "  Loudness: within 0.00 dB, and 0.92 dB at any height",
+    "  Coverage: 0% good, 11% fair, 89% poor",
+    "  Weak at azimuth -140°, elevation 0°: off by 180.0°, spread over 60.0°",
+  ]
 }

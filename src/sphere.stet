@@ -18,6 +18,9 @@ pub fn azimuth(toward: Direction) -> F64 { toward.y.atan2(toward.x).to_degrees()
 
 pub fn elevation(toward: Direction) -> F64 { toward.z.atan2(toward.xy().length()).to_degrees() }
 
+// The direction at elevation 0 that has the same azimuth.
+pub fn on_horizon(toward: Direction) -> Direction { direction(azimuth(toward), 0.0) }
+
 // A direction in whole degrees, as the report names it.
 pub type Place { pub readonly azimuth: Int, pub readonly elevation: Int }
   // No direction has two names.

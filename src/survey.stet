@@ -1,9 +1,9 @@
 // Measures a finished mix, in many more directions than it was fitted to.
 import parallel
-import ./fit { Lowest }
 import ./harmonics
-import ./mixing { Mix }
+import ./mixing { Impression, Mix }
 import ./peaks
+import ./scopes { Scope }
 import ./sphere { Direction }
 
 // The largest errors that count as good. Those up to twice as large are fair.
@@ -15,6 +15,9 @@ pub const good_loudness = 1.0
 const same_place = 25.0
 const max_weak_places = 3
 
+// A twentieth of a degree apart.
+const horizon_readings = 7200
+
 // Too small to move an average, but a poor peak then keeps the poor share from being 0%.
 const peak_area = 1e-9
 
@@ -24,12 +27,13 @@ pub type Verdict = good | fair | poor
 // ideal.
 pub data Errors { direction: F64, spread: F64, blur: F64, loudness: F64 }
 
-pub fn errors_at(mix: Mix, source: Direction) -> Errors {
-  heard = mix.hear(source)
+pub fn errors_at(mix: Mix, source: Direction, scope: Scope) -> Errors {
+  whole = mix.hear(source)
+  heard = Impression { ..whole, energy_vector: scope.judged(whole.energy_vector) }
   Errors {
     direction: heard.direction_error(source),
     spread: heard.spread(),
-    blur: max(heard.spread() - mixing.ideal_spread(mix.order), 0.0),
+    blur: max(heard.spread() - scope.ideal_spread(mix.order), 0.0),
     loudness: heard.loudness(),
   }
 }
@@ -45,31 +49,35 @@ pub fn Errors.verdict(self) -> Verdict {
 
 pub data Reading { source: Direction, area: F64, errors: Errors }
 
-// Readings at most about two degrees apart, for the directions that are in reach, and one more
+// Readings at most about two degrees apart, for the directions of the scope, and one more
 // where each error is worst.
-pub type Survey { mix: Mix, readings: List<Reading> }
+pub type Survey { mix: Mix, scope: Scope, readings: List<Reading> }
 
-pub fn Survey.new(given: Mix, lowest: Lowest) -> Survey {
+pub fn Survey.new(given: Mix, scope: Scope) -> Survey {
   mix = given.reordered(sphere.search_order(given.speakers))
-  patches = sphere.spiral(10_000 + 16 * harmonics.channel_count(mix.order), lowest)
+  patches = match scope {
+    :above(lowest) => sphere.spiral(10_000 + 16 * harmonics.channel_count(mix.order), lowest)
+    :horizon => sphere.horizon(horizon_readings)
+  }
+
   readings = parallel.map(patches, patch => Reading {
     source: patch.direction,
     area: patch.area,
-    errors: errors_at(mix, patch.direction),
+    errors: errors_at(mix, patch.direction, scope),
   })
 
   worst = [
-    worst_reading(mix, lowest, readings, errors => errors.direction),
-    worst_reading(mix, lowest, readings, errors => errors.spread),
-    worst_reading(mix, lowest, readings, errors => errors.loudness.abs()),
+    worst_reading(mix, scope, readings, errors => errors.direction),
+    worst_reading(mix, scope, readings, errors => errors.spread),
+    worst_reading(mix, scope, readings, errors => errors.loudness.abs()),
   ]
 
-  Survey { mix, readings: readings + worst }
+  Survey { mix, scope, readings: readings + worst }
 }
 
 fn worst_reading(
   mix: Mix,
-  lowest: Lowest,
+  scope: Scope,
   readings: [Reading],
   measure: pure fn(Errors) -> F64,
 ) -> Reading {
@@ -78,8 +86,13 @@ fn worst_reading(
     height: measure(reading.errors),
   })
 
-  source = peaks.highest(samples, lowest, toward => measure(errors_at(mix, toward)))
-  Reading { source, area: peak_area, errors: errors_at(mix, source) }
+  source = match scope {
+    :above(lowest) =>
+      peaks.highest(samples, lowest, toward => measure(errors_at(mix, toward, scope)))
+    :horizon => peaks.highest_on_horizon(samples, toward => measure(errors_at(mix, toward, scope)))
+  }
+
+  Reading { source, area: peak_area, errors: errors_at(mix, source, scope) }
 }
 
 pub fn Survey.mean(self, measure: fn(Errors) -> F64) -> F64 {
@@ -102,7 +115,7 @@ pub fn Survey.share(self, verdict: Verdict) -> F64 {
 pub fn Survey.weak_places(self) -> List<Reading> {
   rounded = parallel.map(@readings.filter(is_poor), reading => {
     source = sphere.in_whole_degrees(reading.source)
-    Reading { ..reading, source, errors: errors_at(@mix, source) }
+    Reading { ..reading, source, errors: errors_at(@mix, source, @scope) }
   })
 
   poor = rounded.filter(is_poor).sorted_by(reading => -reading.errors.severity())
