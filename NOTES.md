@@ -43,7 +43,8 @@ None.
   playing speaker, rounded to whole degrees. Among equally wide gaps it may be any, so long as rule 9
   holds.
 - The suggested spot is a direction, in whole degrees. Any distance will do, as delay and gain make up for it.
-  With `--horizon` it's at elevation 0.
+  With `--horizon` it's at elevation 0, and is the whole azimuth whose matrix scores best of those
+  that a search tries.
 - The figures after the spot are for exactly that direction. Rounding it to x, y and z can move "at
   worst" by many degrees, where a sound has almost no direction.
 - Wherever a place is named, its azimuth is from -179° to 180°, and is 0° at elevation 90° or -90°.

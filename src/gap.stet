@@ -3,6 +3,7 @@
 import parallel
 import vectors { vec2 }
 import ./fit { Lowest }
+import ./scopes { Scope }
 import ./sphere { Direction }
 
 type Point = vectors.Vec2<F64>
@@ -13,19 +14,19 @@ const same_direction = 1e-9
 // `crowding` is the cosine of the angle to the nearest speaker.
 data Gap { direction: Direction, crowding: F64 }
 
-pub fn widest(given: [Direction], lowest: Lowest) -> Direction {
+pub fn widest(given: [Direction], scope: Scope) -> Direction {
   require not given.is_empty()
 
   // Ties mustn't depend on the order of the rows. Adding zero turns -0 into 0, which sorts the same
   // but gives a speaker at a pole another azimuth.
   speakers = sphere.search_order(given).map(at => given[at] + sphere.Vector.zero())
-  gaps = parallel.map(speakers, speaker => widest_beside(speaker, speakers, lowest))
+  gaps = parallel.map(speakers, speaker => widest_beside(speaker, speakers, scope))
   (gaps.min_by(gap => gap.crowding) else panic("there's a speaker")).direction
 }
 
-fn widest_beside(speaker: Direction, speakers: [Direction], lowest: Lowest) -> Gap {
-  gaps = candidates(speaker, neighbors(speaker, speakers), lowest)
-    .filter(direction => fit.is_in_reach(direction, lowest))
+fn widest_beside(speaker: Direction, speakers: [Direction], scope: Scope) -> Gap {
+  gaps = candidates(speaker, neighbors(speaker, speakers), scope.elevations().0)
+    .filter(direction => scope.has(direction))
     .map(direction => Gap {
       direction,
       crowding: speakers.map(other => other.dot(direction)).max() else panic("there's a speaker"),

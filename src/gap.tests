@@ -3,7 +3,10 @@ import ./rigs
 import ./textbook
 
 fn widest_among(angles: [(F64, F64)], lowest: Lowest) -> (F64, F64) {
-  found = widest(angles.map(((azimuth, elevation)) => sphere.direction(azimuth, elevation)), lowest)
+  found = widest(
+    angles.map(((azimuth, elevation)) => sphere.direction(azimuth, elevation)),
+    :above(lowest),
+  )
   (sphere.azimuth(found), sphere.elevation(found))
 }
 

@@ -100,10 +100,10 @@ fn design(speakers: [layout.Speaker], options: Options) -> Results {
   }
 
   // The report names the spot that's suggested for the speakers that play, with these options.
-  claim any spot.suggest(others, requested, lowest) returned suggested {
+  claim any spot.suggest(others, requested, scope) returned suggested {
     identical(others, layout.playing(speakers))
       and requested == options.order
-      and lowest == options.lowest
+      and scope == :above(options.lowest)
       and result.report.has(report.spot_line(suggested.place))
   }
 
@@ -116,7 +116,7 @@ fn design(speakers: [layout.Speaker], options: Options) -> Results {
   }
 
   feeds = decoder.feeds(speakers, mix, timing, options.normalization)
-  suggestion = spot.suggest(playing, options.order, options.lowest)
+  suggestion = spot.suggest(playing, options.order, :above(options.lowest))
   heading = [
     report.speakers_line(speakers),
     report.order_line(options.order, order, :above(options.lowest)),

@@ -2,11 +2,26 @@
 import ./fit { Lowest }
 import ./harmonics { Order }
 import ./mixing
-import ./sphere { Vector }
+import ./sphere { Direction, Vector }
 
 pub type Scope =
   | above(Lowest)  // every direction from this elevation up
   | horizon        // the directions at elevation 0
+
+// Its lowest and its highest elevation.
+pub fn Scope.elevations(self) -> (Lowest, Int) {
+  match self {
+    :above(lowest) => (lowest, 90)
+    :horizon => (0, 0)
+  }
+}
+
+pub fn Scope.has(self, toward: Direction) -> Bool {
+  match self {
+    :above(lowest) => fit.is_in_reach(toward, lowest)
+    :horizon => toward.z == 0.0
+  }
+}
 
 // It takes a speaker for each channel, and around the horizon only 2N + 1 of them differ.
 pub fn Scope.speakers_needed(self, order: Order) -> Int {

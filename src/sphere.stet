@@ -37,6 +37,11 @@ pub fn Place.nearest(toward: Direction) -> Place {
 // Its mirror image above the horizon, if it's below.
 pub fn Place.mirrored_up(self) -> Place { Place { ..self, elevation: @elevation.abs() } }
 
+// `around` may be any number of turns away from the place's own azimuth.
+pub fn Place.on_horizon(around: Int) -> Place {
+  Place { azimuth: (around + 179).floor_mod(360) - 179, elevation: 0 }
+}
+
 pub fn Place.direction(self) -> Direction { direction(F64(@azimuth), F64(@elevation)) }
 
 pub fn in_whole_degrees(toward: Direction) -> Direction { Place.nearest(toward).direction() }

@@ -17,6 +17,10 @@ test "the nearest place is within half a degree each way" (around: i16, up: i16)
   expect degrees_between(Place.nearest(toward).direction(), toward) < 0.71
 }
 
+test "a place on the horizon has the name of its direction" (around: i16) {
+  expect Place.on_horizon(around) == Place.nearest(direction(F64(around), 0.0))
+}
+
 expect degrees_between(direction(170.0, 0.0), direction(-170.0, 0.0)).is_near(20.0, 1e-9)
 
 test "a grid covers the sphere once, and leans to no side" {

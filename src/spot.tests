@@ -6,12 +6,12 @@ import ./textbook
 test "a speaker that's missing from an even layout is put back" {
   var speakers = rigs.octahedron()
   missing = speakers.remove(each(0, 2, 5))
-  expect sphere.degrees_between(suggest(speakers, 1, -90).place.direction(), missing) < 5.0
+  expect sphere.degrees_between(suggest(speakers, 1, :above(-90)).place.direction(), missing) < 5.0
 }
 
 test "the spot is never below the lowest elevation" {
   lowest = each(0, -15)
-  spot = suggest(rigs.ring(3, 40.0) + rigs.ring(1, 90.0), each(0, 1), lowest).place
+  spot = suggest(rigs.ring(3, 40.0) + rigs.ring(1, 90.0), each(0, 1), :above(lowest)).place
   expect spot.elevation >= lowest
 }
 
@@ -26,16 +26,17 @@ test "no layout at ear height gets a lower spot, at any order and any lowest ele
   }
 
   lowest = if rng.below(2) == 0 { -90 } else { -rng.below(91) }
-  expect suggest(layout.playing(layout.parse(text)), rng.below(4), lowest).place.elevation >= 0
+  expect suggest(layout.playing(layout.parse(text)), rng.below(4), :above(lowest)).place.elevation
+    >= 0
 }
 
 test "it allows for the order that one more speaker makes possible" {
-  expect suggest(rigs.ring(3, 0.0), 3, -90).mix.order == 1
-  expect suggest(rigs.ring(3, 0.0), 0, -90).mix.order == 0
+  expect suggest(rigs.ring(3, 0.0), 3, :above(-90)).mix.order == 1
+  expect suggest(rigs.ring(3, 0.0), 0, :above(-90)).mix.order == 0
 }
 
 test "a lone speaker gets a partner opposite it" {
-  spot = suggest(rigs.ring(1, 0.0), 3, -90).place
+  spot = suggest(rigs.ring(1, 0.0), 3, :above(-90)).place
   expect (spot.azimuth, spot.elevation) == (180, 0)
 }
 
@@ -43,13 +44,13 @@ test "at order 0, no direction in reach is farther from the speakers than the sp
   var rng = random.new(seed)
   (angles, lowest) = (rigs.angles(edit rng), [-90, 0, -rng.below(91)][rng.below(3)])
   speakers = angles.map(((azimuth, elevation)) => sphere.direction(azimuth, elevation))
-  spot = suggest(speakers, 0, lowest).place
+  spot = suggest(speakers, 0, :above(lowest)).place
   expect spot.elevation >= lowest
 
   // Rounding can move it by half a degree each way.
   width = textbook.clearance(angles, (F64(spot.azimuth), F64(spot.elevation)))
   expect width > textbook.largest_clearance(angles, lowest) - 0.71
-  expect suggest(speakers.reversed(), 0, lowest).place == spot
+  expect suggest(speakers.reversed(), 0, :above(lowest)).place == spot
 }
 
 test "trying every point of a grid finds nothing better" {
@@ -57,7 +58,7 @@ test "trying every point of a grid finds nothing better" {
   (count, lowest) = each((5, -90), (5, -10), (8, -30))
   speakers = rigs.lopsided()[..count]
   sounds = TestSounds(1, :above(lowest))
-  suggested = sounds.score(suggest(speakers, 1, lowest).mix).cost
+  suggested = sounds.score(suggest(speakers, 1, :above(lowest)).mix).cost
   for patch in sphere.grid(40) {
     if not fit.is_in_reach(patch.direction, lowest) { continue }
     expect suggested
@@ -67,13 +68,14 @@ test "trying every point of a grid finds nothing better" {
 
 test "the search ends at the very same spot, however the speakers are listed" {
   speakers = rigs.lopsided()
-  gaps = widest_gaps(speakers, -90)[..2]
-  expect best_of(gaps, speakers, 1, -90) == best_of(gaps, speakers.reversed(), 1, -90)
+  gaps = widest_gaps(speakers, :above(-90))[..2]
+  expect best_of(gaps, speakers, 1, :above(-90))
+    == best_of(gaps, speakers.reversed(), 1, :above(-90))
 }
 
 test "a position's derivatives agree with small moves" {
   (sounds, mix) = (TestSounds(1, :above(-30)), Mix.panned(rigs.lopsided(), 1))
-  here = Position.near(mix.speakers[3], -30)
+  here = Position.near(mix.speakers[3], :above(-30))
   var at_here = copy mix
   at_here.speakers[3] = here.direction()
   score = sounds.score(at_here)
@@ -87,4 +89,50 @@ test "a position's derivatives agree with small moves" {
   at_moved.speakers[3] = moved.direction()
   measured = (sounds.score(at_moved).cost - score.cost) / 1e-6
   expect here.slopes(score.by_speaker[3])[axis].is_near(measured, 1e-4)
+}
+
+test "on the horizon, a speaker that's missing from an even ring is put back, and raises the order" {
+  var speakers = rigs.ring(5, 0.0)
+  missing = speakers.remove(each(0, 3))
+  suggested = suggest(speakers, 3, :horizon)
+  expect sphere.degrees_between(suggested.place.direction(), missing) < 1.5
+  expect suggested.mix.order == 2
+}
+
+test "on the horizon, trying every fifth azimuth finds nothing better" {
+  (count, order) = each((4, 1), (5, 2), (7, 2))
+  speakers = rigs.lopsided()[..count]
+  sounds = TestSounds(order, :horizon)
+  suggested = sounds.score(suggest(speakers, order, :horizon).mix).cost
+  for added in rigs.ring(72, 0.0) {
+    expect suggested <= sounds.score(fit.best_mix(speakers + [added], order, :horizon)).cost + 1e-3
+  }
+}
+
+test "in any room, neither whole azimuth beside the spot is better" (seed: u32) {
+  var rng = random.new(seed)
+  speakers = rigs.scattered(edit rng, 2 + rng.below(5), -30)
+  suggested = suggest(speakers, 2, :horizon)
+  sounds = TestSounds(suggested.mix.order, :horizon)
+  for turn in [-1, 1] {
+    beside = sphere.direction(F64(suggested.place.azimuth + turn), 0.0)
+    mix = fit.best_mix(speakers + [beside], suggested.mix.order, :horizon)
+    expect sounds.score(suggested.mix).cost <= sounds.score(mix).cost + 1e-3
+  }
+}
+
+test "at order 0, no direction on the horizon is farther from the speakers than the spot" (
+  seed: u32,
+) {
+  var rng = random.new(seed)
+  angles = rigs.angles(edit rng)
+  speakers = angles.map(((azimuth, elevation)) => sphere.direction(azimuth, elevation))
+  spot = suggest(speakers, 0, :horizon).place
+  expect suggest(speakers.reversed(), 0, :horizon).place == spot
+
+  // Rounding can move it by half a degree.
+  width = textbook.clearance(angles, (F64(spot.azimuth), F64(spot.elevation)))
+  for tenths in 0..3600 {
+    expect width > textbook.clearance(angles, (F64(tenths) / 10.0, 0.0)) - 0.501
+  }
 }
