@@ -128,7 +128,7 @@ fn design(speakers: [layout.Speaker], options: Options) -> Results {
       mix,
       speakers,
       suggestion.place.direction(),
-      options.lowest,
+      :above(options.lowest),
       heading + advice[..1],
     ),
     report: heading

@@ -1,9 +1,11 @@
-// Draws the errors as an SVG picture: four maps of the sphere, as the listener sees it from inside.
+// Draws the errors as an SVG picture: four maps of the sphere, as the listener sees it from inside,
+// or four of the horizon, as it's seen from above.
 import markup
 import parallel
 import ./fit { Lowest }
 import ./layout { Speaker }
 import ./mixing { Mix }
+import ./scopes { Scope }
 import ./sphere { Direction, Place }
 import ./survey { Errors }
 
@@ -12,12 +14,19 @@ const cell_size = 2
 const columns = 360 / cell_size
 const rows = 180 / cell_size
 
+// The horizon is a ring of these many cells, in quarters so that no arc is a whole circle.
+const cells_per_quarter = 900
+const ring_cells = 4 * cells_per_quarter
+
 // In pixels. A panel is one map, with its title and legend.
 const map_height = 320.0
 const panel_width = 640
 const panel_height = 430
 const margin = 24
 const line_height = 20
+const speaker_radius = 110.0
+const inner_radius = 128.0
+const outer_radius = 152.0
 
 table Panel | title: Str                        | good: F64             | unit: Str {
   overall   | "Where the room works"            | 1.0                   | ""
@@ -42,16 +51,23 @@ pub fn draw(
   mix: Mix,
   speakers: [Speaker],
   spot: Direction,
-  lowest: Lowest,
+  scope: Scope,
   captions: [Text],
 ) -> Text {
-  cells = measure_cells(mix, lowest)
+  cells = match scope {
+    :above(lowest) => measure_cells(mix, lowest)
+    :horizon => measure_ring(mix)
+  }
+
   top = 50 + line_height * (captions.size + 1)
   (width, height) = (2 * (panel_width + margin), top + 2 * panel_height)
 
   var key = "● speaker, ○ muted speaker, ◆ best spot for one more"
-  if lowest > -90 {
-    key.add(". Directions below {lowest}° are ignored, and gray.")
+  match scope {
+    :above(-90) => {}
+    :above(lowest) => key.add(". Directions below {lowest}° are ignored, and gray.")
+    :horizon =>
+      key.add(". The horizon is seen from above, so high and low speakers are farther in.")
   }
 
   var parts = List<Html>()
@@ -63,9 +79,9 @@ pub fn draw(
     (left, down) = (margin + Int(panel) % 2 * panel_width, top + Int(panel) / 2 * panel_height)
     contents = [
       label(F64(panel_width) / 2.0, 24.0, "middle", 16, panel.title),
-      shading(panel, cells),
-      graticule(),
-      marks(speakers, spot, has_names: panel == :overall),
+      if scope is :horizon { ring_shading(panel, cells) } else { shading(panel, cells) },
+      if scope is :horizon { compass() } else { graticule() },
+      marks(speakers, spot, scope, has_names: panel == :overall),
       legend(panel),
     ]
 
@@ -96,7 +112,15 @@ fn measure_cells(mix: Mix, lowest: Lowest) -> List<Errors?> {
   })
 }
 
-fn Panel.color_of(self, errors: Errors) -> Str {
+// The errors in the middle of each cell, from the front around to the left.
+fn measure_ring(mix: Mix) -> List<Errors?> {
+  parallel.map(sphere.horizon(ring_cells), patch => {
+    some(survey.errors_at(mix, patch.direction, :horizon))
+  })
+}
+
+fn Panel.color_of(self, cell: Errors?) -> Str {
+  errors = cell else return ignored_color
   size = match self {
     :overall => return verdict_color(errors.verdict())
     :direction => errors.direction
@@ -121,8 +145,7 @@ fn verdict_color(verdict: survey.Verdict) -> Str {
 fn shading(panel: Panel, cells: [Errors?]) -> Html {
   var outlines = Map<Text, Text>()
   for row in 0..rows {
-    colors = cells.chunk(row, columns)
-      .map(cell => if cell is some(errors) { panel.color_of(errors) } else { ignored_color })
+    colors = cells.chunk(row, columns).map(cell => panel.color_of(cell))
     (upper, lower) = (90 - row * cell_size, 90 - (row + 1) * cell_size)
     var left = 180
     for run in colors.chunks_by(color => color) {
@@ -133,6 +156,31 @@ fn shading(panel: Panel, cells: [Errors?]) -> Html {
     }
   }
 
+  filled(outlines)
+}
+
+fn ring_shading(panel: Panel, cells: [Errors?]) -> Html {
+  var outlines = Map<Text, Text>(), done = 0
+  for quarter in cells.chunks(cells_per_quarter) {
+    colors = quarter.map(cell => panel.color_of(cell))
+    for run in colors.chunks_by(color => color) {
+      (first, last) = (F64(done) / F64(ring_cells), F64(done + run.size) / F64(ring_cells))
+      outlines.get_or_insert(run[0], "").add(sector(360.0 * first, 360.0 * last))
+      done += run.size
+    }
+  }
+
+  filled(outlines)
+}
+
+// Path data for the part of the ring between two azimuths.
+fn sector(first: F64, last: F64) -> Text {
+  outer = "A{outer_radius} {outer_radius} 0 0 0 {on_circle(last, outer_radius)}"
+  inner = "A{inner_radius} {inner_radius} 0 0 1 {on_circle(first, inner_radius)}"
+  "M{on_circle(first, outer_radius)} {outer} L{on_circle(last, inner_radius)} {inner}Z"
+}
+
+fn filled(outlines: Map<Text, Text>) -> Html {
   Html.join(outlines.map((color, outline) => {
     "<path fill='{color}' shape-rendering='crispEdges' d='{outline}'/>\n"
   }))
@@ -165,10 +213,29 @@ fn graticule() -> Html {
   "<path fill='none' stroke='#000000' stroke-opacity='0.2' d='{lines}'/>\n{labels}"
 }
 
-fn marks(speakers: [Speaker], spot: Direction, has_names: Bool) -> Html {
+fn compass() -> Html {
+  var lines = "", labels = List<Html>()
+  for azimuth in 0..360 by 45 {
+    lines.add("M{on_circle(0.0, 0.0)} {on_circle(F64(azimuth), outer_radius)}")
+  }
+
+  for (azimuth, side, anchor) in [
+    (0, "front", "middle"),
+    (90, "left", "end"),
+    (180, "back", "middle"),
+    (-90, "right", "start"),
+  ] {
+    (x, y) = from_above(sphere.direction(F64(azimuth), 0.0), outer_radius + 10.0)
+    labels.push(label(x, y + 4.0, anchor, 11, "{side} {azimuth}°"))
+  }
+
+  "<path fill='none' stroke='#000000' stroke-opacity='0.2' d='{lines}'/>\n{labels}"
+}
+
+fn marks(speakers: [Speaker], spot: Direction, scope: Scope, has_names: Bool) -> Html {
   var parts = List<Html>()
   for speaker in speakers {
-    (x, y) = position_of(speaker.direction)
+    (x, y) = position_of(speaker.direction, scope)
     (fill, stroke) = if speaker.is_muted { ("#ffffff", "#222222") } else { ("#222222", "#ffffff") }
     parts.push(
       "<circle cx='{pixels(x)}' cy='{pixels(y)}' r='4.5' fill='{fill}' stroke='{stroke}'/>\n"
@@ -176,7 +243,7 @@ fn marks(speakers: [Speaker], spot: Direction, has_names: Bool) -> Html {
     if has_names { parts.push(label(x, y - 8.0, "middle", 10, speaker.name)) }
   }
 
-  (x, y) = position_of(spot)
+  (x, y) = position_of(spot, scope)
   diamond = "M{pixels(x)} {pixels(y - 9.0)}l9 9 -9 9 -9 -9Z"
   "{parts}<path fill='#6a1fc2' stroke='#ffffff' d='{diamond}'/>\n"
 }
@@ -216,8 +283,22 @@ fn line_through(points: [(Int, Int)]) -> Text {
   "M{coordinates.join(" ")}"
 }
 
-fn position_of(toward: Direction) -> (F64, F64) {
-  project(sphere.azimuth(toward), sphere.elevation(toward))
+fn position_of(toward: Direction, scope: Scope) -> (F64, F64) {
+  match scope {
+    :above(_) => project(sphere.azimuth(toward), sphere.elevation(toward))
+    :horizon => from_above(toward, speaker_radius)
+  }
+}
+
+// Into a panel in which the horizon has this radius. The front is at the top.
+fn from_above(toward: Direction, radius: F64) -> (F64, F64) {
+  (F64(panel_width) / 2.0 - radius * toward.y, 206.0 - radius * toward.x)
+}
+
+// Path data for one point.
+fn on_circle(azimuth: F64, radius: F64) -> Text {
+  (x, y) = from_above(sphere.direction(azimuth, 0.0), radius)
+  "{pixels(x)} {pixels(y)}"
 }
 
 // Kavrayskiy's seventh projection, into a panel. It keeps each elevation on a straight line.

@@ -3,7 +3,7 @@ import ./pictures
 fn drawn(layout_text: Str) -> Text {
   speakers = layout.parse(layout_text)
   mix = fit.best_mix([speakers[0].direction], 0, :above(-90))
-  draw(mix, speakers, sphere.direction(0.0, 90.0), -90, ["Order: 0"])
+  draw(mix, speakers, sphere.direction(0.0, 90.0), :above(-90), ["Order: 0"])
 }
 
 test "speakers and the spot are marked where they are" {
@@ -21,7 +21,7 @@ test "a speaker's name can't break the picture" {
 test "a row of cells at the lowest elevation isn't speckled with gray" {
   lowest = each(-19, -35, -47)
   mix = fit.best_mix([sphere.direction(0.0, 90.0)], 0, :above(lowest))
-  svg = draw(mix, [], mix.speakers[0], lowest, [])
+  svg = draw(mix, [], mix.speakers[0], :above(lowest), [])
   expect svg.contains("Directions below {lowest}° are ignored, and gray.")
   panel = pictures.panels(svg)[0]
   for azimuth in -179..180 by 2 {
@@ -51,7 +51,7 @@ test "a sound that's too quiet is shown like one that's too loud" {
     each((-0.2, "#e3f1f7"), (-1.5, "#fbd36b"), (1.5, "#fbd36b"), (-5.0, "#a8243a"))
   front = sphere.direction(0.0, 0.0)
   mix = Mix { order: 0, speakers: [front], matrix: [F64(10).pow(decibels / 20.0)] }
-  expect pictures.panels(draw(mix, [], front, -90, []))[3].color_at(1, 1) == color
+  expect pictures.panels(draw(mix, [], front, :above(-90), []))[3].color_at(1, 1) == color
 }
 
 test "the axes are labeled as the map is drawn" {
@@ -70,4 +70,40 @@ test "the axes are labeled as the map is drawn" {
   labels = svg.lines().filter(line => line.starts_with(start))
   expect labels.size == 4
   expect labels.all(line => line.ends_with(">{words}</text>"))
+}
+
+// One speaker plays, on the left.
+fn drawn_on_horizon() -> Text {
+  speakers = layout.parse("name,x,y,z,muted\nbar,0,1,0,no\ndoor,1,0,0,yes\nhook,0,0,1,yes")
+  mix = Mix.shared([speakers[0].direction], 0)
+  draw(mix, speakers, sphere.direction(-90.0, 0.0), :horizon, [])
+}
+
+test "the horizon has the front at the top and the left on the left, and names its speakers" {
+  svg = drawn_on_horizon()
+  (mark, count) = each(
+    ("<circle cx='210.0' cy='206.0' r='4.5' fill='#222222'", 4),
+    ("<circle cx='320.0' cy='96.0' r='4.5' fill='#ffffff'", 4),
+    ("<circle cx='320.0' cy='206.0' r='4.5' fill='#ffffff'", 4),
+    ("d='M430.0 197.0l9 9 -9 9 -9 -9Z'", 4),
+    ("x='210.0' y='198.0' text-anchor='middle' font-size='10'>bar<", 1),
+    ("x='320.0' y='88.0' text-anchor='middle' font-size='10'>door<", 1),
+    ("x='320.0' y='48.0' text-anchor='middle' font-size='11'>front 0°<", 4),
+    ("x='158.0' y='210.0' text-anchor='end' font-size='11'>left 90°<", 4),
+    ("x='320.0' y='372.0' text-anchor='middle' font-size='11'>back 180°<", 4),
+    ("x='482.0' y='210.0' text-anchor='start' font-size='11'>right -90°<", 4),
+  )
+
+  expect svg.count(mark) == count
+}
+
+test "the horizon has one color at each azimuth, all the way around" {
+  panels = pictures.panels(drawn_on_horizon())
+  for whole in -90..270 {
+    azimuth = F64(whole) + 0.5
+    off = (azimuth - 90.0).abs()
+    verdict: Str = if off < 10.0 { "#bddfec" } else if off < 20.0 { "#fbd36b" } else { "#e8703f" }
+    expect panels[0].color_on_horizon(azimuth) == verdict
+    expect panels[3].color_on_horizon(azimuth) == "#e3f1f7"
+  }
 }

@@ -3,6 +3,9 @@
 // A strip of one color, as it's measured halfway between its top and its bottom.
 data Strip { color: Text, left: F64, right: F64, top: F64, bottom: F64 }
 
+// A part of the horizon's ring, which runs leftward from one azimuth to the other.
+data Sector { color: Text, first: F64, last: F64 }
+
 // The middle of a speaker's circle, or of the spot's diamond.
 pub data Mark { color: Text, x: F64, y: F64 }
 
@@ -11,6 +14,7 @@ pub type Panel {
   pub title: Text,
   pub legend: List<Text>,
   strips: List<Strip>,
+  sectors: List<Sector>,
   pub speakers: List<Mark>,
   pub spot: Mark,
 }
@@ -25,10 +29,12 @@ pub fn panels(svg: Str) -> List<Panel> {
       }
     }
 
+    shaded = lines.filter(line => line.contains("crispEdges"))
     Panel {
       title: words_of(lines[1]),
       legend,
-      strips: lines.filter(line => line.contains("crispEdges")).flat_map(strips_of),
+      strips: shaded.filter(line => not line.contains(" A")).flat_map(strips_of),
+      sectors: shaded.filter(line => line.contains(" A")).flat_map(sectors_of),
       speakers: lines.filter(line => line.starts_with("<circle")).map(line => circle_of(line)),
       spot: diamond_of(
         lines.first_where(line => line.contains("l9 9")) else panic("there's a spot")
@@ -85,4 +91,35 @@ pub fn Panel.color_at(self, azimuth: Int, elevation: Int) -> Text {
   (x, y) = pixel_at(F64(azimuth), F64(elevation))
   found = @strips.filter(strip => strip.left < x < strip.right and strip.top < y < strip.bottom)
   found.map(strip => strip.color).join(" and ")
+}
+
+// The horizon's middle is at (320, 206), with the front at the top and the left on the left.
+fn azimuth_at(x: Str, y: Str) -> F64 { (320.0 - number(x)).atan2(206.0 - number(y)).to_degrees() }
+
+// Each is a short arc that turns left along the outside, and one that comes back along the inside.
+fn sectors_of(path: Str) -> List<Sector> {
+  quoted = path.split('\'').list()
+  quoted[5].split('Z').filter(outline => not outline.is_empty()).map(outline => {
+    n = outline.trim_prefix("M").words().list()
+    expect n[2..7].join(" ") == "A152 152 0 0 0" and n[11..16].join(" ") == "A128 128 0 0 1"
+    (first, last) = (azimuth_at(n[0], n[1]), azimuth_at(n[7], n[8]))
+    expect turn(azimuth_at(n[9].trim_prefix("L"), n[10]), last + 0.1) < 0.2
+    expect turn(azimuth_at(n[16], n[17]), first + 0.1) < 0.2
+    Sector { color: quoted[1], first, last }
+  })
+}
+
+// How far it is leftward from one azimuth to another.
+fn turn(from: F64, to: F64) -> F64 { (to - from + 720.0) % 360.0 }
+
+pub fn Panel.color_on_horizon(self, azimuth: F64) -> Text {
+  found = @sectors.filter(sector => turn(sector.first, azimuth) < turn(sector.first, sector.last))
+  found.map(sector => sector.color).join(" and ")
+}
+
+// Those at ear height are 110 pixels from the middle.
+pub fn Mark.is_seen_from_above_at(self, azimuth: F64, elevation: F64) -> Bool {
+  (radius, angle) = (110.0 * elevation.to_radians().cos(), azimuth.to_radians())
+  @x.is_near(320.0 - radius * angle.sin(), 0.051)
+    and @y.is_near(206.0 - radius * angle.cos(), 0.051)
 }
