@@ -12,6 +12,7 @@ import ./harmonics
 import ./layout
 import ./map
 import ./report
+import ./scopes { Scope }
 import ./spot
 import ./survey { Survey }
 
@@ -19,7 +20,8 @@ import ./survey { Survey }
 //
 // LAYOUT is a CSV file with the columns name,x,y,z or name,azimuth,elevation,distance, and
 // optionally muted and note. Positions are in metres and degrees from the listener's head: x is to
-// the front, y and azimuth 90 are to the left, and z and elevation 90 are up.
+// the front, y and azimuth 90 are to the left, and z and elevation 90 are up. Sounds from all
+// around count, unless --lowest or --horizon is given.
 data Options {
   layout: cli.File,
   out: cli.File,                                 // where to write decoder.csv and map.svg
@@ -27,8 +29,9 @@ data Options {
   normalization: decoder.Normalization = :sn3d,  // the weights of the piece's channels
   sample_rate: delays.SampleRate = 48_000,       // for the delays
   speed_of_sound: delays.SpeedOfSound = 343,     // in metres per second
-  lowest: fit.Lowest = -90,                      // ignore the directions below this elevation
-}
+  lowest: fit.Lowest?,                           // ignore the directions below this elevation
+  horizon: Bool,                                 // design and judge for sounds at elevation 0
+} where not (horizon and lowest is not none), "--horizon and --lowest can't be used together"
 
 Options is cli.Cli {
   layout as "LAYOUT"
@@ -36,6 +39,10 @@ Options is cli.Cli {
   normalization as "--normalization"
   sample_rate as "--sample-rate HZ"
   lowest as "--lowest DEGREES"
+}
+
+fn Options.scope(self) -> Scope {
+  if @horizon { :horizon } else { :above(@lowest else -90) }
 }
 
 // Files are only changed in the ways that the claims on `run` cover.
@@ -66,7 +73,8 @@ fn design(speakers: [layout.Speaker], options: Options) -> Results {
   require speakers.any(speaker => not speaker.is_muted)
 
   spec count = speakers.count(speaker => not speaker.is_muted)
-  spec used = harmonics.usable_order(options.order, count)
+  spec wanted = if options.horizon { Scope.horizon } else { Scope.above(options.lowest else -90) }
+  spec used = wanted.usable_order(options.order, count)
   spec rows = csv.table_of(result.decoder_csv, ',')
 
   // decoder.csv has a row for each speaker, and a column for each channel of the usable order.
@@ -74,7 +82,13 @@ fn design(speakers: [layout.Speaker], options: Options) -> Results {
   claim every row in rows { row.size == 2 + (used + 1) * (used + 1) }
 
   // The report names that order, and says that it was lowered just if there are too few speakers.
-  claim if count >= (options.order + 1) * (options.order + 1) {
+  spec needed = if options.horizon {
+    2 * options.order + 1
+  } else {
+    (options.order + 1) * (options.order + 1)
+  }
+
+  claim if count >= needed {
     result.report[1] == "Order: {options.order}"
   } else {
     result.report[1].starts_with("Order: lowered from {options.order} to {used},")
@@ -92,7 +106,7 @@ fn design(speakers: [layout.Speaker], options: Options) -> Results {
   // worked out from nothing but the directions of those that play.
   claim any decoder.feeds(fed, mix, timing, normalization) returned feeds {
     identical(fed, speakers)
-      and identical(mix, fit.best_mix(layout.playing(speakers), used, :above(options.lowest)))
+      and identical(mix, fit.best_mix(layout.playing(speakers), used, wanted))
       and timing.sample_rate == options.sample_rate
       and timing.speed_of_sound == options.speed_of_sound
       and normalization == options.normalization
@@ -100,40 +114,29 @@ fn design(speakers: [layout.Speaker], options: Options) -> Results {
   }
 
   // The report names the spot that's suggested for the speakers that play, with these options.
-  claim any spot.suggest(others, requested, scope) returned suggested {
+  claim any spot.suggest(others, requested, sounds) returned suggested {
     identical(others, layout.playing(speakers))
       and requested == options.order
-      and scope == :above(options.lowest)
+      and sounds == wanted
       and result.report.has(report.spot_line(suggested.place))
   }
 
-  playing = layout.playing(speakers)
-  order = harmonics.usable_order(options.order, playing.size)
-  mix = fit.best_mix(playing, order, :above(options.lowest))
+  (playing, scope) = (layout.playing(speakers), options.scope())
+  order = scope.usable_order(options.order, playing.size)
+  mix = fit.best_mix(playing, order, scope)
   timing = delays.Timing {
     sample_rate: options.sample_rate,
     speed_of_sound: options.speed_of_sound,
   }
 
   feeds = decoder.feeds(speakers, mix, timing, options.normalization)
-  suggestion = spot.suggest(playing, options.order, :above(options.lowest))
-  heading = [
-    report.speakers_line(speakers),
-    report.order_line(options.order, order, :above(options.lowest)),
-  ]
-  advice = report.suggestion_lines(suggestion, mix, :above(options.lowest))
+  suggestion = spot.suggest(playing, options.order, scope)
+  heading = [report.speakers_line(speakers), report.order_line(options.order, order, scope)]
+  advice = report.suggestion_lines(suggestion, mix, scope)
   Results {
     decoder_csv: decoder.to_csv(feeds, harmonics.channel_count(order)),
-    map_svg: map.draw(
-      mix,
-      speakers,
-      suggestion.place.direction(),
-      :above(options.lowest),
-      heading + advice[..1],
-    ),
-    report: heading
-      + report.quality_lines(mix, Survey(mix, :above(options.lowest)), :above(options.lowest))
-      + advice,
+    map_svg: map.draw(mix, speakers, suggestion.place.direction(), scope, heading + advice[..1]),
+    report: heading + report.quality_lines(mix, Survey(mix, scope), scope) + advice,
   }
 }
 
@@ -203,7 +206,15 @@ spec fn is_safe_to_change(path: Path, layout_path: Path) -> Bool {
 }
 
 fn main() -> u8 {
-  options = cli.read<Options>("gains") catch e { return cli.report(e) }
+  options = cli.read<Options>("gains") catch e {
+    // Mending a wrong value of --lowest wouldn't help here.
+    if "{e.name}" == "--lowest" and Env.args().any(arg => arg == "--horizon") {
+      return cli.report(cli.invalid("gains", "--horizon and --lowest can't be used together"))
+    }
+
+    return cli.report(e)
+  }
+
   run(options) catch failure {
     return io.report(failure.exit_code, "gains: {system.unquoted_line(failure.message)}")
   }

@@ -604,3 +604,232 @@ test "an option that's out of range is refused" with scenarios {
     expect read_file("out/decoder.csv") is none
   })
 }
+
+fn polar(rows: Str) -> Text { "name,azimuth,elevation,distance,muted\n{rows}" }
+
+test "on the horizon, a stereo pair is told to fill the gap straight behind" with scenarios {
+  with_layout(polar("L,30,0,3,no\nR,-30,0,3,no"), () => {
+    expect run_command("room.csv --out out --horizon --order 0").stdout.lines() == [
+      "Speakers: 2 playing, 0 muted",
+      "Order: 0",
+      "On the horizon:",
+      "  Direction: off by 90.0° on average, 180.0° at worst",
+      "  Focus: spread over 30.0° on average, 30.0° at worst (order 0's ideal is 90.0°)",
+      "  Loudness: within 0.00 dB, and 0.00 dB at any height",
+      "  Coverage: 6% good, 6% fair, 89% poor",
+      "  Weak at azimuth 180°, elevation 0°: off by 180.0°, spread over 30.0°",
+      "Best spot for one more speaker: azimuth 180°, elevation 0°",
+      "With it:",
+      "  Direction: off by 90.0° on average, 180.0° at worst",
+      "  Focus: spread over 75.9° on average, 75.9° at worst (order 0's ideal is 90.0°)",
+      "  Loudness: within 0.00 dB, and 0.00 dB at any height",
+      "  Coverage: 6% good, 6% fair, 89% poor",
+    ]
+  })
+}
+
+test "on the horizon, the widest gap is by true angles, among the speakers that play"
+    with scenarios {
+  with_layout(polar("A,0,0,3,no\nB,90,60,4,no\nC,-120,0,9,yes"), () => {
+    expect run_command("room.csv --out out --order 0 --horizon").stdout.lines() == [
+      "Speakers: 2 playing, 1 muted",
+      "Order: 0",
+      "On the horizon:",
+      "  Direction: off by 90.0° on average, 180.0° at worst",
+      "  Focus: spread over 56.0° on average, 56.0° at worst (order 0's ideal is 90.0°)",
+      "  Loudness: within 0.00 dB, and 0.00 dB at any height",
+      "  Coverage: 6% good, 6% fair, 89% poor",
+      "  Weak at azimuth -153°, elevation 0°: off by 179.6°, spread over 56.0°",
+      "Best spot for one more speaker: azimuth -117°, elevation 0°",
+      "With it:",
+      "  Direction: off by 90.0° on average, 180.0° at worst",
+      "  Focus: spread over 77.1° on average, 77.1° at worst (order 0's ideal is 90.0°)",
+      "  Loudness: within 0.00 dB, and 0.00 dB at any height",
+      "  Coverage: 6% good, 6% fair, 89% poor",
+    ]
+  })
+}
+
+test "on the horizon, a lone speaker is spread by its elevation" with scenarios {
+  with_layout(polar("A,40,60,3,no\nB,160,0,3,yes\nC,-80,0,3,yes"), () => {
+    expect run_command("room.csv --out out --horizon").stdout.lines() == [
+      "Speakers: 1 playing, 2 muted",
+      "Order: lowered from 3 to 0, as there are too few speakers. Order 1 needs 3.",
+      "On the horizon:",
+      "  Direction: off by 90.0° on average, 180.0° at worst",
+      "  Focus: spread over 60.0° on average, 60.0° at worst (order 0's ideal is 90.0°)",
+      "  Loudness: within 0.00 dB, and 0.00 dB at any height",
+      "  Coverage: 6% good, 6% fair, 89% poor",
+      "  Weak at azimuth -140°, elevation 0°: off by 180.0°, spread over 60.0°",
+      "Best spot for one more speaker: azimuth -140°, elevation 0°",
+      "With it:",
+      "  Direction: off by 90.0° on average, 180.0° at worst",
+      "  Focus: spread over 75.5° on average, 75.5° at worst (order 0's ideal is 90.0°)",
+      "  Loudness: within 0.00 dB, and 0.00 dB at any height",
+      "  Coverage: 6% good, 6% fair, 89% poor",
+    ]
+  })
+}
+
+test "--horizon with any --lowest is refused, and the earlier results are left alone"
+    with scenarios {
+  lowest = "--lowest {each("0", "-90", "-20", "5", "low")}"
+  options: Text = each("--horizon {lowest}", "{lowest} --horizon")
+  with_layout(square, () => {
+    write_file("out/decoder.csv", "old decoder")
+    write_file("out/map.svg", "old map")
+    stderr = "gains: --horizon and --lowest can't be used together (see --help)\n"
+    expect run_command("room.csv --out out {options}") == CommandResult { exit_code: 2, stderr }
+    expect read_file("out/decoder.csv") == "old decoder"
+    expect read_file("out/map.svg") == "old map"
+  })
+}
+
+// A rough ring on stands.
+const stands = """
+  name,azimuth,elevation,distance,muted
+  a,12,5,4,no
+  b,55,12,3,no
+  c,100,-8,2.5,no
+  d,148,15,3,no
+  e,-170,10,5,no
+  f,-118,0,3.5,no
+  g,-75,18,2,no
+  h,-28,6,4,no
+  """
+
+test "a rough ring of eight carries order 3 on the horizon, with all its channels" with scenarios {
+  (option, is_n3d) = each(("", false), ("--normalization n3d", true))
+  with_layout(stands, () => {
+    expect run_command("room.csv -o out --horizon {option}".trim()).stdout.lines()[1..3]
+      == ["Order: 3", "On the horizon:"]
+    expect decoder_rows().map(row => row[1]).join(" ") == "140 280 350 280 0 210 420 140"
+
+    speakers = as_written(stands)
+    expect speakers.all(speaker => speaker.gains.size == 16)
+    heard = List.filled_by(360, at => textbook.listen(speakers, F64(at), 0.0, is_n3d, true))
+    expect heard.sum(errors => errors.direction) / 360.0 <= 3.0
+    expect heard.sum(errors => errors.spread) / 360.0 <= 28.0
+    expect heard.all(errors => errors.loudness.abs() <= 1.0)
+  })
+}
+
+// Speakers anywhere, at any distance. Many coincide or hang at a pole.
+fn anywhere(edit rng: random.Rng) -> List<Text> {
+  var rows = List<Text>()
+  for at, (azimuth, elevation) in rigs.angles(edit rng) {
+    rows.push("s{at},{azimuth},{elevation},{1 + rng.below(9)},no")
+  }
+
+  rows
+}
+
+test "on the horizon, no sound is lost, and the figures are those of the written matrix" (seed: u32)
+    with scenarios {
+  set_time_limit(120s)
+  var rng = random.new(seed)
+  layout_text = polar(anywhere(edit rng).join("\n"))
+  with_layout(layout_text, () => {
+    printed = run_command("room.csv -o out --horizon").stdout.lines()
+    speakers = as_written(layout_text)
+    heard = textbook.listen_on_horizon(speakers, 36_000)
+    (aim, focus, loudness) =
+      (figures_in(printed[3]), figures_in(printed[4]), figures_in(printed[5]))
+
+    // Where speakers cancel exactly, a sound has no direction for the textbook to measure.
+    if heard.all(errors => errors.spread < 89.9) {
+      expect aim[0].is_near(heard.sum(errors => errors.direction) / 36_000.0, tolerance)
+      expect heard.any(errors => errors.direction >= aim[1] - 1.0)
+    }
+
+    expect heard.all(errors => errors.spread > 85.0 or errors.direction <= aim[1] + 1.0)
+    expect focus[0].is_near(heard.sum(errors => errors.spread) / 36_000.0, tolerance)
+    expect focus[1].is_near(heard.map(errors => errors.spread).max() else 0.0, tolerance)
+
+    on_horizon = heard.map(errors => errors.loudness.abs()).max() else 0.0
+    all_around = textbook.listen_all_around(speakers, -90)
+    at_any_height = textbook.worst(speakers, all_around, -90, errors => errors.loudness.abs())
+    expect on_horizon <= 1.0 and loudness[0].is_near(on_horizon, tolerance / 10.0)
+    expect at_any_height <= 2.0 and loudness[1].is_near(at_any_height, tolerance / 10.0)
+  })
+}
+
+// It has good, fair and poor azimuths, and a muted speaker.
+fn open_at_the_back() -> Text { stands.replace("e,-170,10,5,no", "e,-170,10,5,yes") }
+
+test "on the horizon, the coverage and the weak places are those of the written matrix"
+    with scenarios {
+  layout_text = each(open_at_the_back(), one_sided())
+  with_layout(layout_text, () => {
+    printed = run_command("room.csv -o out --horizon").stdout.lines()
+    speakers = as_written(layout_text)
+    var percents = [0.0; 3]
+    for errors in textbook.listen_on_horizon(speakers, 10_000) {
+      severity = textbook.severity_on_horizon(errors, speakers)
+      percents[[1.0, 2.0].count(limit => severity > limit)] += 0.01
+    }
+
+    for at, percent in percents { expect figures_in(printed[6])[at].is_near(percent, 0.55) }
+
+    places = printed.filter(line => line.starts_with("  Weak at")).map(line => figures_in(line))
+    expect 1 <= places.size <= 3
+    for place in places {
+      errors = textbook.listen(speakers, place[0], 0.0, drops_height: true)
+      expect place[1] == 0.0 and textbook.severity_on_horizon(errors, speakers) > 2.0
+      expect place[2].is_near(errors.direction, 0.051) and place[3].is_near(errors.spread, 0.051)
+    }
+  })
+}
+
+test "the horizon's map has the colors of the written matrix, the speakers and the spot"
+    with scenarios {
+  with_layout(open_at_the_back(), () => {
+    printed = run_command("room.csv -o out --horizon").stdout.lines()
+    panels = pictures.panels(read_file("out/map.svg") else "")
+    speakers = as_written(open_at_the_back())
+    for azimuth in -179..180 by 2 {
+      // A border is drawn to about a tenth of a degree.
+      expect [-0.1, 0.0, 0.1].any(beside => {
+        errors = textbook.listen(speakers, F64(azimuth) + beside, 0.0, drops_height: true)
+        worst = textbook.severity_on_horizon(errors, speakers)
+        panels.map(panel => panel.color_on_horizon(F64(azimuth))) == [
+          if worst <= 1.0 { "#bddfec" } else if worst <= 2.0 { "#fbd36b" } else { "#e8703f" },
+          legend_color(errors.direction, 10.0),
+          legend_color(errors.spread - 22.5, 10.0),
+          legend_color(errors.loudness.abs(), 1.0),
+        ]
+      })
+    }
+
+    advice = printed.first_where(line => line.starts_with("Best spot")) else panic("it's printed")
+    for panel in panels {
+      expect panel.spot.is_seen_from_above_at(figures_in(advice)[0], 0.0)
+      expect panel.speakers.size == 8
+      for at, row in csv.rows(open_at_the_back(), ',')[1..] {
+        expect panel.speakers[at].is_seen_from_above_at(number(row[1]), number(row[2]))
+        expect panel.speakers[at].color == if row[4] == "yes" { "#ffffff" } else { "#222222" }
+      }
+    }
+  })
+}
+
+test "on the horizon, the promise holds, and the order of the rows changes nothing" (seed: u32)
+    with scenarios {
+  set_time_limit(120s)
+  var rng = random.new(seed), rows = anywhere(edit rng)
+  command = "room.csv -o out --horizon --order {rng.below(4)}"
+  with_layout(polar(rows.join("\n")), () => {
+    listed = run_command(command)
+    feeds = decoder_rows()
+    rng.shuffle(edit rows)
+    write_file("room.csv", polar(rows.join("\n")))
+    expect run_command(command) == listed
+    expect decoder_rows().sorted() == feeds.sorted()
+
+    advice = listed.stdout.cut_text("Best spot").1 else panic("there's a suggestion")
+    place = figures_in(advice.lines()[0])
+    rows.insert(rng.below(rows.size + 1), "new,{place[0]},{place[1]},0.4,no")
+    write_file("room.csv", polar(rows.join("\n")))
+    expect run_command(command).stdout.lines()[3..7] == advice.lines().last_items(4)
+  })
+}

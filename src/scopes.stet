@@ -36,8 +36,12 @@ pub fn Scope.usable_order(self, requested: Order, speaker_count: Int) -> Order {
   require speaker_count >= 1
 
   claim result <= requested
-  claim @speakers_needed(result) <= speaker_count
-  claim result == requested or @speakers_needed(result + 1) > speaker_count
+  claim if self is :horizon {
+    2 * result + 1 <= speaker_count and (result == requested or 2 * result + 3 > speaker_count)
+  } else {
+    (result + 1) * (result + 1) <= speaker_count
+      and (result == requested or (result + 2) * (result + 2) > speaker_count)
+  }
 
   match self {
     :above(_) => harmonics.usable_order(requested, speaker_count)

@@ -65,8 +65,14 @@ pub data Source { azimuth: F64, elevation: F64, distance: F64, gains: List<F64> 
 pub data Errors { direction: F64, spread: F64, loudness: F64 }
 
 // Plays a sound through the speakers, each of which falls off with its distance. The sound is
-// AmbiX, unless it's given N3D's weights.
-pub fn listen(speakers: [Source], azimuth: F64, elevation: F64, is_n3d: Bool = false) -> Errors {
+// AmbiX, unless it's given N3D's weights. Without height, its direction is judged by its azimuth.
+pub fn listen(
+  speakers: [Source],
+  azimuth: F64,
+  elevation: F64,
+  is_n3d: Bool = false,
+  drops_height: Bool = false,
+) -> Errors {
   order = speakers[0].gains.size.isqrt() - 1
   var channels = if order <= 3 {
     ambix(azimuth, elevation)
@@ -93,8 +99,9 @@ pub fn listen(speakers: [Source], azimuth: F64, elevation: F64, is_n3d: Bool = f
     z += pressure * pressure * toward.2
   }
 
+  if drops_height { z = 0.0 }
   length = root(x * x + y * y + z * z)
-  source = point(azimuth, elevation)
+  source = point(azimuth, if drops_height { 0.0 } else { elevation })
   cosine = (x * source.0 + y * source.1 + z * source.2) / length
   Errors {
     direction: cosine.clamp(-1.0, 1.0).acos().to_degrees(),
@@ -131,6 +138,13 @@ pub fn listen_all_around(speakers: [Source], lowest: Int) -> List<Sound> {
   }
 
   sounds
+}
+
+// The errors of `count` sounds that are spread evenly around the horizon, with the height dropped.
+pub fn listen_on_horizon(speakers: [Source], count: Int) -> List<Errors> {
+  List.filled_by(count, at => {
+    listen(speakers, 360.0 * (F64(at) + 0.3) / F64(count), 0.0, drops_height: true)
+  })
 }
 
 // The largest error, from ever finer grids around the worst of `sounds`.
@@ -181,6 +195,12 @@ pub fn ideal_spread(speakers: [Source]) -> F64 {
 // By README.md, a direction is good up to 1, and fair up to 2.
 pub fn severity(errors: Errors, speakers: [Source]) -> F64 {
   max(max(errors.direction, errors.spread - ideal_spread(speakers)) / 10.0, errors.loudness.abs())
+}
+
+// The same on the horizon, where order N's ideal is 90°/(N + 1).
+pub fn severity_on_horizon(errors: Errors, speakers: [Source]) -> F64 {
+  ideal = 90.0 / F64(speakers[0].gains.size.isqrt())
+  max(max(errors.direction, errors.spread - ideal) / 10.0, errors.loudness.abs())
 }
 
 // How far a direction is from the nearest of `speakers`. All are an azimuth and an elevation.
