@@ -136,7 +136,10 @@ fn design(speakers: [layout.Speaker], options: Options) -> Results {
   Results {
     decoder_csv: decoder.to_csv(feeds, harmonics.channel_count(order)),
     map_svg: map.draw(mix, speakers, suggestion.place.direction(), scope, heading + advice[..1]),
-    report: heading + report.quality_lines(mix, Survey(mix, scope), scope) + advice,
+    report: heading
+      + report.horizon_hint(playing, options.order, order)
+      + report.quality_lines(mix, Survey(mix, scope), scope)
+      + advice,
   }
 }
 

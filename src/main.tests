@@ -182,6 +182,11 @@ fn figures_in(line: Str) -> List<F64> {
   )
 }
 
+// The report's lines, at the same positions whether or not the room is told about --horizon.
+fn without_hint(stdout: Str) -> List<Text> {
+  stdout.lines().filter(line => not line.contains("near ear height")).map(line => "{line}")
+}
+
 // Its left speaker has been moved to the front, so it has good, fair and poor directions.
 fn one_sided() -> Text { room.replace("left,115", "left,40") }
 
@@ -242,7 +247,7 @@ test "no sound that's spread over 85° or less is over 1° worse than \"at worst
   var rng = random.new(seed)
   (layout_text, lowest) = (nearly_flat(edit rng), [-90, 0, -rng.below(91)][rng.below(3)])
   with_layout(layout_text, () => {
-    printed = run_command("room.csv -o out --lowest={lowest}").stdout.lines()
+    printed = without_hint(run_command("room.csv -o out --lowest={lowest}").stdout)
     speakers = as_written(layout_text)
     all_around = textbook.listen_all_around(speakers, lowest)
     sounds = all_around + textbook.listen_closely(speakers, all_around, lowest)
@@ -831,5 +836,77 @@ test "on the horizon, the promise holds, and the order of the rows changes nothi
     rows.insert(rng.below(rows.size + 1), "new,{place[0]},{place[1]},0.4,no")
     write_file("room.csv", polar(rows.join("\n")))
     expect run_command(command).stdout.lines()[3..7] == advice.lines().last_items(4)
+  })
+}
+
+test "three speakers near ear height are told about --horizon" with scenarios {
+  with_layout(polar("A,10,0,3,no\nB,115,20,4,no\nC,-130,-20,3.5,no\ntop,0,80,3,yes"), () => {
+    expect run_command("room.csv --out out").stdout.lines() == [
+      "Speakers: 3 playing, 1 muted",
+      "Order: lowered from 3 to 0, as there are too few speakers. Order 1 needs 4.",
+      "  The speakers are all near ear height. With --horizon they carry order 1.",
+      "All around:",
+      "  Direction: off by 90.0° on average, 180.0° at worst",
+      "  Focus: spread over 84.1° on average, 84.1° at worst (order 0's ideal is 90.0°)",
+      "  Loudness: within 0.00 dB",
+      "  Coverage: under 1% good, 2% fair, 97% poor",
+      "  Weak at azimuth -87°, elevation 0°: off by 179.9°, spread over 84.1°",
+      "Best spot for one more speaker: azimuth -85°, elevation 59°",
+      "With it, at order 1:",
+      "  Direction: off by 20.4° on average, 180.0° at worst",
+      "  Focus: spread over 57.3° on average, 89.9° at worst (order 1's ideal is 54.7°)",
+      "  Loudness: within 0.11 dB",
+      "  Coverage: 39% good, 25% fair, 36% poor",
+    ]
+  })
+}
+
+test "one that's half a degree higher gets no hint" with scenarios {
+  with_layout(polar("A,10,0,3,no\nB,115,20.5,4,no\nC,-130,-20,3.5,no\ntop,0,80,3,yes"), () => {
+    expect run_command("room.csv --out out").stdout.lines() == [
+      "Speakers: 3 playing, 1 muted",
+      "Order: lowered from 3 to 0, as there are too few speakers. Order 1 needs 4.",
+      "All around:",
+      "  Direction: off by 90.0° on average, 180.0° at worst",
+      "  Focus: spread over 84.2° on average, 84.2° at worst (order 0's ideal is 90.0°)",
+      "  Loudness: within 0.00 dB",
+      "  Coverage: under 1% good, 2% fair, 97% poor",
+      "  Weak at azimuth -87°, elevation -2°: off by 179.5°, spread over 84.2°",
+      "Best spot for one more speaker: azimuth -85°, elevation 59°",
+      "With it, at order 1:",
+      "  Direction: off by 20.6° on average, 180.0° at worst",
+      "  Focus: spread over 57.2° on average, 89.7° at worst (order 1's ideal is 54.7°)",
+      "  Loudness: within 0.11 dB",
+      "  Coverage: 38% good, 25% fair, 37% poor",
+    ]
+  })
+}
+
+test "nor do those that would get no higher order" with scenarios {
+  with_layout(polar("A,10,0,3,no\nB,115,20,4,no\nC,-130,-20,3.5,no"), () => {
+    expect run_command("room.csv --out out --order 0").stdout.lines() == [
+      "Speakers: 3 playing, 0 muted",
+      "Order: 0",
+      "All around:",
+      "  Direction: off by 90.0° on average, 180.0° at worst",
+      "  Focus: spread over 84.1° on average, 84.1° at worst (order 0's ideal is 90.0°)",
+      "  Loudness: within 0.00 dB",
+      "  Coverage: under 1% good, 2% fair, 97% poor",
+      "  Weak at azimuth -87°, elevation 0°: off by 179.9°, spread over 84.1°",
+      "Best spot for one more speaker: azimuth -86°, elevation 66°",
+      "With it:",
+      "  Direction: off by 90.0° on average, 180.0° at worst",
+      "  Focus: spread over 76.7° on average, 76.7° at worst (order 0's ideal is 90.0°)",
+      "  Loudness: within 0.00 dB",
+      "  Coverage: under 1% good, 2% fair, 97% poor",
+    ]
+  })
+}
+
+test "the hint is printed with --lowest too, but not with --horizon or in the map" with scenarios {
+  (option, count) = each(("", 1), ("--lowest 0", 1), ("--horizon", 0))
+  with_layout(stands, () => {
+    expect run_command("room.csv -o out {option}".trim()).stdout.count("near ear height") == count
+    expect read_file("out/map.svg")?.contains("near ear height") == false
   })
 }

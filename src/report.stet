@@ -4,9 +4,12 @@ import ./layout { Speaker }
 import ./loudness
 import ./mixing { Mix }
 import ./scopes { Scope }
-import ./sphere { Place }
+import ./sphere { Direction, Place }
 import ./spot { Suggestion }
 import ./survey { Survey }
+
+// How far a speaker near ear height can be from it, in degrees. The rest is for rounding.
+const near_ear_height = 20.0 + 1e-9
 
 pub fn speakers_line(speakers: [Speaker]) -> Text {
   muted = speakers.count(speaker => speaker.is_muted)
@@ -23,6 +26,16 @@ pub fn order_line(requested: Order, used: Order, scope: Scope) -> Text {
   if used == requested { return "Order: {used}" }
   next = "Order {used + 1} needs {scope.speakers_needed(used + 1)}."
   "Order: lowered from {requested} to {used}, as there are too few speakers. {next}"
+}
+
+// A line for a flat room that would get a higher order with --horizon, or else no line.
+pub fn horizon_hint(playing: [Direction], requested: Order, used: Order) -> List<Text> {
+  require not playing.is_empty()
+
+  carried = Scope.horizon.usable_order(requested, playing.size)
+  is_flat = playing.all(speaker => sphere.elevation(speaker).abs() <= near_ear_height)
+  if not is_flat or carried <= used { return [] }
+  ["  The speakers are all near ear height. With --horizon they carry order {carried}."]
 }
 
 pub fn quality_lines(mix: Mix, measured: Survey, scope: Scope) -> List<Text> {

@@ -67,3 +67,29 @@ test "on the horizon, a raised speaker is spread by its elevation, and any heigh
     "  Weak at azimuth -140°, elevation 0°: off by 180.0°, spread over 60.0°",
   ]
 }
+
+// The end of the hint, for a ring that has one of its speakers at this elevation.
+fn hint_for(count: Int, elevation: F64, requested: Order) -> Text {
+  speakers = rigs.ring(count - 1, 0.0) + rigs.ring(1, elevation, 33.0)
+  lines = horizon_hint(speakers, requested, harmonics.usable_order(requested, count))
+  lines.join("\n").trim_prefix("  The speakers are all near ear height. With --horizon they carry ")
+}
+
+test hint_for {
+  8, 0.0, 3     => "order 3."
+  8, 20.0, 3    => "order 3."
+  8, -20.0, 3   => "order 3."
+  8, 20.001, 3  => ""
+  8, -20.001, 3 => ""
+  8, 0.0, 2     => "order 2."
+  8, 0.0, 1     => ""
+  6, 0.0, 3     => "order 2."
+  4, 0.0, 3     => ""
+  2, 0.0, 3     => ""
+  16, 0.0, 3    => ""
+  16, 0.0, 9    => "order 7."
+}
+
+test "20° is near ear height at every azimuth" {
+  expect horizon_hint(rigs.ring(3600, each(-20.0, 20.0)), 99, 59).size == 1
+}
