@@ -35,11 +35,12 @@ as a ditto mark is refused.
 | Option | Default | Meaning |
 |-|-|-|
 | `--out FOLDER` | | Where to write the results |
-| `--order N` | 3 | The order of the piece. It's lowered unless (N + 1)² speakers play |
+| `--order N` | 3 | The order of the piece. It's lowered unless (N + 1)² speakers play, or 2N + 1 with `--horizon` |
 | `--normalization` | sn3d | `sn3d` (AmbiX) or `n3d`. Channels are always in ACN order |
 | `--sample-rate HZ` | 48000 | For the delays |
 | `--speed-of-sound N` | 343 | In whole metres per second |
 | `--lowest DEGREES` | -90 | Ignore directions below this elevation, and suggest no speaker there. Use 0 for a dome |
+| `--horizon` | | Design and judge the room for sounds at elevation 0. It can't be used with `--lowest` |
 
 ## The results
 - **decoder.csv** has a row for each speaker, in the layout's order: its name, its delay in samples,
@@ -51,19 +52,94 @@ Errors are predicted by the energy vector, for one listener and identical speake
 room's echoes. A direction is *good* if it's off by at most 10°, spread at most 10° beyond the
 order's ideal, and within 1 dB of its loudness. It's *fair* up to twice those, and otherwise *poor*.
 
-"At worst" counts every direction from `--lowest` up. No sound from there that's spread over 85° or
-less is off by more than 1° beyond the printed figure. A sound that's spread wider has almost no
-direction, and may be missed.
+"At worst" counts every direction from `--lowest` up, or on the horizon with `--horizon`. No sound
+from there that's spread over 85° or less is off by more than 1° beyond the printed figure. A sound
+that's spread wider has almost no direction, and may be missed.
 
 The exit code is 1 for a mistake in the layout, 2 for a wrong option or an unreadable layout, and 3 if
 the results can't be saved. On four cores, 64 speakers at order 7 take a second or two, and 256
-at order 15 about a minute.
+at order 15 about a minute. With `--horizon`, 16 speakers at order 7 take a second, and 48 at order 23
+about a minute. Time and memory grow steeply with the order, so ask for no more than the piece has.
+
+## A flat room, from start to end
+This venue only allows a rough ring on stands. Its layout is examples/stands.csv:
+
+```text
+name,azimuth,elevation,distance,muted,note
+stage,12,5,4.2,no,
+bar,55,12,3.6,no,
+pillar,100,-8,2.9,no,short stand
+cloakroom,148,15,3.8,no,
+door,-170,10,4.5,no,
+stairs,-118,0,3.4,no,
+window,-75,18,3.1,no,on the sill
+piano,-28,6,4.0,no,
+```
+
+Judged all around, it gets order 1, and is poor at heights that it never had. The report says what to try:
+
+    tmp/main examples/stands.csv --out tmp/stands
+
+```text
+Speakers: 8 playing, 0 muted
+Order: lowered from 3 to 1, as there are too few speakers. Order 2 needs 9.
+  The speakers are all near ear height. With --horizon they carry order 3.
+All around:
+  Direction: off by 20.6° on average, 85.0° at worst
+  Focus: spread over 59.7° on average, 89.8° at worst (order 1's ideal is 54.7°)
+  Loudness: within 0.11 dB
+  Coverage: 24% good, 37% fair, 38% poor
+  …
+```
+
+On the horizon, order N needs only 2N + 1 speakers:
+
+    tmp/main examples/stands.csv --out tmp/stands --horizon
+
+```text
+Speakers: 8 playing, 0 muted
+Order: 3
+On the horizon:
+  Direction: off by 0.4° on average, 1.2° at worst
+  Focus: spread over 24.9° on average, 27.1° at worst (order 3's ideal is 22.5°)
+  Loudness: within 0.02 dB, and 0.44 dB at any height
+  Coverage: 100% good, 0% fair, 0% poor
+Best spot for one more speaker: azimuth -72°, elevation 0°
+With it:
+  Direction: off by 0.4° on average, 1.1° at worst
+  Focus: spread over 24.1° on average, 27.1° at worst (order 3's ideal is 22.5°)
+  Loudness: within 0.02 dB, and 0.50 dB at any height
+  Coverage: 100% good, 0% fair, 0% poor
+```
+
+The height is now dropped from the energy vector, so a lone speaker at elevation 60° has a spread of
+60°, and order N's ideal is 90°/(N + 1). All the figures are for the horizon alone, apart from the
+loudness "at any height", which is the worst of all directions.
+
+Load tmp/stands/decoder.csv into the sound system. It has all 16 channels, so the piece plays as it is:
+
+```text
+name,delay_samples,acn0,acn1,acn2,acn3,…
+stage,42,0.201505084,0.077952962,0,0.336244633,…
+bar,126,0.181367674,0.25526339,0,0.187322164,…
+```
+
+Loudness is within 1 dB on the horizon, and within 2 dB at any height, even straight up or down. A
+sound with height is aimed at its own azimuth, and spreads out toward the poles. One from below is
+played like its mirror image overhead, which is why acn2 is zero.
+
+tmp/stands/map.svg shows the horizon as a circle seen from above, with the front at the top and the
+left on the left. Speakers above or below ear height are drawn farther in.
+
+If there's a ninth speaker, add the row `extra,-72,0,3,no,` and run the command again. That gives the
+figures after "With it". Here the gain is small, as this ring has no gap to fill.
 
 ## What's proved, and what's tested
 **Proved,** of the text of decoder.csv and of the report, for any speakers and options, in a run that
 finishes:
 - The file has a row for each speaker, in order and under its name. Every row has a column for each
   channel of the highest order, up to the one requested, that has a playing speaker for each channel.
+  With `--horizon`, it's the highest order N that has 2N + 1 playing speakers.
 - The report names that order, and says that it was lowered exactly when it was.
 - Delays are whole samples and never negative, and the farthest speaker that plays has none. Every
   playing speaker's sound arrives within half a sample of the farthest one's, at the sample rate and
@@ -74,7 +150,8 @@ finishes:
   playing speaker's, and the normalization that was given.
 - The report names the spot that was suggested for the speakers that play. Its azimuth is from -179°
   to 180°, and is 0° straight up or down. If they're all at ear height, it's never below elevation 0.
-  Rounding it to whole degrees and writing out the two angles are only tested.
+  With `--horizon` it's at elevation 0. Rounding it to whole degrees and writing out the two angles
+  are only tested.
 - A run that succeeds has saved both files, and printed the whole report, all from one design of the
   layout that was named.
 
@@ -103,8 +180,17 @@ numbers. They don't show that a run finishes, or cover another program that move
 - The best spot, against trying every point of a grid in three rooms, and by adding the speaker and
   running again. It's a local optimum too. At order 0 it's the widest gap, which is checked against
   ever finer grids in drawn rooms.
+- With `--horizon`: the limits on even rings, up to order 7, and on the horizon at order 12. The
+  figures, the weak places and the map, against the textbook's formulas up to order 3. The promise
+  after the spot, and the order of the rows, in drawn rooms. The spot is a local optimum: it's tested
+  against the whole azimuths beside it, and against every fifth one in three rooms.
+- The hint about `--horizon`, and refusing that option with `--lowest`.
 - That a failing disk, a crash or a second run never leaves half a file, or a map beside another
   run's decoder, and that links in the folder can't make one result replace the other unnoticed.
 
 **Checked on each run:** the options' ranges, the layout's values, and whether a result's path leads to
-the layout.
+the layout. With `--horizon`, so is the matrix's loudness: 1 dB on the horizon and 2 dB everywhere, on
+a fine grid with a margin for what lies between. A matrix that fails is searched for again, with more
+weight on loudness. It's proved that the one that's used has passed, or else gives every speaker the
+same signal. That the check is right, that such a signal keeps the loudness, and that rooms don't
+come to need it are only tested.
