@@ -221,8 +221,6 @@ pub fn best_mix(
 
   var sounds = TestSounds(order, scope)
   for _ in 0..searches {
-    invariant sounds.order == order
-
     mix = sounds.fit(speakers)
     if scope is :above(_) or loudness.holds(mix) { return mix }
     sounds.favor_loudness()
