@@ -1,7 +1,9 @@
 # Notes
 
 ## Open questions
-None.
+- Should a run on FOLDER/with-spot.csv be able to write into that same folder? The ticket has every
+  run replace that file, but there it's the layout, which rule 7 protects. So the run is refused with
+  exit code 2, and each spare speaker needs another folder, or a copy of the file.
 
 ## What must always hold
 1. Every delay is a whole number of samples and never negative, the farthest speaker has none, and
@@ -18,6 +20,9 @@ None.
 9. If all my playing speakers are at ear height, I'm never told to hang one lower.
 10. With `--horizon`, no part of my piece is lost: a sound from any direction keeps its loudness
     within 2 dB, and one on the horizon within 1 dB.
+11. The command accepts with-spot.csv as a layout, and all my own speakers are in it, unchanged.
+12. With the same options, with-spot.csv gives the figures after "With it": exactly for a layout in
+    angles, and apart from the effect of rounding for one in x, y and z.
 
 ## Other rules
 - Order N needs (N + 1)² playing speakers, wherever they hang. So a flat ring of eight gets order 1.
@@ -70,6 +75,12 @@ None.
 - A layout may be separated by semicolons or tabs, and its numbers may then have decimal commas.
 - `muted` also takes true, false, 1 and 0, in any case, and an empty cell means no.
 - Distances are rounded to micrometres and gains to nine places. Half a sample of delay rounds up.
-- If decoder.csv or map.svg is a link that leads out of the folder, the run is refused with exit code 3.
-  It also fails with 3, and writes no map, if decoder.csv is a link to map.svg.
-- A run replaces the folder's earlier results. One that fails or is interrupted may leave no map.
+- The new row in with-spot.csv takes the farthest playing speaker's distance as it was read, in whole
+  micrometres. So the row is always in range, and changes no other speaker's delay.
+- A muted speaker's position counts toward with-spot.csv's decimal comma. A name or a note doesn't.
+- If one of the three results is a link that leads out of the folder, the run is refused with exit
+  code 3. It also fails with 3, and writes neither of the others, if decoder.csv is a link to map.svg
+  or to with-spot.csv. Any other link named map.svg or with-spot.csv is replaced, and not followed,
+  unless it leads to the layout.
+- A run replaces the folder's earlier results. One that fails or is interrupted prints no report, and
+  may leave no map or no with-spot.csv. It never leaves either beside another run's decoder.
