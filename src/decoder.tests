@@ -6,7 +6,7 @@ fn written(normalization: Normalization) -> Text {
     off,9,0,0,yes
     far,4,0,0,no
     "near, left",0,1,0,no
-    """)
+    """).speakers
 
   mix = Mix {
     order: 1,

@@ -14,5 +14,7 @@ test delay {
 }
 
 test "a muted speaker isn't the farthest" {
-  expect farthest(layout.parse("name,x,y,z,muted\na,2,0,0,\nb,9,0,0,yes\nc,0,3,0,\nd,0,0,1,")) == 3
+  expect farthest(
+    layout.parse("name,x,y,z,muted\na,2,0,0,\nb,9,0,0,yes\nc,0,3,0,\nd,0,0,1,").speakers
+  ) == 3
 }

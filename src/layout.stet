@@ -11,12 +11,24 @@ pub type Metres = Decimal(6)
 
 pub data Speaker { name: Text, direction: Direction, distance: Distance, is_muted: Bool }
 
+// The speakers are in the file's order.
+pub data Layout { text: Text, style: Style, speakers: List<Speaker> }
+
+// How a layout is written, so that a row can be added to match.
+pub data Style {
+  separator: csv.Separator,
+  line_ending: csv.LineEnding,  // the header's
+  columns: List<Text>,          // in the file's order, and in lower case
+  coordinates: Coordinates,
+  has_decimal_comma: Bool,  // in any speaker's position
+}
+
 pub data Invalid { message: Text }
 
 // The two ways to give a position.
-table Coordinates | columns: [Str; 3] {
-  cartesian       | ["x", "y", "z"]
-  polar           | ["azimuth", "elevation", "distance"]
+pub table Coordinates | columns: [Str; 3] {
+  cartesian           | ["x", "y", "z"]
+  polar               | ["azimuth", "elevation", "distance"]
 }
 
 // The directions of the speakers that play. A mix is made from these alone.
@@ -54,11 +66,11 @@ pub spec fn playing_before(speakers: [Speaker], at: Int) -> Int {
   speakers[..at].count(speaker => not speaker.is_muted)
 }
 
-// Returns the speakers in the file's order. At least one of them isn't muted.
-pub fn parse(text: Str) -> List<Speaker> {
-  claim if succeeds { result.any(speaker => not speaker.is_muted) }
+// At least one of the speakers isn't muted.
+pub fn parse(text: Str) -> Layout {
+  claim if succeeds { result.speakers.any(speaker => not speaker.is_muted) }
 
-  speakers = read_rows(text) catch csv.ParseError(e) {
+  (style, speakers) = read_rows(text) catch csv.ParseError(e) {
     fail Invalid { message: "line {e.line}: {e.kind.message()}" }
   }
 
@@ -67,17 +79,17 @@ pub fn parse(text: Str) -> List<Speaker> {
     fail Invalid { message: "every speaker is muted" }
   }
 
-  speakers
+  Layout { text, style, speakers }
 }
 
-fn read_rows(text: Str) -> List<Speaker> {
+fn read_rows(text: Str) -> (Style, List<Speaker>) {
   separator = csv.guess_separator(text)
   refuse_line_breaks(text, separator)
   var reader = csv.named_reader(text, separator)
   reader.rename_columns(name => name.trim().lower_ascii())
   coordinates = coordinates_of(reader.names)
 
-  var speakers = List<Speaker>(), names = Set<Text>()
+  var speakers = List<Speaker>(), names = Set<Text>(), has_decimal_comma = false
   while reader.next() {
     // A spreadsheet saves an empty row as a line of separators.
     if reader.row.all(cell => cell.is_blank()) { continue }
@@ -88,9 +100,21 @@ fn read_rows(text: Str) -> List<Speaker> {
     }
 
     speakers.push(speaker)
+    if coordinates.columns.any(column => row.cell(column).has(',')) { has_decimal_comma = true }
   }
 
-  speakers
+  line_ending = header_ending(text)
+  (
+    Style { separator, line_ending, columns: reader.names, coordinates, has_decimal_comma },
+    speakers,
+  )
+}
+
+// Empty lines may come before the header, and needn't end as it does.
+fn header_ending(text: Str) -> csv.LineEnding {
+  header = text.trim_prefix("\u{feff}").split('\n').first_where(line => line is not "" | "\r")
+    else panic("the header was read")
+  if header.ends_with("\r") { :crlf } else { :lf }
 }
 
 // CSV lets a quoted cell run on, so two ditto marks would make one note of the rows between them.

@@ -1,24 +1,55 @@
 import random
 
 test "positions can be angles and a distance" {
-  expect parse("name,azimuth,elevation,distance\nleft,90,0,2.5\n")
+  expect parse("name,azimuth,elevation,distance\nleft,90,0,2.5\n").speakers
     == [Speaker { name: "left", direction: vec3(0.0, 1.0, 0.0), distance: 2.5, is_muted: false }]
 }
 
 test "angles needn't be whole degrees" {
-  speaker = parse("name,azimuth,elevation,distance\na,-22.5,35.26,2")[0]
+  speaker = parse("name,azimuth,elevation,distance\na,-22.5,35.26,2").speakers[0]
   expect sphere.azimuth(speaker.direction).is_near(-22.5, 1e-9)
   expect sphere.elevation(speaker.direction).is_near(35.26, 1e-9)
 }
 
 test "positions can be coordinates, with the columns in any order" {
-  expect parse("Z, Y, X, Name, Note\n4, 0, -3, truss, by the bar\n")
+  expect parse("Z, Y, X, Name, Note\n4, 0, -3, truss, by the bar\n").speakers
     == [Speaker { name: "truss", direction: vec3(-0.6, 0.0, 0.8), distance: 5, is_muted: false }]
 }
 
 test "a German spreadsheet's file is read" {
-  expect parse("\u{feff}name;x;y;z\r\nBühne;2,5;0;0\r\n;;;\r\n")
+  expect parse("\u{feff}name;x;y;z\r\nBühne;2,5;0;0\r\n;;;\r\n").speakers
     == [Speaker { name: "Bühne", direction: vec3(1.0, 0.0, 0.0), distance: 2.5, is_muted: false }]
+}
+
+test "a layout keeps its text, and how it's written" {
+  text = "\u{feff}Note; Z;Y;X;Name\r\n;0;0;2,5;Bühne"
+  expect parse(text).text == text
+  expect parse(text).style == Style {
+    separator: ';',
+    line_ending: :crlf,
+    columns: ["note", "z", "y", "x", "name"],
+    coordinates: :cartesian,
+    has_decimal_comma: true,
+  }
+}
+
+test "the line ending is the header's, whatever comes before and after it" {
+  (mark, before, after) =
+    (each("", "\u{feff}"), each("", "\n", "\r\n\n\r\n"), each("", "\n", "\r\n"))
+  ending = each(csv.LineEnding.lf, csv.LineEnding.crlf)
+  expect parse("{mark}{before}name,x,y,z{ending.text()}a,1,0,0{after}").style.line_ending == ending
+}
+
+test "a decimal comma counts in any position, and nowhere else" {
+  (row, expected) = each(
+    ("b;1,0;0;0;no;", true),
+    ("b;1;\"0,5\";0;no;", true),
+    ("b;1;0;0,5;yes;", true),
+    ("1,5;1;0;0;no;2,5", false),
+  )
+
+  text = "name;x;y;z;muted;note\na;1.5;0;0;no;\n{row}\nc;0;1.5;0;no;"
+  expect parse(text).style.has_decimal_comma == expected
 }
 
 test "each way to mute a speaker" {
@@ -32,7 +63,7 @@ test "each way to mute a speaker" {
     ("", false),
   )
 
-  speakers = parse("name,x,y,z,muted\na,1,0,0,{word}\nb,0,1,0,no\n")
+  speakers = parse("name,x,y,z,muted\na,1,0,0,{word}\nb,0,1,0,no\n").speakers
   expect speakers.map(speaker => speaker.is_muted) == [is_muted, false]
 }
 
@@ -70,7 +101,7 @@ test "any layout reads as it was written, with any separator and order of column
     return
   }
 
-  speakers = parse(text)
+  speakers = parse(text).speakers
   expect speakers.size == entries.size
   for at, entry in entries {
     speaker = speakers[at]
@@ -102,8 +133,8 @@ test "whatever the notes hold, every row is a speaker or the layout is refused" 
   var text = "name,x,y,z,note"
   ending = each("\n", "\r\n", "\r")
   for at, (first, second) in notes { text.add("{ending}s{at},1,0,0,{first.text}{second.text}") }
-  speakers = parse(text) catch _ { return }
-  expect speakers.map(speaker => speaker.name) == List.filled_by(notes.size, at => "s{at}")
+  room = parse(text) catch _ { return }
+  expect room.speakers.map(speaker => speaker.name) == List.filled_by(notes.size, at => "s{at}")
 }
 
 test "a line break anywhere in any cell is refused, with the line on which its row begins" {
@@ -135,7 +166,7 @@ test "a name that only looks filled in, or only looks different, is refused" {
 }
 
 test "names may differ in just their case or an accent, and are kept as they're written" {
-  speakers = parse("name,x,y,z\nBu\u{308}hne,1,0,0\nbühne,0,1,0\nBuhne,0,0,1")
+  speakers = parse("name,x,y,z\nBu\u{308}hne,1,0,0\nbühne,0,1,0\nBuhne,0,0,1").speakers
   expect speakers.map(speaker => speaker.name) == ["Bu\u{308}hne", "bühne", "Buhne"]
 }
 

@@ -9,7 +9,7 @@ import ./decoder
 import ./delays
 import ./fit
 import ./harmonics
-import ./layout
+import ./layout { Layout }
 import ./map
 import ./report
 import ./scopes { Scope }
@@ -56,7 +56,7 @@ const invalid_layout: u8 = 1
 const cannot_start: u8 = 2
 const cannot_write: u8 = 3
 
-fn read_layout(path: Path) -> List<layout.Speaker> {
+fn read_layout(path: Path) -> Layout {
   text = io.read_text(path) catch e {
     fail Failure { exit_code: cannot_start, message: e.unquoted() }
   }
@@ -187,7 +187,7 @@ fn run(options: Options) {
     any design(speakers, given) returned results {
       identical(given, options)
         and (any read_layout(path) returned read {
-          path == options.layout.path() and identical(read, speakers)
+          path == options.layout.path() and identical(read.speakers, speakers)
         })
         and (any save(saved, folder, _) returned _ {
           saved == results and folder == options.out.path()
@@ -196,7 +196,7 @@ fn run(options: Options) {
     }
   }
 
-  results = design(read_layout(options.layout.path()), options)
+  results = design(read_layout(options.layout.path()).speakers, options)
   save(results, options.out.path(), options.layout.path()) catch io.Error(e) {
     fail Failure { exit_code: cannot_write, message: e.unquoted() }
   }

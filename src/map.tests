@@ -1,7 +1,7 @@
 import ./pictures
 
 fn drawn(layout_text: Str) -> Text {
-  speakers = layout.parse(layout_text)
+  speakers = layout.parse(layout_text).speakers
   mix = fit.best_mix([speakers[0].direction], 0, :above(-90))
   draw(mix, speakers, sphere.direction(0.0, 90.0), :above(-90), ["Order: 0"])
 }
@@ -74,7 +74,7 @@ test "the axes are labeled as the map is drawn" {
 
 // One speaker plays, on the left.
 fn drawn_on_horizon() -> Text {
-  speakers = layout.parse("name,x,y,z,muted\nbar,0,1,0,no\ndoor,1,0,0,yes\nhook,0,0,1,yes")
+  speakers = layout.parse("name,x,y,z,muted\nbar,0,1,0,no\ndoor,1,0,0,yes\nhook,0,0,1,yes").speakers
   mix = Mix.shared([speakers[0].direction], 0)
   draw(mix, speakers, sphere.direction(-90.0, 0.0), :horizon, [])
 }

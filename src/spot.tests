@@ -26,8 +26,11 @@ test "no layout at ear height gets a lower spot, at any order and any lowest ele
   }
 
   lowest = if rng.below(2) == 0 { -90 } else { -rng.below(91) }
-  expect suggest(layout.playing(layout.parse(text)), rng.below(4), :above(lowest)).place.elevation
-    >= 0
+  expect suggest(
+    layout.playing(layout.parse(text).speakers),
+    rng.below(4),
+    :above(lowest),
+  ).place.elevation >= 0
 }
 
 test "it allows for the order that one more speaker makes possible" {
