@@ -1,0 +1,52 @@
+// Writes the layout again, with one more speaker at the suggested spot.
+import csv
+import ./delays
+import ./layout { Layout, Speaker }
+import ./sphere { Place }
+
+// Metres, as they're written in the new row.
+type Length = Decimal(9)
+
+pub fn to_csv(room: Layout, place: Place) -> Text {
+  require room.speakers.any(speaker => not speaker.is_muted)
+
+  var text = room.text
+  if not text.ends_with("\n") { text.add(room.style.line_ending.text()) }
+  row = room.style.columns.map(column => cell(column, room, place))
+  csv.add_exact_row(edit text, row, room.style.separator, room.style.line_ending)
+  text
+}
+
+fn cell(column: Str, room: Layout, place: Place) -> Text {
+  distance = F64(delays.farthest(room.speakers).units) / 1e6
+  position = place.direction() * distance
+  match column {
+    "name" => free_name(room.speakers)
+    "azimuth" => "{place.azimuth}"
+    "elevation" => "{place.elevation}"
+    "distance" => length_text(distance, room.style)
+    "x" => length_text(position.x, room.style)
+    "y" => length_text(position.y, room.style)
+    "z" => length_text(position.z, room.style)
+    "muted" => "no"
+    "note" => ""
+    else => panic("a layout with any other column is refused")
+  }
+}
+
+fn free_name(speakers: [Speaker]) -> Text {
+  taken = Set.of(speakers.map(speaker => speaker.name))
+  var name = "extra", number = 1
+  while taken.has(name) {
+    number += 1
+    name = "extra {number}"
+  }
+
+  name
+}
+
+fn length_text(metres: F64, style: layout.Style) -> Text {
+  rounded = Length.from_float(metres, :half_even) else panic("no speaker is beyond 10 km")
+  digits = rounded.text().without_trailing_zeros()
+  if style.has_decimal_comma { digits.replace(".", ",") } else { digits }
+}
