@@ -15,6 +15,7 @@ import ./report
 import ./scopes { Scope }
 import ./spot
 import ./survey { Survey }
+import ./with_spot
 
 // Works out how to feed an ambisonic piece to an irregular set of loudspeakers.
 //
@@ -24,7 +25,7 @@ import ./survey { Survey }
 // around count, unless --lowest or --horizon is given.
 data Options {
   layout: cli.File,
-  out: cli.File,                                 // where to write decoder.csv and map.svg
+  out: cli.File,                                 // for decoder.csv, map.svg and with-spot.csv
   order: harmonics.Order = 3,                    // the order of the piece
   normalization: decoder.Normalization = :sn3d,  // the weights of the piece's channels
   sample_rate: delays.SampleRate = 48_000,       // for the delays
@@ -67,18 +68,18 @@ fn read_layout(path: Path) -> Layout {
 }
 
 // What a run writes and prints.
-data Results { decoder_csv: Text, map_svg: Text, report: List<Text> }
+data Results { decoder_csv: Text, map_svg: Text, with_spot_csv: Text, report: List<Text> }
 
-fn design(speakers: [layout.Speaker], options: Options) -> Results {
-  require speakers.any(speaker => not speaker.is_muted)
+fn design(room: Layout, options: Options) -> Results {
+  require room.speakers.any(speaker => not speaker.is_muted)
 
-  spec count = speakers.count(speaker => not speaker.is_muted)
+  spec count = room.speakers.count(speaker => not speaker.is_muted)
   spec wanted = if options.horizon { Scope.horizon } else { Scope.above(options.lowest else -90) }
   spec used = wanted.usable_order(options.order, count)
   spec rows = csv.table_of(result.decoder_csv, ',')
 
   // decoder.csv has a row for each speaker, and a column for each channel of the usable order.
-  claim rows.size == 1 + speakers.size
+  claim rows.size == 1 + room.speakers.size
   claim every row in rows { row.size == 2 + (used + 1) * (used + 1) }
 
   // The report names that order, and says that it was lowered just if there are too few speakers.
@@ -95,7 +96,7 @@ fn design(speakers: [layout.Speaker], options: Options) -> Results {
   }
 
   // A muted speaker's row has nothing but zeros.
-  claim every at, speaker in speakers {
+  claim every at, speaker in room.speakers {
     rows[1 + at][0] == speaker.name
       and if speaker.is_muted {
         every cell in rows[1 + at][1..] { cell == "0" }
@@ -105,8 +106,8 @@ fn design(speakers: [layout.Speaker], options: Options) -> Results {
   // The rows are the feeds of these speakers, with the options that were given, and the mix is
   // worked out from nothing but the directions of those that play.
   claim any decoder.feeds(fed, mix, timing, normalization) returned feeds {
-    identical(fed, speakers)
-      and identical(mix, fit.best_mix(layout.playing(speakers), used, wanted))
+    identical(fed, room.speakers)
+      and identical(mix, fit.best_mix(layout.playing(room.speakers), used, wanted))
       and timing.sample_rate == options.sample_rate
       and timing.speed_of_sound == options.speed_of_sound
       and normalization == options.normalization
@@ -115,12 +116,13 @@ fn design(speakers: [layout.Speaker], options: Options) -> Results {
 
   // The report names the spot that's suggested for the speakers that play, with these options.
   claim any spot.suggest(others, requested, sounds) returned suggested {
-    identical(others, layout.playing(speakers))
+    identical(others, layout.playing(room.speakers))
       and requested == options.order
       and sounds == wanted
       and result.report.has(report.spot_line(suggested.place))
   }
 
+  speakers = room.speakers
   (playing, scope) = (layout.playing(speakers), options.scope())
   order = scope.usable_order(options.order, playing.size)
   mix = fit.best_mix(playing, order, scope)
@@ -136,6 +138,7 @@ fn design(speakers: [layout.Speaker], options: Options) -> Results {
   Results {
     decoder_csv: decoder.to_csv(feeds, harmonics.channel_count(order)),
     map_svg: map.draw(mix, speakers, suggestion.place.direction(), scope, heading + advice[..1]),
+    with_spot_csv: with_spot.to_csv(room, suggestion.place),
     report: heading
       + report.horizon_hint(playing, options.order, order)
       + report.quality_lines(mix, Survey(mix, scope), scope)
@@ -146,6 +149,8 @@ fn design(speakers: [layout.Speaker], options: Options) -> Results {
 fn decoder_in(folder: Path) -> Path { "{folder}/decoder.csv" }
 
 fn map_in(folder: Path) -> Path { "{folder}/map.svg" }
+
+fn with_spot_in(folder: Path) -> Path { "{folder}/with-spot.csv" }
 
 fn save(results: Results, folder: Path, layout_path: Path) {
   claim if succeeds {
@@ -159,13 +164,19 @@ fn save(results: Results, folder: Path, layout_path: Path) {
   }
 
   (decoder_path, map_path) = (decoder_in(folder), map_in(folder))
+  with_spot_path = with_spot_in(folder)
   io.make_folders(folder)
-  if io.is_same_file(layout_path, decoder_path) or io.is_same_file(layout_path, map_path) {
+
+  // The lock comes first, as the layout may be a with-spot.csv that another run is replacing.
+  _lock = io.lock("{folder}/")
+  if io.is_same_file(layout_path, decoder_path)
+      or io.is_same_file(layout_path, map_path)
+      or io.is_same_file(layout_path, with_spot_path) {
     fail Failure { exit_code: cannot_start, message: "the results would overwrite the layout" }
   }
 
-  // However a run ends, and whatever runs beside it, no map is left beside another run's decoder.
-  _lock = io.lock("{folder}/")
+  // However a run ends, and whatever runs beside it, neither is left beside another run's decoder.
+  io.remove(with_spot_path)
   io.remove(map_path)
   io.save(decoder_path, results.decoder_csv)
 
@@ -174,7 +185,12 @@ fn save(results: Results, folder: Path, layout_path: Path) {
     fail Failure { exit_code: cannot_write, message: "decoder.csv is a link to map.svg" }
   }
 
+  if io.is_same_file(decoder_path, with_spot_path) {
+    fail Failure { exit_code: cannot_write, message: "decoder.csv is a link to with-spot.csv" }
+  }
+
   io.save(map_path, results.map_svg)
+  io.save(with_spot_path, results.with_spot_csv)
 }
 
 fn run(options: Options) {
@@ -184,10 +200,10 @@ fn run(options: Options) {
 
   // What's saved and printed is one design, of the layout that was named.
   claim if succeeds {
-    any design(speakers, given) returned results {
+    any design(room, given) returned results {
       identical(given, options)
         and (any read_layout(path) returned read {
-          path == options.layout.path() and identical(read.speakers, speakers)
+          path == options.layout.path() and identical(read, room)
         })
         and (any save(saved, folder, _) returned _ {
           saved == results and folder == options.out.path()
@@ -196,7 +212,7 @@ fn run(options: Options) {
     }
   }
 
-  results = design(read_layout(options.layout.path()).speakers, options)
+  results = design(read_layout(options.layout.path()), options)
   save(results, options.out.path(), options.layout.path()) catch io.Error(e) {
     fail Failure { exit_code: cannot_write, message: e.unquoted() }
   }

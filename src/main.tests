@@ -59,11 +59,13 @@ test "a line break in a cell is refused, and the earlier results are left alone"
   with_layout(layout_text, () => {
     write_file("out/decoder.csv", "old decoder")
     write_file("out/map.svg", "old map")
+    write_file("out/with-spot.csv", "old layout")
     reason = "a quote isn't closed on this line, and a cell can't hold a line break"
     expect run_command("room.csv --out out")
       == CommandResult { exit_code: 1, stderr: "gains: room.csv: line 3: {reason}\n" }
     expect read_file("out/decoder.csv") == "old decoder"
     expect read_file("out/map.svg") == "old map"
+    expect read_file("out/with-spot.csv") == "old layout"
   })
 }
 
@@ -559,12 +561,46 @@ test "a flat room is told about --lowest, and about a higher order" with scenari
 }
 
 test "the layout is never overwritten" with scenarios {
-  path = each("out/decoder.csv", "out/map.svg")
+  path = each("out/decoder.csv", "out/map.svg", "out/with-spot.csv")
   with_layout(room, () => {
     write_file(path, room)
     expect run_command("{path} -o out")
       == CommandResult { exit_code: 2, stderr: "gains: the results would overwrite the layout\n" }
     expect read_file(path) == room
+  })
+}
+
+test "with-spot.csv is refused as the layout for its own folder, and no result changes"
+    with scenarios {
+  with_layout(room, () => {
+    expect run_command("room.csv -o out --order 0").exit_code == 0
+    paths = ["out/decoder.csv", "out/map.svg", "out/with-spot.csv"]
+    before = paths.map(path => read_file(path))
+    expect run_command("out/with-spot.csv -o out --order 0").exit_code == 2
+    expect paths.map(path => read_file(path)) == before
+  })
+}
+
+test "with-spot.csv replaces an earlier file" with scenarios {
+  with_layout(pair, () => {
+    write_file("out/with-spot.csv", room)
+    expect run_command("room.csv -o out").exit_code == 0
+    expect read_file("out/with-spot.csv") == "{pair}\nextra,-2.236068,0,0\n"
+  })
+}
+
+test "a with-spot.csv that can't be replaced is reported, and the earlier results are left alone"
+    with scenarios {
+  with_layout(pair, () => {
+    write_file("out/decoder.csv", "old decoder")
+    write_file("out/map.svg", "old map")
+    write_file("out/with-spot.csv/kept", "mine")
+    result = run_command("room.csv -o out")
+    expect result.exit_code == 3 and result.stdout == ""
+    expect result.stderr.starts_with("gains: out/with-spot.csv: ")
+    expect read_file("out/decoder.csv") == "old decoder"
+    expect read_file("out/map.svg") == "old map"
+    expect read_file("out/with-spot.csv/kept") == "mine"
   })
 }
 
@@ -579,19 +615,34 @@ test "two runs into one folder act as if one ran after the other" with scenarios
 
 // This runs only the saving, which is quick enough for every fault to be tried.
 fn save_new_results() -> u8 {
-  results = Results { decoder_csv: "new decoder", map_svg: "new map", report: [] }
+  results = Results {
+    decoder_csv: "new decoder",
+    map_svg: "new map",
+    with_spot_csv: "new layout",
+    report: [],
+  }
+
   save(results, "out", "room.csv") catch _ { return cannot_write }
   0
 }
 
-test "whatever fails, the decoder is whole, and a map beside it is its own" with scenarios {
-  files = [("room.csv", room), ("out/decoder.csv", "old decoder"), ("out/map.svg", "old map")]
+test "whatever fails, the decoder is whole, and the results beside it are its own" with scenarios {
+  files = [
+    ("room.csv", room),
+    ("out/decoder.csv", "old decoder"),
+    ("out/map.svg", "old map"),
+    ("out/with-spot.csv", "old layout"),
+  ]
   scenarios.run(save_new_results, autostart: false, files: files.map(x => (x.0, x.1.bytes)), () => {
     exit_code = simulate(() => run_command("").exit_code)
     (decoder_csv, map_svg) = (read_file("out/decoder.csv"), read_file("out/map.svg"))
     expect decoder_csv == "old decoder" or decoder_csv == "new decoder"
     expect map_svg is none or map_svg == decoder_csv?.replace("decoder", "map")
     if exit_code == 0 { expect map_svg == "new map" }
+
+    with_spot_csv = read_file("out/with-spot.csv")
+    expect with_spot_csv is none or with_spot_csv == decoder_csv?.replace("decoder", "layout")
+    if exit_code == 0 { expect with_spot_csv == "new layout" }
   })
 }
 

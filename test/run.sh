@@ -31,13 +31,16 @@ expect_exit 0 "$PROGRAM" room.csv --out result
 expect_text stdout '4 playing, 1 muted'
 expect_text result/decoder.csv broken,0,0,0,0,0
 expect_text result/map.svg '</svg>'
+head -n 6 result/with-spot.csv | cmp - room.csv
+expect_text result/with-spot.csv extra,
 
 # The layout is safe under another name too.
-mkdir soft hard
+mkdir soft hard third
 cp room.csv soft/room.csv
 ln -s room.csv soft/decoder.csv
 ln soft/room.csv hard/map.svg
-for folder in soft hard; do
+ln soft/room.csv third/with-spot.csv
+for folder in soft hard third; do
   expect_exit 2 "$PROGRAM" soft/room.csv --out $folder
   expect_text stderr 'would overwrite the layout'
   cmp soft/room.csv room.csv
@@ -61,27 +64,44 @@ plant() {
   esac
 }
 
-kinds='nothing file folder hard-link other missing decoder.csv map.svg'
-for decoder in $kinds; do
-  for map in $kinds; do
-    rm -rf planted
-    mkdir planted
-    echo old > planted/other
-    plant planted/decoder.csv $decoder
-    plant planted/map.svg $map
-    code=0
-    "$PROGRAM" room.csv --out planted > stdout 2> stderr || code=$?
-    if [ $code = 3 ]; then continue; fi
-    [ $code = 0 ] && cmp -s planted/decoder.csv result/decoder.csv && cmp -s planted/map.svg result/map.svg ||
-      { echo "decoder.csv: $decoder, map.svg: $map: exit code $code, and wrong results"; exit 1; }
+# Takes what to plant as decoder.csv, map.svg and with-spot.csv.
+try_planted() {
+  rm -rf planted
+  mkdir planted
+  echo old > planted/other
+  plant planted/decoder.csv $1
+  plant planted/map.svg $2
+  plant planted/with-spot.csv $3
+  code=0
+  "$PROGRAM" room.csv --out planted > stdout 2> stderr || code=$?
+  if [ $code = 3 ]; then return; fi
+  for name in decoder.csv map.svg with-spot.csv; do
+    [ $code = 0 ] && cmp -s planted/$name result/$name ||
+      { echo "planted $*: exit code $code, and the wrong $name"; exit 1; }
+  done
+}
+
+kinds='nothing file folder hard-link other missing decoder.csv map.svg with-spot.csv'
+for first in $kinds; do
+  for second in $kinds; do
+    try_planted $first $second nothing
+    try_planted $first nothing $second
+    try_planted nothing $first $second
   done
 done
 
-# One file can't hold both results.
-mkdir joined
-ln -s map.svg joined/decoder.csv
-expect_exit 3 "$PROGRAM" room.csv --out joined
-expect_text stderr 'decoder.csv is a link to map.svg'
+# A link named with-spot.csv is replaced, and what it led to is left alone.
+try_planted nothing nothing other
+[ $code = 0 ]
+[ "$(cat planted/other)" = old ]
+
+# One file can't hold two results.
+for name in map.svg with-spot.csv; do
+  mkdir joined-$name
+  ln -s $name joined-$name/decoder.csv
+  expect_exit 3 "$PROGRAM" room.csv --out joined-$name
+  expect_text stderr "decoder.csv is a link to $name"
+done
 
 expect_exit 2 "$PROGRAM" missing.csv --out result
 expect_text stderr 'no such file or folder'
