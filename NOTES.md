@@ -75,8 +75,8 @@
 - A layout may be separated by semicolons or tabs, and its numbers may then have decimal commas.
 - `muted` also takes true, false, 1 and 0, in any case, and an empty cell means no.
 - Distances are rounded to micrometres and gains to nine places. Half a sample of delay rounds up.
-- The new row in with-spot.csv takes the farthest playing speaker's distance as it was read, in whole
-  micrometres. So the row is always in range, and changes no other speaker's delay.
+- The new row in with-spot.csv takes the farthest playing speaker's distance before it's rounded to
+  micrometres. If only that rounding brought it within 1 cm to 10 km, the row takes the limit, for rule 11.
 - A muted speaker's position counts toward with-spot.csv's decimal comma. A name or a note doesn't.
 - If one of the three results is a link that leads out of the folder, the run is refused with exit
   code 3. It also fails with 3, and writes neither of the others, if decoder.csv is a link to map.svg

@@ -9,7 +9,13 @@ import ./sphere { Direction }
 pub type Distance = Metres where 0.01 <= it <= 10_000
 pub type Metres = Decimal(6)
 
-pub data Speaker { name: Text, direction: Direction, distance: Distance, is_muted: Bool }
+pub data Speaker {
+  name: Text,
+  direction: Direction,
+  distance: Distance,
+  unrounded_distance: F64,
+  is_muted: Bool,
+}
 
 // The speakers are in the file's order.
 pub data Layout { text: Text, style: Style, speakers: List<Speaker> }
@@ -163,14 +169,15 @@ type Row { reader: read csv.Reader, allows_decimal_comma: Bool }
 fn Row.speaker(self, coordinates: Coordinates) -> Speaker {
   name = @cell("name")
   if name.is_empty() { fail @invalid("the speaker has no name") }
-  (direction, distance) = match coordinates {
+  (direction, unrounded_distance) = match coordinates {
     :cartesian => @cartesian_position()
     :polar => @polar_position()
   }
 
+  distance = @distance(unrounded_distance)
   is_muted =
     mute_setting(@cell("muted").lower_ascii()) else fail @invalid("muted must be yes or no")
-  Speaker { name, direction, distance, is_muted }
+  Speaker { name, direction, distance, unrounded_distance, is_muted }
 }
 
 table mute_setting(word: Str) -> Bool? {
@@ -179,17 +186,16 @@ table mute_setting(word: Str) -> Bool? {
   else                         => none
 }
 
-fn Row.cartesian_position(self) -> (Direction, Distance) {
+fn Row.cartesian_position(self) -> (Direction, F64) {
   position = vec3(@number("x"), @number("y"), @number("z"))
-  distance = @distance(position.length())
-  (position / position.length(), distance)
+  (position / position.length(), position.length())
 }
 
-fn Row.polar_position(self) -> (Direction, Distance) {
+fn Row.polar_position(self) -> (Direction, F64) {
   (azimuth, elevation) = (@number("azimuth"), @number("elevation"))
   if azimuth.abs() > 360.0 { fail @invalid("azimuth must be from -360 to 360") }
   if elevation.abs() > 90.0 { fail @invalid("elevation must be from -90 to 90") }
-  (sphere.direction(azimuth, elevation), @distance(@number("distance")))
+  (sphere.direction(azimuth, elevation), @number("distance"))
 }
 
 fn Row.distance(self, metres: F64) -> Distance {

@@ -1,8 +1,15 @@
 import random
 
 test "positions can be angles and a distance" {
-  expect parse("name,azimuth,elevation,distance\nleft,90,0,2.5\n").speakers
-    == [Speaker { name: "left", direction: vec3(0.0, 1.0, 0.0), distance: 2.5, is_muted: false }]
+  expect parse("name,azimuth,elevation,distance\nleft,90,0,2.5\n").speakers == [
+    Speaker {
+      name: "left",
+      direction: vec3(0.0, 1.0, 0.0),
+      distance: 2.5,
+      unrounded_distance: 2.5,
+      is_muted: false,
+    },
+  ]
 }
 
 test "angles needn't be whole degrees" {
@@ -12,13 +19,27 @@ test "angles needn't be whole degrees" {
 }
 
 test "positions can be coordinates, with the columns in any order" {
-  expect parse("Z, Y, X, Name, Note\n4, 0, -3, truss, by the bar\n").speakers
-    == [Speaker { name: "truss", direction: vec3(-0.6, 0.0, 0.8), distance: 5, is_muted: false }]
+  expect parse("Z, Y, X, Name, Note\n4, 0, -3, truss, by the bar\n").speakers == [
+    Speaker {
+      name: "truss",
+      direction: vec3(-0.6, 0.0, 0.8),
+      distance: 5,
+      unrounded_distance: 5.0,
+      is_muted: false,
+    },
+  ]
 }
 
 test "a German spreadsheet's file is read" {
-  expect parse("\u{feff}name;x;y;z\r\nBühne;2,5;0;0\r\n;;;\r\n").speakers
-    == [Speaker { name: "Bühne", direction: vec3(1.0, 0.0, 0.0), distance: 2.5, is_muted: false }]
+  expect parse("\u{feff}name;x;y;z\r\nBühne;2,5;0;0\r\n;;;\r\n").speakers == [
+    Speaker {
+      name: "Bühne",
+      direction: vec3(1.0, 0.0, 0.0),
+      distance: 2.5,
+      unrounded_distance: 2.5,
+      is_muted: false,
+    },
+  ]
 }
 
 test "a layout keeps its text, and how it's written" {

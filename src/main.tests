@@ -585,7 +585,7 @@ test "with-spot.csv replaces an earlier file" with scenarios {
   with_layout(pair, () => {
     write_file("out/with-spot.csv", room)
     expect run_command("room.csv -o out").exit_code == 0
-    expect read_file("out/with-spot.csv") == "{pair}\nextra,-2.236068,0,0\n"
+    expect read_file("out/with-spot.csv") == "{pair}\nextra,-2.236067977,0,0\n"
   })
 }
 

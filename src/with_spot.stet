@@ -1,6 +1,5 @@
 // Writes the layout again, with one more speaker at the suggested spot.
 import csv
-import ./delays
 import ./layout { Layout, Speaker }
 import ./sphere { Place }
 
@@ -18,7 +17,7 @@ pub fn to_csv(room: Layout, place: Place) -> Text {
 }
 
 fn cell(column: Str, room: Layout, place: Place) -> Text {
-  distance = F64(delays.farthest(room.speakers).units) / 1e6
+  distance = farthest(room.speakers)
   position = place.direction() * distance
   match column {
     "name" => free_name(room.speakers)
@@ -32,6 +31,14 @@ fn cell(column: Str, room: Layout, place: Place) -> Text {
     "note" => ""
     else => panic("a layout with any other column is refused")
   }
+}
+
+// The distance of the farthest speaker that plays. That can be just out of range, and only have
+// been accepted by rounding. The new row is rounded differently, so it takes the limit instead.
+fn farthest(speakers: [Speaker]) -> F64 {
+  playing = speakers.filter(speaker => not speaker.is_muted)
+  metres = playing.map(speaker => speaker.unrounded_distance).max() else panic("a speaker plays")
+  metres.clamp(0.01, 10_000.0)
 }
 
 fn free_name(speakers: [Speaker]) -> Text {

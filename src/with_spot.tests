@@ -17,7 +17,7 @@ test added {
   "{polar},muted,note\na,0,0,4.50,,bar\n", -72, 0        => "extra,-72,0,4.5,no,\n"
   "{polar}\na,0,0,2\nb,9,0,100\n\n", 180, -23            => "extra,180,-23,100\n"
   "{polar},muted\na,0,0,9,yes\nb,0,0,2,no\n", 5, 6       => "extra,5,6,2,no\n"
-  "{polar}\na,0,0,3.1415926535\n", 5, 6                  => "extra,5,6,3.141593\n"
+  "{polar}\na,0,0,3.14159265359\n", 5, 6                 => "extra,5,6,3.141592654\n"
   "{polar}\na,0,0,2", 5, 6                               => "\nextra,5,6,2\n"
   "{polar}\r\na,0,0,2", 5, 6                             => "\r\nextra,5,6,2\r\n"
   "{polar}\r\na,0,0,2\n", 5, 6                           => "extra,5,6,2\r\n"
@@ -25,6 +25,7 @@ test added {
   "name;azimuth;elevation;distance\na;0,5;0;2.5\n", 5, 6 => "extra;5;6;2,5\n"
   "name,x,y,z\na,3,0,4\n", 30, 0                         => "extra,4.330127019,2.5,0\n"
   "name,x,y,z\na,3,0,4\n", -135, -60                     => "extra,-1.767766953,-1.767766953,-4.330127019\n"
+  "name,x,y,z\na,2,1,0\n", 0, 0                          => "extra,2.236067977,0,0\n"
   "name,x,y,z\na,3,0,4\n", 180, 0                        => "extra,-5,0,0\n"
   "name,x,y,z\na,3,0,4\n", -90, 0                        => "extra,0,-5,0\n"
   "name,x,y,z\na,3,0,4\n", 0, -90                        => "extra,0,0,-5\n"
@@ -103,7 +104,11 @@ test "any layout reads back with all its speakers, and then one at the spot" (se
     var speakers = again.speakers
     extra = speakers.pop() else panic("there's a speaker")
     expect speakers == room.speakers
-    expect not extra.is_muted and extra.distance == delays.farthest(speakers)
+    expect not extra.is_muted
+    beyond = speakers
+      .filter(speaker => not speaker.is_muted)
+      .map(speaker => speaker.unrounded_distance - extra.unrounded_distance)
+    expect beyond.all(metres => metres < 1e-9) and beyond.any(metres => metres > -1e-9)
     expect match room.style.coordinates {
       :polar => extra.direction == place.direction()
       :cartesian => (extra.direction - place.direction()).length() < 1e-7
@@ -113,8 +118,8 @@ test "any layout reads back with all its speakers, and then one at the spot" (se
 
 test "rounding x, y and z takes no spot out of range, or off ear height" {
   (given, limit) = each(
-    ("0.0099999996", layout.Metres.units(10_000)),
-    ("10000.0000004", layout.Metres.units(10_000_000_000)),
+    ("0.00999999951", layout.Metres.units(10_000)),
+    ("10000.0000004999", layout.Metres.units(10_000_000_000)),
   )
   room = layout.parse("name,x,y,z\na,{given},0,0")
   for azimuth in -179..=180 {
