@@ -75,6 +75,7 @@ pub spec fn playing_before(speakers: [Speaker], at: Int) -> Int {
 // At least one of the speakers isn't muted.
 pub fn parse(text: Str) -> Layout {
   claim if succeeds { result.speakers.any(speaker => not speaker.is_muted) }
+  claim if succeeds { result.text == text }
 
   (style, speakers) = read_rows(text) catch csv.ParseError(e) {
     fail Invalid { message: "line {e.line}: {e.kind.message()}" }

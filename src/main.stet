@@ -58,6 +58,8 @@ const cannot_start: u8 = 2
 const cannot_write: u8 = 3
 
 fn read_layout(path: Path) -> Layout {
+  claim if succeeds { io.read_text(path, _) returned result.text }
+
   text = io.read_text(path) catch e {
     fail Failure { exit_code: cannot_start, message: e.unquoted() }
   }
@@ -114,13 +116,17 @@ fn design(room: Layout, options: Options) -> Results {
       and decoder.reads_as(result.decoder_csv, feeds, (used + 1) * (used + 1))
   }
 
-  // The report names the spot that's suggested for the speakers that play, with these options.
+  // The report names the spot that's suggested for the speakers that play, with these options, and
+  // with-spot.csv is written for that same spot.
   claim any spot.suggest(others, requested, sounds) returned suggested {
     identical(others, layout.playing(room.speakers))
       and requested == options.order
       and sounds == wanted
       and result.report.has(report.spot_line(suggested.place))
+      and result.with_spot_csv == with_spot.to_csv(room, suggested.place)
   }
+
+  claim result.with_spot_csv.starts_with(room.text)
 
   speakers = room.speakers
   (playing, scope) = (layout.playing(speakers), options.scope())
@@ -161,6 +167,12 @@ fn save(results: Results, folder: Path, layout_path: Path) {
 
   claim if succeeds {
     any io.save(path, saved, _) returned _ { path == map_in(folder) and saved == results.map_svg }
+  }
+
+  claim if succeeds {
+    any io.save(path, saved, _) returned _ {
+      path == with_spot_in(folder) and saved == results.with_spot_csv
+    }
   }
 
   (decoder_path, map_path) = (decoder_in(folder), map_in(folder))
@@ -212,12 +224,23 @@ fn run(options: Options) {
     }
   }
 
-  results = design(read_layout(options.layout.path()), options)
+  accepted = read_layout(options.layout.path())
+  results = design(accepted, options)
   save(results, options.out.path(), options.layout.path()) catch io.Error(e) {
     fail Failure { exit_code: cannot_write, message: e.unquoted() }
   }
 
   for line in results.report { Console.print(line) }
+  prove any read_layout(path) returned read {
+    path == options.layout.path() and identical(read, accepted)
+  }
+
+  prove any design(room, given) returned made {
+    identical(room, accepted) and identical(given, options) and made == results
+  }
+
+  prove any save(saved, folder, _) returned _ { saved == results and folder == options.out.path() }
+  prove Console.print.calls.map(call => call.args.t) == results.report
 }
 
 spec fn is_safe_to_change(path: Path, layout_path: Path) -> Bool {

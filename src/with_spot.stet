@@ -9,6 +9,8 @@ type Length = Decimal(9)
 pub fn to_csv(room: Layout, place: Place) -> Text {
   require room.speakers.any(speaker => not speaker.is_muted)
 
+  claim result.starts_with(room.text)
+
   var text = room.text
   if not text.ends_with("\n") { text.add(room.style.line_ending.text()) }
   row = room.style.columns.map(column => cell(column, room, place))
@@ -42,6 +44,8 @@ fn farthest(speakers: [Speaker]) -> F64 {
 }
 
 fn free_name(speakers: [Speaker]) -> Text {
+  claim every speaker in speakers { speaker.name != result }
+
   taken = Set.of(speakers.map(speaker => speaker.name))
   var name = "extra", number = 1
   while taken.has(name) {
