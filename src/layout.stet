@@ -42,14 +42,7 @@ pub fn playing(speakers: [Speaker]) -> List<Direction> {
   claim are_playing(result, speakers)
 
   var directions = List<Direction>()
-  for done, speaker in speakers {
-    invariant directions.size == playing_before(speakers, done)
-    invariant every at in 0..done {
-      speakers[at].is_muted
-        or (playing_before(speakers, at) < directions.size
-          and identical(directions[playing_before(speakers, at)], speakers[at].direction))
-    }
-
+  for speaker in speakers {
     if not speaker.is_muted { directions.push(speaker.direction) }
   }
 

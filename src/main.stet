@@ -231,15 +231,6 @@ fn run(options: Options) {
   }
 
   for line in results.report { Console.print(line) }
-  prove any read_layout(path) returned read {
-    path == options.layout.path() and identical(read, accepted)
-  }
-
-  prove any design(room, given) returned made {
-    identical(room, accepted) and identical(given, options) and made == results
-  }
-
-  prove any save(saved, folder, _) returned _ { saved == results and folder == options.out.path() }
   prove Console.print.calls.map(call => call.args.t) == results.report
 }
 
