@@ -16,6 +16,8 @@ cat report
 grep -q '^Order: lowered from 12 to 10,' report
 grep -q '^Best spot for one more speaker' report
 tail -n 1 result/map.svg | grep -q '</svg>'
+head -n 145 result/with-spot.csv | cmp - hall.csv
+tail -n +146 result/with-spot.csv | grep -qx 'extra,[-0-9.]*,[-0-9.]*,[-0-9.]*,no'
 
 # The first figures are those of the room as it is.
 awk '/Direction:/ { exit !($4 + 0 < 2) }' report
