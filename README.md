@@ -47,6 +47,15 @@ as a ditto mark is refused.
   and its gain for each channel. The gains already turn nearer speakers down. If the order was
   lowered, there are fewer columns, and the piece's later channels go unused.
 - **map.svg** shows where the room is good, fair or poor, and each of the three errors.
+- **with-spot.csv** is the layout's text, unchanged, and then a row for a speaker at the printed spot.
+  Run the command on it, with the same options and another `--out`, to place the next speaker. A run
+  never overwrites its own layout, so it refuses the same folder.
+
+The new speaker is named `extra`, or the first free one of `extra 2`, `extra 3` and so on. It isn't
+muted, and is as far away as the farthest speaker that plays. Its row has the layout's separator and
+columns and the header's line ending. Angles are whole degrees, and metres have up to nine places,
+with a decimal comma if any position in the layout has one. A layout in angles then gives exactly the
+figures after "With it". In x, y and z, the rounding can move them.
 
 Errors are predicted by the energy vector, for one listener and identical speakers, without the
 room's echoes. A direction is *good* if it's off by at most 10°, spread at most 10° beyond the
@@ -56,10 +65,11 @@ order's ideal, and within 1 dB of its loudness. It's *fair* up to twice those, a
 from there that's spread over 85° or less is off by more than 1° beyond the printed figure. A sound
 that's spread wider has almost no direction, and may be missed.
 
-The exit code is 1 for a mistake in the layout, 2 for a wrong option or an unreadable layout, and 3 if
-the results can't be saved. On four cores, 64 speakers at order 7 take a second or two, and 256
-at order 15 about a minute. With `--horizon`, 16 speakers at order 7 take a second, and 48 at order 23
-about a minute. Time and memory grow steeply with the order, so ask for no more than the piece has.
+The exit code is 1 for a mistake in the layout, 2 for a wrong option or a layout that's unreadable or
+would be overwritten, and 3 if the results can't be saved. On four cores, 64 speakers at order 7 take
+a second or two, and 256 at order 15 about a minute. With `--horizon`, 16 speakers at order 7 take a
+second, and 48 at order 23 about a minute. Time and memory grow steeply with the order, so ask for no
+more than the piece has.
 
 ## A flat room, from start to end
 This venue only allows a rough ring on stands. Its layout is examples/stands.csv:
@@ -131,12 +141,16 @@ played like its mirror image overhead, which is why acn2 is zero.
 tmp/stands/map.svg shows the horizon as a circle seen from above, with the front at the top and the
 left on the left. Speakers above or below ear height are drawn farther in.
 
-If there's a ninth speaker, add the row `extra,-72,0,3,no,` and run the command again. That gives the
-figures after "With it". Here the gain is small, as this ring has no gap to fill.
+If there's a ninth speaker, tmp/stands/with-spot.csv already has its row, `extra,-72,0,4.5,no,`. Hang
+it there, and run the command on that file, into another folder:
+
+    tmp/main tmp/stands/with-spot.csv --out tmp/nine --horizon
+
+That gives the figures after "With it". Here the gain is small, as this ring has no gap to fill.
 
 ## What's proved, and what's tested
-**Proved,** of the text of decoder.csv and of the report, for any speakers and options, in a run that
-finishes:
+**Proved,** of the text of decoder.csv, with-spot.csv and the report, for any speakers and options, in
+a run that finishes:
 - The file has a row for each speaker, in order and under its name. Every row has a column for each
   channel of the highest order, up to the one requested, that has a playing speaker for each channel.
   With `--horizon`, it's the highest order N that has 2N + 1 playing speakers.
@@ -152,8 +166,11 @@ finishes:
   to 180°, and is 0° straight up or down. If they're all at ear height, it's never below elevation 0.
   With `--horizon` it's at elevation 0. Rounding it to whole degrees and writing out the two angles
   are only tested.
-- A run that succeeds has saved both files, and printed the whole report, all from one design of the
-  layout that was named.
+- with-spot.csv begins with the whole text of the layout's file, unchanged. It's made for the spot that
+  the report names, and the name that's chosen for the new speaker is none of the others'. Writing the
+  row is only tested.
+- A run that succeeds has saved all three files, and printed the whole report, all from one design of
+  the layout that was named.
 
 It's also proved that no run saves or removes a file until the layout has been accepted, and that file
 has been found not to be the layout.
@@ -185,8 +202,12 @@ numbers. They don't show that a run finishes, or cover another program that move
   after the spot, and the order of the rows, in drawn rooms. The spot is a local optimum: it's tested
   against the whole azimuths beside it, and against every fifth one in three rooms.
 - The hint about `--horizon`, and refusing that option with `--lowest`.
-- That a failing disk, a crash or a second run never leaves half a file, or a map beside another
-  run's decoder, and that links in the folder can't make one result replace the other unnoticed.
+- The new row in with-spot.csv: its cells, its style and which free name it gets. In drawn layouts of
+  every style, the file is accepted, and reads as the same speakers and one more at the spot. In drawn
+  rooms in angles, it gives exactly what was promised. For x, y and z, that's tested in one room.
+- That a failing disk, a crash or a second run never leaves half a file, or a map or a with-spot.csv
+  beside another run's decoder, and that links in the folder can't make one result replace another
+  unnoticed.
 
 **Checked on each run:** the options' ranges, the layout's values, and whether a result's path leads to
 the layout. With `--horizon`, so is the matrix's loudness: 1 dB on the horizon and 2 dB everywhere, on
