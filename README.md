@@ -149,11 +149,10 @@ it there, and run the command on that file, into another folder:
 That gives the figures after "With it". Here the gain is small, as this ring has no gap to fill.
 
 ## What's proved, and what's tested
-**Proved,** of the text of decoder.csv, with-spot.csv and the report, for any speakers and options, in
-a run that finishes:
-- The file has a row for each speaker, in order and under its name. Every row has a column for each
-  channel of the highest order, up to the one requested, that has a playing speaker for each channel.
-  With `--horizon`, it's the highest order N that has 2N + 1 playing speakers.
+**Proved,** for any speakers and options, in a run that finishes:
+- decoder.csv has a row for each speaker, in order and under its name.
+- The order is the one requested, or else the highest that the playing speakers can carry. Order N
+  needs (N + 1)² of them, or 2N + 1 with `--horizon`. Every row has a gain for each of its channels.
 - The report names that order, and says that it was lowered exactly when it was.
 - Delays are whole samples and never negative, and the farthest speaker that plays has none. Every
   playing speaker's sound arrives within half a sample of the farthest one's, at the sample rate and
@@ -161,22 +160,21 @@ a run that finishes:
 - A muted speaker's delay and every one of its gains are written as `0`. The matrix is worked out
   without it.
 - A playing speaker's gains are made from its own row of the matrix, its own distance, the farthest
-  playing speaker's, and the normalization that was given.
-- The report names the spot that was suggested for the speakers that play. Its azimuth is from -179°
-  to 180°, and is 0° straight up or down. If they're all at ear height, it's never below elevation 0.
-  With `--horizon` it's at elevation 0. Rounding it to whole degrees and writing out the two angles
-  are only tested.
-- with-spot.csv begins with the whole text of the layout's file, unchanged. It's made for the spot that
-  the report names, and the name that's chosen for the new speaker is none of the others'. Writing the
-  row is only tested.
-- A run that succeeds has saved all three files, and printed the whole report, all from one design of
-  the layout that was named.
+  playing speaker's, and the normalization that was given. The arithmetic is only tested.
+- The spot's azimuth is from -179° to 180°, and is 0° straight up or down. If all the playing speakers
+  are at ear height, the spot is never lower. With `--horizon` it's at elevation 0. The report has a
+  line for that spot, but that the line shows the right angles is only tested.
+- with-spot.csv begins with the layout's whole text, unchanged. All that follows is only tested: that
+  the new row has a line of its own, is at the printed spot, and has a name that no other speaker has.
+- A run that succeeds has saved all three files and printed the whole report, all for the layout and
+  the options that were given.
 
-It's also proved that no run saves or removes a file until the layout has been accepted, and that file
-has been found not to be the layout.
+It's also proved that a run saves or removes nothing until it has accepted the layout, and that before
+it changes a file, it checks that the file isn't the layout.
 
-The proofs start at the options and the speakers that were read, and say nothing of the matrix's
-numbers. They don't show that a run finishes, or cover another program that moves files during one.
+The proofs start at the options and the speakers that were read. They say nothing of the matrix's
+numbers, the report's figures, the map, or how good the spot is. They don't show that a run finishes,
+or cover another program that moves files during one.
 
 **Only tested:**
 - Reading the options and the layout, and refusing their mistakes. That includes that no note can
@@ -212,6 +210,6 @@ numbers. They don't show that a run finishes, or cover another program that move
 **Checked on each run:** the options' ranges, the layout's values, and whether a result's path leads to
 the layout. With `--horizon`, so is the matrix's loudness: 1 dB on the horizon and 2 dB everywhere, on
 a fine grid with a margin for what lies between. A matrix that fails is searched for again, with more
-weight on loudness. It's proved that the one that's used has passed, or else gives every speaker the
-same signal. That the check is right, that such a signal keeps the loudness, and that rooms don't
-come to need it are only tested.
+weight on loudness. If none passes, a fallback gives every speaker the same signal. It's proved that
+the matrix that's used has passed the check, or is that fallback. The check and the fallback themselves
+are only tested, and no room is known to need the fallback.
