@@ -76,3 +76,65 @@ or contains a slash): the path or the operation is invalid".
 - Links, folders and a pipe in place of the results, a layout from a pipe, and 12 runs at once.
 - 2,700 speakers at order 1 took 6 s, and 256 at order 15 took 30 s. A rough ring of 48 at order 23
   with `--horizon` took 112 s, where README.md says about a minute.
+
+## 2027-01-09, a second look, of 7575b9a
+The code is the same as above, so those bugs and questions stand. This review found one more small
+bug, in the map. It found none in decoder.csv, with-spot.csv or the report.
+
+### The bug
+**The map can show a speaker that plays as muted.** Run this cube, whose lower half is muted, with
+`--horizon`:
+
+```text
+name,x,y,z,muted
+FL up,2,2,1,no
+FR up,2,-2,1,no
+BL up,-2,2,1,no
+BR up,-2,-2,1,no
+FL down,2,2,-1,yes
+FR down,2,-2,-1,yes
+BL down,-2,2,-1,yes
+BR down,-2,-2,-1,yes
+```
+
+The map's caption says "4 playing, 4 muted", and its key says "● speaker, ○ muted speaker". So it
+should show four ●, as NOTES.md's rule 5 has the map tell the truth. The program exits with 0, and all
+four panels show four ○ and no ●, as if nothing played. Each ● is wholly covered by a white ○. The two
+names at each corner are also printed on top of each other, whether or not one is muted.
+
+It happens without `--horizon` too, where a muted speaker is listed after one that plays in the same
+direction, as with `L,30,0,3,no` and then `old L,30,0,3,yes`.
+
+### For the owner to decide
+The first two rooms are given as azimuth/elevation, with every speaker at 3 m.
+
+- **Should the map show every weak place that the report names?** Take 0/0, 90/0, 180/0, -90/0, 45/50
+  and -135/50, with `--lowest -20`. The report says "under 1% poor" and names two weak places at
+  elevation -20°, off by 20.5°, which is true. The map has nothing poor on it, as the strip is thinner
+  than its cells. That happened in 10 of 1,800 drawn rooms, always at the lowest elevation.
+- **How far off may a sound from a speaker's own direction be?** Rule 4 says that it keeps its
+  direction, and README.md admits "over 20° at order 1". Take -16/57, 85/68, 83/13, -134/69 and 143/34,
+  with `--lowest 0`. A sound from the fourth speaker's direction is 29° off, which is poor. At higher
+  orders, the worst in those 1,800 rooms was 12°, leaving out high and low speakers with `--horizon`.
+- **Should a row that begins with `#` be refused?** Someone may write `#R,0,1,0` to take a speaker out.
+  It's read as a speaker named `#R`, which plays. Rule 8 allows that, and only the count gives it away.
+
+### What was tried, and held
+- Three maps, as pictures. They were drawn by a small renderer written for this review, with boxes in
+  place of text, so no real lettering was seen. In 60 rooms up to order 7, every cell of the first
+  panel had the color that separate formulas give for decoder.csv.
+- 2,800 drawn rooms, most of them lopsided: all in front, on the ceiling, on the floor, or in clusters.
+  In 1,000, as SN3D and as N3D up to order 7, "at worst" missed nothing and the loudness kept its limits.
+  In the other 1,800, the weak places and the loudness "at any height" were true, and none needed the
+  same signal for all its speakers.
+- 800 more rooms, listed backwards and turned, some with speakers at a pole, at ±180° or at one point.
+  The order of the rows changed nothing. Turning moved the average error by over 4° in four rooms, and
+  by 8° at most. At the same order, no spot made both direction and focus clearly worse.
+- The spot with `--horizon` against every tenth azimuth, in 63 rooms. The widest gap at order 0, in 300.
+- Even rings of up to 192 speakers, and up to order 15, against their limits. Line arrays, stacks, a
+  corridor, a wall and a dome, at orders 7 to 10. One core gave the same bytes as four.
+- Delays and distance gains in 400 layouts of 17 to 40 speakers, with several sample rates, speeds of
+  sound and separators. Some 55 odd files, with control characters, repeated columns or a cut last row.
+- Some 50 odd options and paths. `--out new/../other` is refused with 3 and "access is denied" if `new`
+  doesn't exist. If the report can't be printed, as on a full disk, the exit code is 101, which
+  README.md doesn't list.
