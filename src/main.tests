@@ -1134,3 +1134,44 @@ test "in any room in angles, with-spot.csv gives exactly what was promised" (see
       == promised.lines().last_items(4).map(line => "{line}")
   })
 }
+
+test "speakers that play show over the muted ones at their points, and share their labels"
+    with scenarios {
+  cube = """
+    name,x,y,z,muted
+    FL up,2,2,1,no
+    FR up,2,-2,1,no
+    BL up,-2,2,1,no
+    BR up,-2,-2,1,no
+    FL down,2,2,-1,yes
+    FR down,2,-2,-1,yes
+    BL down,-2,2,-1,yes
+    BR down,-2,-2,-1,yes
+    """
+
+  (layout_text, option, playing, labels): (Text, Str, Int, List<Text>) = each(
+    (cube, "--horizon", 4, ["FL", "FR", "BL", "BR"].map(at => "{at} up, {at} down (muted)")),
+    (polar("L,30,0,3,no\nold L,30,0,3,yes"), "", 1, ["L, old L (muted)"]),
+  )
+
+  with_layout(layout_text, () => {
+    expect run_command("room.csv -o out {option}".trim()).exit_code == 0
+    panels = pictures.panels(read_file("out/map.svg") else "")
+    for panel in panels {
+      expect panel.speakers.count(mark => mark.color == "#222222") == playing
+      expect panel.speakers.all(mark => panel.shows_playing(mark))
+    }
+
+    expect panels[0].names.map(name => name.words) == labels
+  })
+}
+
+test "the spot may be in a playing speaker's direction, and doesn't hide it" with scenarios {
+  with_layout(flat_room([0, 90, 180, -90]), () => {
+    printed = run_command("room.csv -o out --horizon --order 1").stdout
+    expect printed.contains("Best spot for one more speaker: azimuth 90°, elevation 0°\n")
+    for panel in pictures.panels(read_file("out/map.svg") else "") {
+      expect panel.shows_playing(panel.spot)
+    }
+  })
+}

@@ -9,12 +9,20 @@ data Sector { color: Text, first: F64, last: F64 }
 // The middle of a speaker's circle, or of the spot's diamond.
 pub data Mark { color: Text, x: F64, y: F64 }
 
-// An entry of the legend is a color and its caption.
+// A speaker's label, and the middle of the mark that it stands over.
+pub data Name { words: Text, x: F64, y: F64 }
+
+// A circle or a diamond.
+data Shape { middle: Mark, is_round: Bool }
+
+// An entry of the legend is a color and its caption. `shapes` are in the order they're painted in.
 pub type Panel {
   pub title: Text,
   pub legend: List<Text>,
   strips: List<Strip>,
   sectors: List<Sector>,
+  shapes: List<Shape>,
+  pub names: List<Name>,
   pub speakers: List<Mark>,
   pub spot: Mark,
 }
@@ -35,6 +43,8 @@ pub fn panels(svg: Str) -> List<Panel> {
       legend,
       strips: shaded.filter(line => not line.contains(" A")).flat_map(strips_of),
       sectors: shaded.filter(line => line.contains(" A")).flat_map(sectors_of),
+      shapes: lines.filter_map(shape_of),
+      names: lines.filter(line => line.contains("font-size='10'")).map(line => name_of(line)),
       speakers: lines.filter(line => line.starts_with("<circle")).map(line => circle_of(line)),
       spot: diamond_of(
         lines.first_where(line => line.contains("l9 9")) else panic("there's a spot")
@@ -57,6 +67,30 @@ fn diamond_of(path: Str) -> Mark {
   quoted = path.split('\'').list()
   corner = quoted[5].trim_prefix("M").cut('l').0.words().map(word => number(word))
   Mark { color: quoted[1], x: corner[0], y: corner[1] + 9.0 }
+}
+
+fn shape_of(line: Str) -> Shape? {
+  if line.starts_with("<circle") { return Shape { middle: circle_of(line), is_round: true } }
+  if line.contains("l9 9") { Shape { middle: diamond_of(line), is_round: false } } else { none }
+}
+
+// Its outline counts too.
+fn Shape.covers(self, x: F64, y: F64) -> Bool {
+  (across, down) = ((x - @middle.x).abs(), (y - @middle.y).abs())
+  if @is_round { across * across + down * down <= 25.0 } else { across + down <= 9.8 }
+}
+
+// Whether the whole of a circle at `mark` is seen in the color of a speaker that plays.
+pub fn Panel.shows_playing(self, mark: Mark) -> Bool {
+  [(0.0, 0.0), (4.0, 0.0), (-4.0, 0.0), (0.0, 4.0), (0.0, -4.0)].all(((across, down)) => {
+    top = @shapes.last_where(shape => shape.covers(mark.x + across, mark.y + down))
+    top is some(shape) and shape.middle.color == "#222222"
+  })
+}
+
+fn name_of(label: Str) -> Name {
+  quoted = label.split('\'').list()
+  Name { words: words_of(label), x: number(quoted[1]), y: number(quoted[3]) + 8.0 }
 }
 
 fn strips_of(path: Str) -> List<Strip> {
