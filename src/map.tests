@@ -1,4 +1,6 @@
+import random
 import ./pictures
+import ./rigs
 
 fn drawn(layout_text: Str) -> Text {
   speakers = layout.parse(layout_text).speakers
@@ -105,5 +107,55 @@ test "the horizon has one color at each azimuth, all the way around" {
     verdict: Str = if off < 10.0 { "#bddfec" } else if off < 20.0 { "#fbd36b" } else { "#e8703f" }
     expect panels[0].color_on_horizon(azimuth) == verdict
     expect panels[3].color_on_horizon(azimuth) == "#e3f1f7"
+  }
+}
+
+// Many of these share a point, or are mirror images, or hang just beside each other.
+fn crowded(edit rng: random.Rng) -> List<Speaker> {
+  angles = rigs.angles(edit rng).first_items(3)
+  List.filled_by(1 + rng.below(8), at => {
+    (azimuth, elevation) = angles[rng.below(angles.size)]
+    Speaker {
+      name: "s{at}",
+      direction: sphere.direction(
+        azimuth + [0.0, 0.0, 0.001, 0.2, 2.0][rng.below(5)],
+        elevation * [1.0, -1.0][rng.below(2)],
+      ),
+      distance: 3,
+      unrounded_distance: 3.0,
+      is_muted: rng.below(2) == 0,
+    }
+  })
+}
+
+fn point_of(x: F64, y: F64) -> Text { "{x.to_fixed(1)} {y.to_fixed(1)}" }
+
+test "in any room, every speaker that plays shows, and each point has one label" (seed: u32) {
+  set_time_limit(120s)
+  var rng = random.new(seed)
+  (speakers, scope) = (crowded(edit rng), each(Scope.above(-90), Scope.horizon))
+  spot = speakers[rng.below(speakers.size)].direction
+  mix = Mix.shared([spot], 0)
+  panels = pictures.panels(draw(mix, speakers, spot, scope, []))
+
+  var at_point = Map<Text, List<Speaker>>()
+  for speaker in speakers {
+    alone = pictures.panels(draw(mix, [speaker], spot, scope, []))[0].speakers[0]
+    for panel in panels {
+      expect panel.speakers.size == speakers.size and panel.speakers.has(alone)
+      expect speaker.is_muted or panel.shows_playing(alone)
+    }
+
+    at_point.get_or_insert(point_of(alone.x, alone.y), []).push(speaker)
+  }
+
+  expect panels[0].names.size == at_point.size
+  for point, here in at_point {
+    words = here.map(speaker => {
+      if speaker.is_muted and here.size > 1 { "{speaker.name} (muted)" } else { speaker.name }
+    })
+
+    label = panels[0].names.first_where(name => point_of(name.x, name.y) == point)
+    expect label?.words == words.join(", ")
   }
 }
