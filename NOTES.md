@@ -23,6 +23,7 @@
 11. The command accepts with-spot.csv as a layout, and all my own speakers are in it, unchanged.
 12. With the same options, with-spot.csv gives the figures after "With it": exactly for a layout in
     angles, and apart from the effect of rounding for one in x, y and z.
+13. The map never shows a playing speaker as muted or missing, in any order of the rows.
 
 ## Other rules
 - Order N needs (N + 1)² playing speakers, wherever they hang. So a flat ring of eight gets order 1.
@@ -54,6 +55,8 @@
   worst" by many degrees, where a sound has almost no direction.
 - Wherever a place is named, its azimuth is from -179° to 180°, and is 0° at elevation 90° or -90°.
   So both edges of the map are labeled 180°.
+- Speakers are drawn at one point if they round to the same tenth of a pixel. Straight behind and at a
+  pole, the map has more than one point for a direction, and each has its own label.
 - If every speaker that plays is at exactly elevation 0, a spot below that gives way to its mirror
   image overhead.
 - A spot is always suggested, even if it would gain nothing. The figures after it show what it's worth.

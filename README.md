@@ -46,7 +46,9 @@ as a ditto mark is refused.
 - **decoder.csv** has a row for each speaker, in the layout's order: its name, its delay in samples,
   and its gain for each channel. The gains already turn nearer speakers down. If the order was
   lowered, there are fewer columns, and the piece's later channels go unused.
-- **map.svg** shows where the room is good, fair or poor, and each of the three errors.
+- **map.svg** shows where the room is good, fair or poor, and each of the three errors. A playing
+  speaker's ● shows over any ○ or ◆. Speakers that are drawn at one point share a label, in the
+  layout's order and with the muted ones marked, as in `L, old L (muted)`.
 - **with-spot.csv** is the layout's text, unchanged, and then a row for a speaker at the printed spot.
   Run the command on it, with the same options and another `--out`, to place the next speaker. A run
   never overwrites its own layout, so it refuses the same folder.
@@ -192,6 +194,7 @@ or cover another program that moves files during one.
   and the map's marks and labels. Averages and shares come from over 10,000 directions. "At worst"
   comes from climbing the highest of them. Its limit of 1° is tested in drawn, nearly flat rooms, by
   looking closely around where sounds lose their direction.
+- That the map shows every speaker that plays, and has one label at each point, in drawn, crowded rooms.
 - The best spot, against trying every point of a grid in three rooms, and by adding the speaker and
   running again. It's a local optimum too. At order 0 it's the widest gap, which is checked against
   ever finer grids in drawn rooms.

@@ -392,9 +392,10 @@ test "the map marks the speakers and the spot that's printed, and has the same h
     for panel in panels {
       expect panel.spot.is_at(figures_in(advice)[0], figures_in(advice)[1])
       expect panel.speakers.size == given.size
-      for at, row in given {
-        expect panel.speakers[at].is_at(number(row[1]), number(row[2]))
-        expect panel.speakers[at].color == if row[4] == "yes" { "#ffffff" } else { "#222222" }
+      for row in given {
+        marks = panel.speakers.filter(mark => mark.is_at(number(row[1]), number(row[2])))
+        expect marks.size == 1
+        expect marks[0].color == if row[4] == "yes" { "#ffffff" } else { "#222222" }
       }
     }
   })
@@ -861,9 +862,11 @@ test "the horizon's map has the colors of the written matrix, the speakers and t
     for panel in panels {
       expect panel.spot.is_seen_from_above_at(figures_in(advice)[0], 0.0)
       expect panel.speakers.size == 8
-      for at, row in csv.rows(open_at_the_back(), ',')[1..] {
-        expect panel.speakers[at].is_seen_from_above_at(number(row[1]), number(row[2]))
-        expect panel.speakers[at].color == if row[4] == "yes" { "#ffffff" } else { "#222222" }
+      for row in csv.rows(open_at_the_back(), ',')[1..] {
+        marks =
+          panel.speakers.filter(mark => mark.is_seen_from_above_at(number(row[1]), number(row[2])))
+        expect marks.size == 1
+        expect marks[0].color == if row[4] == "yes" { "#ffffff" } else { "#222222" }
       }
     }
   })

@@ -232,20 +232,37 @@ fn compass() -> Html {
   "<path fill='none' stroke='#000000' stroke-opacity='0.2' d='{lines}'/>\n{labels}"
 }
 
+// Those that play are painted last, so that nothing can hide them.
 fn marks(speakers: [Speaker], spot: Direction, scope: Scope, has_names: Bool) -> Html {
-  var parts = List<Html>()
-  for speaker in speakers {
-    (x, y) = position_of(speaker.direction, scope)
-    (fill, stroke) = if speaker.is_muted { ("#ffffff", "#222222") } else { ("#222222", "#ffffff") }
-    parts.push(
-      "<circle cx='{pixels(x)}' cy='{pixels(y)}' r='4.5' fill='{fill}' stroke='{stroke}'/>\n"
-    )
-    if has_names { parts.push(label(x, y - 8.0, "middle", 10, speaker.name)) }
-  }
-
+  muted = speakers.filter(speaker => speaker.is_muted).map(speaker => circle(speaker, scope))
+  playing = speakers.filter(speaker => not speaker.is_muted).map(speaker => circle(speaker, scope))
+  labels = if has_names { names(speakers, scope) } else { [] }
   (x, y) = position_of(spot, scope)
   diamond = "M{pixels(x)} {pixels(y - 9.0)}l9 9 -9 9 -9 -9Z"
-  "{parts}<path fill='#6a1fc2' stroke='#ffffff' d='{diamond}'/>\n"
+  "{muted}{labels}<path fill='#6a1fc2' stroke='#ffffff' d='{diamond}'/>\n{playing}"
+}
+
+fn circle(speaker: Speaker, scope: Scope) -> Html {
+  (x, y) = position_of(speaker.direction, scope)
+  (fill, stroke) = if speaker.is_muted { ("#ffffff", "#222222") } else { ("#222222", "#ffffff") }
+  "<circle cx='{pixels(x)}' cy='{pixels(y)}' r='4.5' fill='{fill}' stroke='{stroke}'/>\n"
+}
+
+// One label for each point that speakers are drawn at.
+fn names(speakers: [Speaker], scope: Scope) -> List<Html> {
+  by_point = speakers.group_by(speaker => {
+    (x, y) = position_of(speaker.direction, scope)
+    (pixels(x), pixels(y))
+  })
+
+  by_point.map((_, here) => {
+    words = here.map(speaker => {
+      if speaker.is_muted and here.size > 1 { "{speaker.name} (muted)" } else { speaker.name }
+    })
+
+    (x, y) = position_of(here[0].direction, scope)
+    label(x, y - 8.0, "middle", 10, words.join(", "))
+  })
 }
 
 fn legend(panel: Panel) -> Html {
