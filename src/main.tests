@@ -608,6 +608,7 @@ test "a with-spot.csv that can't be replaced is reported, and the earlier result
 const pair = "name,x,y,z\na,2,1,0\nb,2,-1,0"
 
 test "two runs into one folder act as if one ran after the other" with scenarios {
+  set_time_limit(120s)
   with_layout(room, () => {
     write_file("pair.csv", pair)
     check_concurrent("pair.csv -o out", "room.csv -o out --order 0")
