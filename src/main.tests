@@ -1179,3 +1179,29 @@ test "the spot may be in a playing speaker's direction, and doesn't hide it" wit
     }
   })
 }
+
+test "a speaker that's three times as far in one direction has three times the gains"
+    with scenarios {
+  layout_text = """
+    name,x,y,z
+    FL,3,2,0
+    FR,3,-2,0
+    BL,-3,2,0
+    BR,-3,-2,0
+    FL high,3,2,2
+    FR high,3,-2,2
+    BL high,-3,2,2
+    BR high,-3,-2,2
+    FL far,9,6,0
+    """
+
+  with_layout(layout_text, () => {
+    expect run_command("room.csv -o out --horizon").exit_code == 0
+    (near, far) = (decoder_rows()[0], decoder_rows()[8])
+
+    // The distances are rounded to micrometres.
+    for column in 2..18 {
+      expect number(far[column]).is_near(3.0 * number(near[column]), 1e-6)
+    }
+  })
+}
