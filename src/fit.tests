@@ -1,4 +1,5 @@
 import random
+import ./layout
 import ./rigs
 
 // These aren't the directions that the matrix was fitted to.
@@ -227,4 +228,45 @@ test "a search that strays too far in loudness is made again, and at last all sh
   check_loudness(given_up)
   check_loudness(repeated)
   expect heard_around(repeated, 209.0, 0.0).0 < 20.0
+}
+
+// A position in tenths, and another way to write its direction.
+fn twins(edit rng: random.Rng, is_polar: Bool) -> List<Text> {
+  positions: List<[Int; 3]> = if not is_polar {
+    (x, y, z) = (1 + rng.below(50), rng.below(101) - 50, rng.below(3) * rng.below(20))
+    (near, far) = (1 + rng.below(3), 3 + rng.below(9))
+    [[x * near, y * near, z * near], [x * far, y * far, z * far]]
+  } else if rng.below(4) == 0 {
+    pole = [900, -900][rng.below(2)]
+    [[rng.below(3600), pole, 30], [-rng.below(3600), pole, 45]]
+  } else {
+    (azimuth, elevation) = (rng.below(3601), rng.below(2) * rng.below(900))
+    [[azimuth, elevation, 30], [azimuth - 3600, elevation, 45]]
+  }
+
+  positions.map(position => position.map(tenths => "{tenths}e-1").join(","))
+}
+
+test "speakers in one direction get one mix, however they're written and listed" (seed: u32) {
+  var rng = random.new(seed), rows = List<Text>()
+  is_polar = each(true, false)
+  for pair in 0..2 + rng.below(4) {
+    for at, position in twins(edit rng, is_polar) { rows.push("{pair}{at},{position}") }
+  }
+
+  heading: Str = if is_polar { "name,azimuth,elevation,distance" } else { "name,x,y,z" }
+  scope = [Scope.horizon, Scope.above(-90), Scope.above(-rng.below(91))][rng.below(3)]
+  order = scope.usable_order(1 + rng.below(3), rows.size)
+
+  // The first list has each pair side by side, and the second is shuffled.
+  var gains = Map<Text, List<F64>>()
+  for _ in 0..2 {
+    speakers = layout.parse("{heading}\n{rows.join("\n")}").speakers
+    mix = best_mix(layout.playing(speakers), order, scope)
+    for at, speaker in speakers {
+      expect gains.get_or_insert(speaker.name[..1], copy mix.row(at)) == mix.row(at)
+    }
+
+    rng.shuffle(edit rows)
+  }
 }
