@@ -24,6 +24,7 @@
 12. With the same options, with-spot.csv gives the figures after "With it": exactly for a layout in
     angles, and apart from the effect of rounding for one in x, y and z.
 13. The map never shows a playing speaker as muted or missing, in any order of the rows.
+14. Speakers in one direction get the same mix, however I write their positions.
 
 ## Other rules
 - Order N needs (N + 1)² playing speakers, wherever they hang. So a flat ring of eight gets order 1.
@@ -61,8 +62,8 @@
   image overhead.
 - A spot is always suggested, even if it would gain nothing. The figures after it show what it's worth.
 - The order of a layout's rows changes no gain and no figure.
-- A symmetrical room gets whichever matrix scores better, symmetrical or not. Speakers in one
-  direction get the same mix.
+- A symmetrical room gets whichever matrix scores better, symmetrical or not.
+- Directions that are within a billionth of a radian are one direction, also for the extra speaker.
 - The optimizer avoids giving a speaker that plays much less than a tenth of an even share of the energy.
 - Sounds from below `--lowest` keep their loudness, but their direction and focus count for little.
 - The report names at most three weak places, at least 25° apart. Each is a poor direction in whole

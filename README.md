@@ -44,8 +44,9 @@ as a ditto mark is refused.
 
 ## The results
 - **decoder.csv** has a row for each speaker, in the layout's order: its name, its delay in samples,
-  and its gain for each channel. The gains already turn nearer speakers down. If the order was
-  lowered, there are fewer columns, and the piece's later channels go unused.
+  and its gain for each channel. The gains already turn nearer speakers down. Apart from that and
+  rounding, speakers in one direction get the same gains, however their positions are written. If the
+  order was lowered, there are fewer columns, and the piece's later channels go unused.
 - **map.svg** shows where the room is good, fair or poor, and each of the three errors. A playing
   speaker's ● shows over any ○ or ◆. Speakers that are drawn at one point share a label, in the
   layout's order and with the muted ones marked, as in `L, old L (muted)`.
@@ -184,6 +185,8 @@ or cover another program that moves files during one.
 - Putting the matrix's rows in the layout's order, taking a row out, scaling it for distance and
   normalization, and writing the digits of a gain that isn't zero.
 - That the order of the layout's rows changes no gain and no figure.
+- That speakers in one direction get one mix, in drawn rooms with multiples of a position, azimuths
+  360° apart and speakers at a pole.
 - The channels, against AmbiX's definition up to order 20.
 - Direction, focus and loudness. Even layouts reach the theoretical optimum, and the written matrix is
   played through separate textbook formulas, up to order 4, and as N3D at order 3. In random rooms,

@@ -184,7 +184,11 @@ simd fn add_scaled(edit total: [F64], factor: F64, xs: [F64]) {
 // Where a search starts. In a symmetrical room, panning and its gradient are symmetrical too, so a
 // search from there would stay on the ridge between better, lopsided matrices. So each gain is
 // moved a little, by a wave across the directions that lines up with no room's axes.
-pub fn first_guess(speakers: [Direction], order: Order, scope: Scope) -> Mix {
+//
+// Speakers in one direction mustn't part in that way. They stay together only if all their numbers
+// are equal, so a search has to take its speakers from the result.
+pub fn first_guess(given: [Direction], order: Order, scope: Scope) -> Mix {
+  speakers = sphere.merged(given)
   var mix = Mix.panned(speakers, order)
   width = harmonics.channel_count(order)
   size = nudge / F64(mix.matrix.size).sqrt()

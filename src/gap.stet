@@ -8,9 +8,6 @@ import ./sphere { Direction }
 
 type Point = vectors.Vec2<F64>
 
-// Directions that are this close differ only by rounding.
-const same_direction = 1e-9
-
 // `crowding` is the cosine of the angle to the nearest speaker.
 data Gap { direction: Direction, crowding: F64 }
 
@@ -69,7 +66,7 @@ fn neighbors(speaker: Direction, speakers: [Direction]) -> List<Direction> {
   across = speaker.unit_perpendicular() else panic("a direction has length 1")
   along = speaker.cross(across)
   projected = speakers
-    .filter(other => (other - speaker).length() > same_direction)
+    .filter(other => not sphere.is_same(other, speaker))
     .map(other => {
       offset = other - speaker
       point = vec2(offset.dot(across), offset.dot(along)) / offset.length_squared()

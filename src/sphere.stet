@@ -57,6 +57,26 @@ pub fn search_order(directions: [Direction]) -> List<Int> {
     .sorted_by(at => (directions[at].z, directions[at].y, directions[at].x))
 }
 
+// Whether they differ only by rounding, as the directions of (3, 2, 0) and (9, 6, 0) do.
+pub fn is_same(a: Direction, b: Direction) -> Bool { (a - b).length() <= 1e-9 }
+
+// The same directions, but those that differ only by rounding are made equal. The rest are
+// untouched.
+pub fn merged(directions: [Direction]) -> List<Direction> {
+  var found = copy directions
+  for later, toward in directions {
+    for earlier in 0..later {
+      (kept, dropped) = (found[earlier], found[later])
+      if kept == dropped or not is_same(directions[earlier], toward) { continue }
+      for edit other in found {
+        if other == dropped { other = kept }
+      }
+    }
+  }
+
+  found
+}
+
 // A point of a grid, and the share of the sphere's area that it stands for.
 pub data Patch { direction: Direction, area: F64 }
 

@@ -51,3 +51,11 @@ test "every direction is near a point of the grid, and of the spiral" (around: u
   expect grid(500).any(patch => degrees_between(patch.direction, toward) < 7.0)
   expect spiral(500, -90).any(patch => degrees_between(patch.direction, toward) < 7.1)
 }
+
+test "directions that differ by rounding are merged, even through a third, and no others" {
+  (a, b, c) = (vec3(1.0, 0.0, 0.0), vec3(1.0, 8e-10, 0.0), vec3(1.0, 16e-10, 0.0))
+  apart = direction(-1e-6, 0.0)
+  expect merged([a, apart, c]) == [a, apart, c]
+  found = merged([a, apart, c, b])
+  expect [a, b, c].any(one => found == [one, apart, one, one])
+}
