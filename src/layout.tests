@@ -191,6 +191,17 @@ test "names may differ in just their case or an accent, and are kept as they're 
   expect speakers.map(speaker => speaker.name) == ["Bu\u{308}hne", "bühne", "Buhne"]
 }
 
+test "spaces of any kind are dropped, in the header too, and outside a cell's quotes" {
+  text = each(
+    "name,\tx,\ty,\tz\nA,\t1,\t0,\t0",
+    "name;\tx;\ty;\tz\nA;\t1;\t0;\t0",
+    "name,x,y,z\u{a0}\nA,1,0,0",
+    "name, x, y, z, note\nA, 1, 0, 0, \"left, high\"",
+  )
+
+  expect parse(text).speakers == parse("name,x,y,z\nA,1,0,0").speakers
+}
+
 const bad_header = "the header needs name,x,y,z or name,azimuth,elevation,distance"
 const bad_distance = "line 2: the speaker must be from 0.01 to 10000 metres from the listener"
 const bad_row = "line 2: a row has a different number of cells than the header"

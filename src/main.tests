@@ -1205,3 +1205,55 @@ test "a speaker that's three times as far in one direction has three times the g
     }
   })
 }
+
+test "spaces around the cells are dropped, and the new row has none" with scenarios {
+  (layout_text, muted, new_row) = each(
+    (
+      "name,\tazimuth,\televation,\tdistance\nL,\t30,\t0,\t3\nR,\t-30,\t0,\t3\n",
+      0,
+      "extra,180,0,3\n",
+    ),
+    (
+      "name\u{a0}\tazimuth\televation\tdistance\tmuted\tnote\nL \t30\t0\t3\t\t \"left, high\"\nold L\t30\t0\t3\tyes\t\nR\t -30\t0\t3\t\tyes\n",
+      1,
+      "extra\t180\t0\t3\tno\t\n",
+    ),
+  )
+
+  with_layout(layout_text, () => {
+    expect run_command("room.csv --out out") == success([
+      "Speakers: 2 playing, {muted} muted",
+      "Order: lowered from 3 to 0, as there are too few speakers. Order 1 needs 4.",
+      "All around:",
+      "  Direction: off by 90.0° on average, 180.0° at worst",
+      "  Focus: spread over 30.0° on average, 30.0° at worst (order 0's ideal is 90.0°)",
+      "  Loudness: within 0.00 dB",
+      "  Coverage: under 1% good, 2% fair, 97% poor",
+      "  Weak at azimuth 180°, elevation 0°: off by 180.0°, spread over 30.0°",
+      "Best spot for one more speaker: azimuth 180°, elevation 0°",
+      "With it:",
+      "  Direction: off by 90.0° on average, 180.0° at worst",
+      "  Focus: spread over 75.9° on average, 75.9° at worst (order 0's ideal is 90.0°)",
+      "  Loudness: within 0.00 dB",
+      "  Coverage: under 1% good, 2% fair, 97% poor",
+    ])
+
+    expect read_file("out/with-spot.csv") == "{layout_text}{new_row}"
+  })
+}
+
+test "a ditto mark after a space is refused, with its line" with scenarios {
+  layout_text = """
+    name, azimuth, elevation, distance, note
+    FL, 45, 0, 3, on the truss
+    FR, -45, 0, 3, "
+    BL, 135, 0, 3, "
+    BR, -135, 0, 3, floor
+    """
+
+  with_layout("{layout_text}\n", () => {
+    reason = "a quote isn't closed on this line, and a cell can't hold a line break"
+    expect run_command("room.csv --out out")
+      == CommandResult { exit_code: 1, stderr: "gains: room.csv: line 3: {reason}\n" }
+  })
+}
