@@ -202,6 +202,53 @@ test "spaces of any kind are dropped, in the header too, and outside a cell's qu
   expect parse(text).speakers == parse("name,x,y,z\nA,1,0,0").speakers
 }
 
+// Unicode's White_Space, apart from LF and CR.
+const spaces = "\t\u{b}\u{c} \u{85}\u{a0}\u{1680}\u{2000}\u{2003}\u{2007}\u{2009}\u{200a}\u{2028}\u{2029}\u{202f}\u{205f}\u{3000}"
+
+fn padding(edit rng: random.Rng, separator: Str) -> Text {
+  kinds = spaces.char_list().map(space => "{space}") + List.filled(8, "\t") + List.filled(8, " ")
+  drawn = List.filled_by(rng.below(3), _ => kinds[rng.below(kinds.size)])
+  drawn.filter(space => space != separator).join("")
+}
+
+// The rows of a layout, with empty ones among them. A few have a mistake.
+fn drawn_rows(edit rng: random.Rng) -> List<List<Text>> {
+  notes: List<Str> = ["", "a b", "\"a , b ;\tc | d\"", `" 12"" , "" cone"`, `""`]
+  mistakes: List<Str> = [`"`, `12" cone`, `"a" "b"`, `"a" b`]
+  var rows: List<List<Text>> = [["name", "X", `"y"`, "z", "muted", "note"]]
+  for at in 0..1 + rng.below(6) {
+    name = ["s {at}", "\"s , ; | {at}\""][rng.below(2)]
+    muted = ["", "no", "yes"][rng.below(3)]
+    note = if rng.below(12) == 0 { rng.choice(mistakes) } else { rng.choice(notes) }
+    rows.push([name, "{1 + at}", `"-2"`, "0.5", muted, note else panic("there are notes")])
+    if rng.below(4) == 0 { rows.push(List.filled(6, "")) }
+  }
+
+  // An empty line may come anywhere.
+  for _ in 0..rng.below(3) { rows.insert(rng.below(rows.size + 1), [""]) }
+  rows
+}
+
+fn reading(text: Str) -> (Style?, List<Speaker>, Text) {
+  room = parse(text) catch e { return (none, [], e.message) }
+  (room.style, room.speakers, "accepted")
+}
+
+test "spaces around the cells of any layout change neither what's read nor why it's refused" (
+  seed: u32,
+) {
+  var rng = random.new(seed)
+  (separator, ending) = (each(",", ";", "\t", "|"), each("\n", "\r\n"))
+  rows = drawn_rows(edit rng)
+  padded = rows.map(row => {
+    row.map(cell => "{padding(edit rng, separator)}{cell}{padding(edit rng, separator)}")
+  })
+
+  start = ["", "\u{feff}"][rng.below(2)]
+  expect reading(start + padded.map(row => row.join(separator) + ending).join(""))
+    == reading(rows.map(row => row.join(separator) + ending).join(""))
+}
+
 const bad_header = "the header needs name,x,y,z or name,azimuth,elevation,distance"
 const bad_distance = "line 2: the speaker must be from 0.01 to 10000 metres from the listener"
 const bad_row = "line 2: a row has a different number of cells than the header"

@@ -66,7 +66,9 @@ fn drawn_layout(edit rng: random.Rng) -> Text {
     mark = if separator == "," { "." } else { pick(edit rng, [".", ","]) }
     cells = columns.map(column => {
       text = drawn_cell(edit rng, column, row, mark)
-      if text.contains(separator) or rng.below(8) == 0 { "\"{text}\"" } else { text }
+      padding = pick(edit rng, ["", "", " ", "\u{a0}", "\t"]).replace(separator, "")
+      is_quoted = text.contains(separator) or rng.below(8) == 0
+      if is_quoted { "{padding}\"{text}\"{padding}" } else { "{padding}{text}" }
     })
 
     lines.push(cells.join(separator))
