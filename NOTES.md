@@ -25,6 +25,7 @@
     angles, and apart from the effect of rounding for one in x, y and z.
 13. The map never shows a playing speaker as muted or missing, in any order of the rows.
 14. Speakers in one direction get the same mix, however I write their positions.
+15. Spaces around my cells change no gain and no figure, and never lose a speaker.
 
 ## Other rules
 - Order N needs (N + 1)² playing speakers, wherever they hang. So a flat ring of eight gets order 1.
@@ -75,8 +76,10 @@
   or a speaker that's nearer than 1 cm or farther than 10 km. A muted speaker needs a valid position too.
 - A line break (LF or CR) in any cell, even in the header or an empty row, is reported before any
   other mistake, with the line on which its row begins.
-- Spaces of any kind around a cell are dropped. Names that differ in case are different names.
-- A layout may be separated by semicolons or tabs, and its numbers may then have decimal commas.
+- A line or a row that has nothing but spaces in it counts as empty, and is skipped.
+- Names that differ in case are different names.
+- A layout may be separated by semicolons, bars or tabs, and its numbers may then have decimal commas.
+  The header alone decides which.
 - `muted` also takes true, false, 1 and 0, in any case, and an empty cell means no.
 - Distances are rounded to micrometres and gains to nine places. Half a sample of delay rounds up.
 - The new row in with-spot.csv takes the farthest playing speaker's distance before it's rounded to

@@ -29,6 +29,9 @@ A UTF-8 CSV file with the columns `name,x,y,z` or `name,azimuth,elevation,distan
 `muted` (yes or no) and `note`. Positions are in metres and degrees from the listener's head: x is to
 the front, y and azimuth 90 are to the left, and z and elevation 90 are up.
 
+Spaces of any kind around a cell are dropped, also in the header and outside a cell's quotes. A tab is
+a space unless it's the header's only separator.
+
 A quoted cell may hold separators and doubled quotes, but no cell may hold a line break. So a lone `"`
 as a ditto mark is refused.
 
@@ -56,9 +59,9 @@ as a ditto mark is refused.
 
 The new speaker is named `extra`, or the first free one of `extra 2`, `extra 3` and so on. It isn't
 muted, and is as far away as the farthest speaker that plays. Its row has the layout's separator and
-columns and the header's line ending. Angles are whole degrees, and metres have up to nine places,
-with a decimal comma if any position in the layout has one. A layout in angles then gives exactly the
-figures after "With it". In x, y and z, the rounding can move them.
+columns, the header's line ending and no padding. Angles are whole degrees, and metres have up to nine
+places, with a decimal comma if any position in the layout has one. A layout in angles then gives
+exactly the figures after "With it". In x, y and z, the rounding can move them.
 
 Errors are predicted by the energy vector, for one listener and identical speakers, without the
 room's echoes. A direction is *good* if it's off by at most 10°, spread at most 10° beyond the
@@ -181,7 +184,8 @@ or cover another program that moves files during one.
 
 **Only tested:**
 - Reading the options and the layout, and refusing their mistakes. That includes that no note can
-  swallow a speaker's row, and that a speaker at elevation 0 is read as exactly at ear height.
+  swallow a speaker's row, that spaces around the cells change nothing that's read, and that a speaker
+  at elevation 0 is read as exactly at ear height.
 - Putting the matrix's rows in the layout's order, taking a row out, scaling it for distance and
   normalization, and writing the digits of a gain that isn't zero.
 - That the order of the layout's rows changes no gain and no figure.

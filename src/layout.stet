@@ -70,7 +70,7 @@ pub fn parse(text: Str) -> Layout {
   claim if succeeds { result.speakers.any(speaker => not speaker.is_muted) }
   claim if succeeds { result.text == text }
 
-  (style, speakers) = read_rows(text) catch csv.ParseError(e) {
+  (style, speakers) = read_rows(text.trim_prefix("\u{feff}")) catch csv.ParseError(e) {
     fail Invalid { message: "line {e.line}: {e.kind.message()}" }
   }
 
@@ -83,16 +83,19 @@ pub fn parse(text: Str) -> Layout {
 }
 
 fn read_rows(text: Str) -> (Style, List<Speaker>) {
-  separator = csv.guess_separator(text)
+  // Empty lines may come before the header, and needn't end as it does.
+  header = text.split('\n').first_where(line => not is_empty(line)) else ""
+  separator = separator_of(header)
   refuse_line_breaks(text, separator)
-  var reader = csv.named_reader(text, separator)
-  reader.rename_columns(name => name.trim().lower_ascii())
+  bare = text.lines().map(line => unpadded(line, separator)).join("\n")
+  var reader = csv.named_reader(bare, separator)
+  reader.rename_columns(name => unicode.trim(name).lower_ascii())
   coordinates = coordinates_of(reader.names)
 
   var speakers = List<Speaker>(), names = Set<Text>(), has_decimal_comma = false
   while reader.next() {
     // A spreadsheet saves an empty row as a line of separators.
-    if reader.row.all(cell => cell.is_blank()) { continue }
+    if reader.row.all(cell => is_empty(cell)) { continue }
     row = Row { reader, allows_decimal_comma: separator != ',' }
     speaker = row.speaker(coordinates)
     if not names.add(unicode.nfc(speaker.name)) {
@@ -103,18 +106,39 @@ fn read_rows(text: Str) -> (Style, List<Speaker>) {
     if coordinates.columns.any(column => row.cell(column).has(',')) { has_decimal_comma = true }
   }
 
-  line_ending = header_ending(text)
+  line_ending: csv.LineEnding = if header.ends_with("\r") { :crlf } else { :lf }
   (
     Style { separator, line_ending, columns: reader.names, coordinates, has_decimal_comma },
     speakers,
   )
 }
 
-// Empty lines may come before the header, and needn't end as it does.
-fn header_ending(text: Str) -> csv.LineEnding {
-  header = text.trim_prefix("\u{feff}").split('\n').first_where(line => line is not "" | "\r")
-    else panic("the header was read")
-  if header.ends_with("\r") { :crlf } else { :lf }
+fn is_empty(text: Str) -> Bool { unicode.trim(text).is_empty() }
+
+// A tab is a space, unless it's the header's only separator.
+fn separator_of(header: Str) -> csv.Separator {
+  others: [csv.Separator; 3] = [',', ';', '|']
+  commonest = others.max_by(other => cells_of(header, other).size) else panic("there are three")
+  if cells_of(header, commonest).size > 1 { commonest } else { '\t' }
+}
+
+// The CSV reader would refuse a space outside a cell's quotes.
+fn unpadded(line: Str, separator: csv.Separator) -> Text {
+  cells_of(line, separator).map(cell => unicode.trim(cell)).join("{Char(separator)}")
+}
+
+// The cells as they're written, quotes and all. Misplaced quotes are left for the reader to refuse.
+fn cells_of(line: Str, separator: csv.Separator) -> List<Str> {
+  var cells = List<Str>(), start = 0, is_quoted = false
+  for at, byte in line.bytes {
+    if byte == '"' { is_quoted = not is_quoted }
+    if byte != separator or is_quoted { continue }
+    cells.push(line[start..at])
+    start = at + 1
+  }
+
+  cells.push(line[start..])
+  cells
 }
 
 // CSV lets a quoted cell run on, so two ditto marks would make one note of the rows between them.
@@ -135,7 +159,7 @@ fn refuse_line_breaks(text: Str, separator: csv.Separator) {
 }
 
 fn leaves_quote_open(line: Str, separator: csv.Separator) -> Bool {
-  _ = csv.rows(line, separator) catch e { return e.kind is :unclosed_quote }
+  _ = csv.rows(unpadded(line, separator), separator) catch e { return e.kind is :unclosed_quote }
   false
 }
 

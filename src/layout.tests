@@ -262,6 +262,12 @@ test refusal {
   "name,x,y\na,1,0"                          => bad_header
   "name,x,y,z,mute\na,1,0,0,yes"             => `the header has an unexpected column, "mute"`
   "{polar},x,y,z"                            => `the header has an unexpected column, "azimuth"`
+  "name;x;y;z;height, m"                     => `the header has an unexpected column, "height, m"`
+  "name\tx\ty\tz\t\"a, b\""                  => `the header has an unexpected column, "a, b"`
+  "name,x\ty,z\na,1\t0,0"                    => bad_header
+  "name,x,y,\"\u{a0}z\"\n\"\u{a0}\",,,\na,1,0,0" => "accepted"
+  "name,x,y,z,note\na,1,0,0, \" "            => "line 2: a quote isn't closed"
+  "name,x,y,z\na,1,0,0\r \nb,0,1,0"          => lone_cr
   "name,x,y,z"                               => "there are no speakers"
   "name,x,y,z,muted\na,1,0,0,yes"            => "every speaker is muted"
   "name,x,y,z,muted\na,1,0,0,maybe"          => "line 2: muted must be yes or no"

@@ -50,7 +50,7 @@ test "the name is the first that no speaker has, muted or not" {
 fn pick(edit rng: random.Rng, choices: [Str]) -> Text { choices[rng.below(choices.size)] }
 
 // A layout that's written in any of the ways that are accepted. Its cells hold the other
-// separators, since the separator is guessed afresh once the row has been added.
+// separators, which mustn't be taken for its own.
 fn drawn_layout(edit rng: random.Rng) -> Text {
   (separator, is_polar) = (pick(edit rng, [",", ";", "\t", "|"]), rng.below(2) == 0)
   var columns: List<Str> = ["name"]
