@@ -1257,3 +1257,48 @@ test "a ditto mark after a space is refused, with its line" with scenarios {
       == CommandResult { exit_code: 1, stderr: "gains: room.csv: line 3: {reason}\n" }
   })
 }
+
+test "a good share that falls as the order rises is explained, but not in the map" with scenarios {
+  with_layout(flat_room([40, -50, 130, -125]), () => {
+    expect run_command("room.csv --out out --horizon") == success([
+      "Speakers: 4 playing, 0 muted",
+      "Order: lowered from 3 to 1, as there are too few speakers. Order 2 needs 5.",
+      "On the horizon:",
+      "  Direction: off by 0.9° on average, 2.1° at worst",
+      "  Focus: spread over 47.2° on average, 52.6° at worst (order 1's ideal is 45.0°)",
+      "  Loudness: within 0.62 dB, and 1.69 dB at any height",
+      "  Coverage: 100% good, 0% fair, 0% poor",
+      "Best spot for one more speaker: azimuth -178°, elevation 0°",
+      "With it, at order 2:",
+      "  Direction: off by 2.3° on average, 6.7° at worst",
+      "  Focus: spread over 34.8° on average, 45.5° at worst (order 2's ideal is 30.0°)",
+      "  Loudness: within 0.05 dB, and 0.51 dB at any height",
+      "  Coverage: 80% good, 20% fair, 0% poor",
+      "  Order 2 is judged more strictly. To compare at order 1, set --order 1.",
+    ])
+
+    expect read_file("out/map.svg")?.contains("strictly") == false
+  })
+}
+
+test "one that rises with the order isn't" with scenarios {
+  with_layout(flat_room([35, -25, 100, -110]), () => {
+    expect run_command("room.csv --out out --horizon") == success([
+      "Speakers: 4 playing, 0 muted",
+      "Order: lowered from 3 to 1, as there are too few speakers. Order 2 needs 5.",
+      "On the horizon:",
+      "  Direction: off by 10.4° on average, 32.1° at worst",
+      "  Focus: spread over 48.8° on average, 75.4° at worst (order 1's ideal is 45.0°)",
+      "  Loudness: within 0.58 dB, and 1.46 dB at any height",
+      "  Coverage: 61% good, 9% fair, 30% poor",
+      "  Weak at azimuth -160°, elevation 0°: off by 32.1°, spread over 62.9°",
+      "  Weak at azimuth 149°, elevation 0°: off by 31.4°, spread over 62.6°",
+      "Best spot for one more speaker: azimuth 174°, elevation 0°",
+      "With it, at order 2:",
+      "  Direction: off by 1.8° on average, 5.3° at worst",
+      "  Focus: spread over 32.9° on average, 42.8° at worst (order 2's ideal is 30.0°)",
+      "  Loudness: within 0.05 dB, and 0.51 dB at any height",
+      "  Coverage: 93% good, 7% fair, 0% poor",
+    ])
+  })
+}
