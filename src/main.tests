@@ -1302,3 +1302,41 @@ test "one that rises with the order isn't" with scenarios {
     ])
   })
 }
+
+// The shares that a report can print, from the least to the most.
+fn rank_of_good(coverage: Str) -> Int {
+  whole = List.filled_by(101, percent => "{percent}%")
+  shares = whole[..1] + ["under 1%"] + whole[1..100] + ["over 99%"] + whole[100..]
+  shares.find_where(share => coverage.starts_with("  Coverage: {share} good"))
+    else panic("it's a share")
+}
+
+test "in any room, the report ends with why, just if the order rises and the good share falls" (
+  seed: u32,
+) with scenarios {
+  set_time_limit(120s)
+  var rng = random.new(seed)
+
+  // Most are one speaker short of an order, and even enough to do well without it.
+  (count, option) = each(
+    (4, "--horizon"),
+    ([2, 3, 6][rng.below(3)], "--horizon"),
+    (3 + 5 * rng.below(2), "--lowest 0"),
+  )
+  unevenness = [1, 10, 60][rng.below(3)]
+  rows = List.filled_by(count, at => {
+    "s{at},{at * 360 / count - rng.below(unevenness)},{rng.below(unevenness)},3,no"
+  })
+
+  with_layout(polar(rows.join("\n")), () => {
+    printed = run_command("room.csv -o out {option} --order {1 + rng.below(3)}").stdout.lines()
+    orders = printed.filter_map(line => line.cut_text("(order ").1?.cut('\'').0)
+    shares = printed.filter(line => line.starts_with("  Coverage:"))
+    why = "  Order {orders[1]} is judged more strictly. To compare at order {orders[0]}, set --order {orders[0]}."
+    if orders[0] != orders[1] and rank_of_good(shares[1]) < rank_of_good(shares[0]) {
+      expect printed.last_items(2) == [shares[1], why]
+    } else {
+      expect printed.last() == shares[1]
+    }
+  })
+}
