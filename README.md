@@ -67,6 +67,14 @@ Errors are predicted by the energy vector, for one listener and identical speake
 room's echoes. A direction is *good* if it's off by at most 10°, spread at most 10° beyond the
 order's ideal, and within 1 dB of its loudness. It's *fair* up to twice those, and otherwise *poor*.
 
+So a higher order is judged more strictly. If the extra speaker raises the order, and the printed share
+of good directions falls, the report ends with a line like the one below. "under 1%" counts as between
+0% and 1%, and "over 99%" as between 99% and 100%.
+
+```text
+  Order 2 is judged more strictly. To compare at order 1, set --order 1.
+```
+
 "At worst" counts every direction from `--lowest` up, or on the horizon with `--horizon`. No sound
 from there that's spread over 85° or less is off by more than 1° beyond the printed figure. A sound
 that's spread wider has almost no direction, and may be missed.
@@ -210,6 +218,7 @@ or cover another program that moves files during one.
   after the spot, and the order of the rows, in drawn rooms. The spot is a local optimum: it's tested
   against the whole azimuths beside it, and against every fifth one in three rooms.
 - The hint about `--horizon`, and refusing that option with `--lowest`.
+- The line about a stricter order, against the printed shares in drawn rooms.
 - The new row in with-spot.csv: its cells, its style and which free name it gets. In drawn layouts of
   every style, the file is accepted, and reads as the same speakers and one more at the spot. In drawn
   rooms in angles, it gives exactly what was promised. For x, y and z, that's tested in one room.

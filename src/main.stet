@@ -140,14 +140,15 @@ fn design(room: Layout, options: Options) -> Results {
   feeds = decoder.feeds(speakers, mix, timing, options.normalization)
   suggestion = spot.suggest(playing, options.order, scope)
   heading = [report.speakers_line(speakers), report.order_line(options.order, order, scope)]
-  advice = report.suggestion_lines(suggestion, mix, scope)
+  measured = Survey(mix, scope)
+  advice = report.suggestion_lines(suggestion, mix, measured, scope)
   Results {
     decoder_csv: decoder.to_csv(feeds, harmonics.channel_count(order)),
     map_svg: map.draw(mix, speakers, suggestion.place.direction(), scope, heading + advice[..1]),
     with_spot_csv: with_spot.to_csv(room, suggestion.place),
     report: heading
       + report.horizon_hint(playing, options.order, order)
-      + report.quality_lines(mix, Survey(mix, scope), scope)
+      + report.quality_lines(mix, measured, scope)
       + advice,
   }
 }

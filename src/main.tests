@@ -401,6 +401,12 @@ test "the map marks the speakers and the spot that's printed, and has the same h
   })
 }
 
+// The four lines of figures after "With it".
+fn promised(printed: Str) -> List<Str> {
+  rest = printed.cut_text("\nWith it").1 else panic("there's a promise")
+  copy rest.lines()[1..5]
+}
+
 test "a speaker at the suggested spot gives what was promised" with scenarios {
   with_layout(room, () => {
     before = run_command("room.csv -o out").stdout
@@ -409,7 +415,7 @@ test "a speaker at the suggested spot gives what was promised" with scenarios {
     write_file("room.csv", "{room}\nnew,{azimuth},{figure_after(advice, "elevation")},6,no")
 
     after = run_command("room.csv -o out").stdout
-    expect after.lines()[3..7] == advice.lines().last_items(4)
+    expect after.lines()[3..7] == promised(advice)
     expect figure_after(after, "off by") < figure_after(before, "off by")
   })
 }
@@ -431,8 +437,7 @@ test "the promise holds at any distance, in any row, with --lowest and at a high
       "room.csv",
       layout_text.replace("muted\n", "muted\nnew,{place[0]},{place[1]},0.4,no\n"),
     )
-    expect run_command("room.csv -o out {options}").stdout.lines()[3..7]
-      == advice.lines().last_items(4)
+    expect run_command("room.csv -o out {options}").stdout.lines()[3..7] == promised(advice)
   })
 }
 
@@ -459,7 +464,7 @@ test "a room at ear height gets a spot overhead, which is as useful as one below
     expect figure_after(advice, "Coverage:") >= good
 
     write_file("room.csv", "{layout_text}\nnew,{place[0]},{place[1]},3,no")
-    expect run_command("room.csv -o out").stdout.lines()[3..7] == advice.lines().last_items(4)
+    expect run_command("room.csv -o out").stdout.lines()[3..7] == promised(advice)
   })
 }
 
@@ -473,7 +478,7 @@ test "the promise holds in the first row, where a sound has almost no direction"
       "room.csv",
       layout_text.replace("muted\n", "muted\nnew,{place[0]},{place[1]},3,no\n"),
     )
-    expect run_command("room.csv -o out").stdout.lines()[3..7] == advice.lines().last_items(4)
+    expect run_command("room.csv -o out").stdout.lines()[3..7] == promised(advice)
   })
 }
 
@@ -890,7 +895,7 @@ test "on the horizon, the promise holds, and the order of the rows changes nothi
     place = figures_in(advice.lines()[0])
     rows.insert(rng.below(rows.size + 1), "new,{place[0]},{place[1]},0.4,no")
     write_file("room.csv", polar(rows.join("\n")))
-    expect run_command(command).stdout.lines()[3..7] == advice.lines().last_items(4)
+    expect run_command(command).stdout.lines()[3..7] == promised(advice)
   })
 }
 
@@ -1133,9 +1138,9 @@ test "in any room in angles, with-spot.csv gives exactly what was promised" (see
   scope: Text = if rng.below(2) == 0 { "--horizon" } else { "--lowest={-45 * rng.below(3)}" }
   options = "{scope} --order {rng.below(3)}"
   with_layout(polar(rows.join("\n")), () => {
-    promised = run_command("room.csv -o one {options}").stdout
+    first = run_command("room.csv -o one {options}").stdout
     expect without_hint(run_command("one/with-spot.csv -o two {options}").stdout)[3..7]
-      == promised.lines().last_items(4).map(line => "{line}")
+      == promised(first).map(line => "{line}")
   })
 }
 

@@ -11,6 +11,10 @@ import ./survey { Survey }
 // How far a speaker near ear height can be from it, in degrees. The rest is for rounding.
 const near_ear_height = 20.0 + 1e-9
 
+// Where "under 1%" and "over 99%" lie among the whole percents.
+const under_one = 0.5
+const over_99 = 99.5
+
 pub fn speakers_line(speakers: [Speaker]) -> Text {
   muted = speakers.count(speaker => speaker.is_muted)
   "Speakers: {speakers.size - muted} playing, {muted} muted"
@@ -56,7 +60,13 @@ pub fn quality_lines(mix: Mix, measured: Survey, scope: Scope) -> List<Text> {
 
 pub fn spot_line(place: Place) -> Text { "Best spot for one more speaker: {name(place)}" }
 
-pub fn suggestion_lines(suggestion: Suggestion, current: Mix, scope: Scope) -> List<Text> {
+// `before` is the survey of `current`.
+pub fn suggestion_lines(
+  suggestion: Suggestion,
+  current: Mix,
+  before: Survey,
+  scope: Scope,
+) -> List<Text> {
   claim result.size > 0 and result[0] == spot_line(suggestion.place)
 
   order = suggestion.mix.order
@@ -67,7 +77,16 @@ pub fn suggestion_lines(suggestion: Suggestion, current: Mix, scope: Scope) -> L
   }
 
   lines.push(if order > current.order { "With it, at order {order}:" } else { "With it:" })
-  lines + figures(suggestion.mix, Survey(suggestion.mix, scope), scope)
+  after = Survey(suggestion.mix, scope)
+  lines
+    + figures(suggestion.mix, after, scope)
+    + strictness_hint(current.order, before.share(:good), order, after.share(:good))
+}
+
+// A line for a room that's printed as less good at a higher order, or else no line.
+fn strictness_hint(order: Order, good: F64, next: Order, next_good: F64) -> List<Text> {
+  if next <= order or rounded_percent(next_good) >= rounded_percent(good) { return [] }
+  ["  Order {next} is judged more strictly. To compare at order {order}, set --order {order}."]
 }
 
 fn figures(mix: Mix, measured: Survey, scope: Scope) -> List<Text> {
@@ -102,9 +121,16 @@ fn degrees(angle: F64) -> Text { "{angle.to_fixed(1)}°" }
 
 fn decibels(error: F64) -> Text { "{error.to_fixed(2)} dB" }
 
-// A small poor patch mustn't be rounded away.
 fn percent(share: F64) -> Text {
-  if 0.0 < share < 0.01 { return "under 1%" }
-  if 0.99 < share < 1.0 { return "over 99%" }
-  "{(share * 100.0).round()}%"
+  rounded = rounded_percent(share)
+  if rounded == under_one { return "under 1%" }
+  if rounded == over_99 { return "over 99%" }
+  "{rounded}%"
+}
+
+// A small poor patch mustn't be rounded away.
+fn rounded_percent(share: F64) -> F64 {
+  if 0.0 < share < 0.01 { return under_one }
+  if 0.99 < share < 1.0 { return over_99 }
+  (share * 100.0).round()
 }

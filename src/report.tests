@@ -38,7 +38,8 @@ fn remarks(spot_elevation: F64, floor: F64, lowest: fit.Lowest) -> Text {
     mix: fit.best_mix(speakers + [direction], 0, :above(lowest)),
   }
 
-  lines = suggestion_lines(suggestion, fit.best_mix(speakers, 0, :above(lowest)), :above(lowest))
+  current = fit.best_mix(speakers, 0, :above(lowest))
+  lines = suggestion_lines(suggestion, current, Survey(current, :above(lowest)), :above(lowest))
   lines[1..lines.size - 4].join("\n")
 }
 
@@ -92,4 +93,32 @@ test hint_for {
 
 test "20° is near ear height at every azimuth" {
   expect horizon_hint(rigs.ring(3600, each(-20.0, 20.0)), 99, 59).size == 1
+}
+
+test "a good share falls only if it's printed as less" {
+  // Each list is printed alike, and as more than the one before.
+  shares: List<List<F64>> = [
+    [0.0],
+    [1e-9, 0.004, 0.0099],
+    [0.01, 0.0149],
+    [0.0151],
+    [0.7951, 0.8049],
+    [0.9851, 0.99],
+    [0.9901, 0.9999],
+    [1.0],
+  ]
+
+  (before, after) = (each(0..shares.size), each(0..shares.size))
+  for good in shares[before] {
+    for next_good in shares[after] {
+      expect (percent(good) == percent(next_good)) == (before == after)
+      expect strictness_hint(1, good, 1, next_good).is_empty()
+      expect strictness_hint(0, good, 1, next_good).join("")
+        == if after < before {
+          "  Order 1 is judged more strictly. To compare at order 0, set --order 0."
+        } else {
+          ""
+        }
+    }
+  }
 }
