@@ -1345,3 +1345,21 @@ test "in any room, the report ends with why, just if the order rises and the goo
     }
   })
 }
+
+test "a folder that ends in /. is written to, and its with-spot.csv is safe" with scenarios {
+  layout_text = "name;\tazimuth;\televation;\tdistance\u{a0};\tnote\r\n \"L\" ;\t40;\t0;\t3;\t\"left; high\" \r\nR;\t-20;\t30;\t4,25;\t\r\n"
+  with_layout(layout_text, () => {
+    write_file("plain.csv", "name,azimuth,elevation,distance\nL,40,0,3\nR,-20,30,4.25\n")
+    options = "--horizon --order 0"
+    first = run_command("room.csv --out one/. {options}")
+    expect first.exit_code == 0 and first == run_command("plain.csv --out plain {options}")
+
+    expect run_command("one/with-spot.csv --out one/. {options}")
+      == CommandResult { exit_code: 2, stderr: "gains: the results would overwrite the layout\n" }
+    expect read_file("one/with-spot.csv") == "{layout_text}extra;-177;0;4,25;\r\n"
+
+    second = run_command("one/with-spot.csv --out two/. {options}")
+    expect second.exit_code == 0
+    expect second == run_command("plain/with-spot.csv --out again {options}")
+  })
+}
