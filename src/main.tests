@@ -1363,3 +1363,28 @@ test "a folder that ends in /. is written to, and its with-spot.csv is safe" wit
     expect second == run_command("plain/with-spot.csv --out again {options}")
   })
 }
+
+// This runs only the saving, which is quick enough for every spelling to be tried.
+fn save_to_named_folder() -> u8 {
+  [folder] = Env.args() else return cannot_start
+  results = Results { decoder_csv: "decoder", map_svg: "map", with_spot_csv: "layout", report: [] }
+  save(results, "{folder}", "room.csv") catch _ { return cannot_write }
+  0
+}
+
+test "however a folder is spelled, it gets the results, whether or not it exists" with scenarios {
+  start = each("", "./", "././", "there/../")
+  (middle, end) = (each("/", "//", "/./"), each("", "/", "/.", "/./", "/./.", "//."))
+  files = [("room.csv", room), (each("there/other", "a/b/map.svg"), "old"), ("there/kept", "old")]
+  scenarios.run(
+    save_to_named_folder,
+    autostart: false,
+    files: files.map(x => (x.0, x.1.bytes)),
+    () => {
+      expect run_command("{start}a{middle}b{end}").exit_code == 0
+      expect read_file("a/b/decoder.csv") == "decoder"
+      expect read_file("a/b/map.svg") == "map"
+      expect read_file("a/b/with-spot.csv") == "layout"
+    },
+  )
+}

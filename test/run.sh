@@ -34,13 +34,23 @@ expect_text result/map.svg '</svg>'
 head -n 6 result/with-spot.csv | cmp - room.csv
 expect_text result/with-spot.csv extra,
 
+# A folder may end in /. whether it's missing, there already, or a link.
+ln -s dotted/deep linked
+for folder in dotted/deep/. dotted/deep/./. linked/. ./.; do
+  expect_exit 0 "$PROGRAM" room.csv --out $folder
+  for name in decoder.csv map.svg with-spot.csv; do
+    cmp $folder/$name result/$name
+    rm $folder/$name
+  done
+done
+
 # The layout is safe under another name too.
 mkdir soft hard third
 cp room.csv soft/room.csv
 ln -s room.csv soft/decoder.csv
 ln soft/room.csv hard/map.svg
 ln soft/room.csv third/with-spot.csv
-for folder in soft hard third; do
+for folder in soft hard third soft/. hard/. third/.; do
   expect_exit 2 "$PROGRAM" soft/room.csv --out $folder
   expect_text stderr 'would overwrite the layout'
   cmp soft/room.csv room.csv
@@ -49,9 +59,11 @@ done
 # A link that leaves the results' folder isn't followed at all, by the limits in package.stet.
 mkdir outward
 ln -s ../soft/room.csv outward/decoder.csv
-expect_exit 3 "$PROGRAM" soft/room.csv --out outward
-expect_text stderr 'access is denied'
-cmp soft/room.csv room.csv
+for folder in outward outward/.; do
+  expect_exit 3 "$PROGRAM" soft/room.csv --out $folder
+  expect_text stderr 'access is denied'
+  cmp soft/room.csv room.csv
+done
 
 # Whatever the results' names were before, a run either fails or leaves each result under its own.
 plant() {
