@@ -4,7 +4,7 @@
 import cli
 import csv
 import io
-import system
+import system { Setting }
 import ./decoder
 import ./delays
 import ./fit
@@ -153,13 +153,14 @@ fn design(room: Layout, options: Options) -> Results {
   }
 }
 
-fn decoder_in(folder: Path) -> Path { "{folder}/decoder.csv" }
+fn decoder_in(folder: Setting) -> Path { "{folder}/decoder.csv" }
 
-fn map_in(folder: Path) -> Path { "{folder}/map.svg" }
+fn map_in(folder: Setting) -> Path { "{folder}/map.svg" }
 
-fn with_spot_in(folder: Path) -> Path { "{folder}/with-spot.csv" }
+fn with_spot_in(folder: Setting) -> Path { "{folder}/with-spot.csv" }
 
-fn save(results: Results, folder: Path, layout_path: Path) {
+// `folder` is as it was typed. As a Path, one that ends in /. couldn't take the lock's slash.
+fn save(results: Results, folder: Setting, layout_path: Path) {
   claim if succeeds {
     any io.save(path, saved, _) returned _ {
       path == decoder_in(folder) and saved == results.decoder_csv
@@ -178,7 +179,7 @@ fn save(results: Results, folder: Path, layout_path: Path) {
 
   (decoder_path, map_path) = (decoder_in(folder), map_in(folder))
   with_spot_path = with_spot_in(folder)
-  io.make_folders(folder)
+  io.make_folders("{folder}")
 
   // The lock comes first, as the layout may be a with-spot.csv that another run is replacing.
   _lock = io.lock("{folder}/")
@@ -219,7 +220,7 @@ fn run(options: Options) {
           path == options.layout.path() and identical(read, room)
         })
         and (any save(saved, folder, _) returned _ {
-          saved == results and folder == options.out.path()
+          saved == results and folder == options.out.setting()
         })
         and Console.print.calls.map(call => call.args.t) == results.report
     }
@@ -227,7 +228,7 @@ fn run(options: Options) {
 
   accepted = read_layout(options.layout.path())
   results = design(accepted, options)
-  save(results, options.out.path(), options.layout.path()) catch io.Error(e) {
+  save(results, options.out.setting(), options.layout.path()) catch io.Error(e) {
     fail Failure { exit_code: cannot_write, message: e.unquoted() }
   }
 

@@ -1368,7 +1368,7 @@ test "a folder that ends in /. is written to, and its with-spot.csv is safe" wit
 fn save_to_named_folder() -> u8 {
   [folder] = Env.args() else return cannot_start
   results = Results { decoder_csv: "decoder", map_svg: "map", with_spot_csv: "layout", report: [] }
-  save(results, "{folder}", "room.csv") catch _ { return cannot_write }
+  save(results, folder, "room.csv") catch _ { return cannot_write }
   0
 }
 
