@@ -1,21 +1,19 @@
 # Notes
 
-## Open questions
-- Should a run on FOLDER/with-spot.csv be able to write into that same folder? The ticket has every
-  run replace that file, but there it's the layout, which rule 7 protects. So the run is refused with
-  exit code 2, and each spare speaker needs another folder, or a copy of the file.
-
 ## What must always hold
 1. Every delay is a whole number of samples and never negative, the farthest speaker has none, and
    all the sound reaches me together, to the nearest sample.
 2. A speaker that I've muted gets exactly zero gain, and has no effect on the others.
 3. I get the order that I asked for if my speakers can carry it. Otherwise I get the highest that
    they can, and I'm told.
-4. Wherever I have speakers, a sound keeps its direction and focus. Its loudness holds everywhere.
-   With `--horizon`, direction and focus are those of sounds on the horizon, with the height dropped.
-5. The map and the report tell the truth about the matrix that was written.
+4. Sounds from my speakers' own directions keep their direction and focus on average, though at order 1
+   one can be about 30° off. A sound's loudness holds everywhere. With `--horizon`, direction and
+   focus are those of sounds on the horizon, with the height dropped.
+5. The map and the report tell the truth about the matrix that was written. A poor strip that's thinner
+   than the map's cells may show only in the report.
 6. If I hang a speaker at the spot as it's printed and run the command again, I get what was promised.
-7. A mistake in my layout is refused, not guessed at, and a run never overwrites my layout.
+7. A mistake in my layout is refused, not guessed at, and a run never overwrites my layout. So a run
+   on with-spot.csv into its own folder is refused.
 8. Every speaker row in my layout has its row in the decoder, or the layout is refused.
 9. If all my playing speakers are at ear height, I'm never told to hang one lower.
 10. With `--horizon`, no part of my piece is lost: a sound from any direction keeps its loudness
@@ -61,7 +59,8 @@
   pole, the map has more than one point for a direction, and each has its own label.
 - If every speaker that plays is at exactly elevation 0, a spot below that gives way to its mirror
   image overhead.
-- A spot is always suggested, even if it would gain nothing. The figures after it show what it's worth.
+- A spot is always suggested, even if it would gain nothing, and may be in a playing speaker's
+  direction. The figures after it show what it's worth.
 - The order of a layout's rows changes no gain and no figure.
 - A symmetrical room gets whichever matrix scores better, symmetrical or not.
 - Directions that are within a billionth of a radian are one direction, also for the extra speaker.
@@ -77,7 +76,7 @@
 - A line break (LF or CR) in any cell, even in the header or an empty row, is reported before any
   other mistake, with the line on which its row begins.
 - A line or a row that has nothing but spaces in it counts as empty, and is skipped.
-- Names that differ in case are different names.
+- Names that differ in case are different names. `#` doesn't start a comment, as `#1` is a fair name.
 - A layout may be separated by semicolons, bars or tabs, and its numbers may then have decimal commas.
   The header alone decides which.
 - `muted` also takes true, false, 1 and 0, in any case, and an empty cell means no.
@@ -89,5 +88,7 @@
   code 3. It also fails with 3, and writes neither of the others, if decoder.csv is a link to map.svg
   or to with-spot.csv. Any other link named map.svg or with-spot.csv is replaced, and not followed,
   unless it leads to the layout.
-- A run replaces the folder's earlier results. One that fails or is interrupted prints no report, and
-  may leave no map or no with-spot.csv. It never leaves either beside another run's decoder.
+- A results path with `..` after a missing folder is refused with exit code 3, and makes no folder.
+- A run replaces the folder's earlier results. One that fails or is interrupted may already have
+  replaced them. If it can't save them all, it prints no report, and may leave no map or no
+  with-spot.csv. It never leaves either beside another run's decoder.

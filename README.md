@@ -33,11 +33,12 @@ Spaces of any kind around a cell are dropped, also in the header and outside a c
 a space unless it's the header's only separator.
 
 A quoted cell may hold separators and doubled quotes, but no cell may hold a line break. So a lone `"`
-as a ditto mark is refused.
+as a ditto mark is refused. `#` doesn't start a comment, as `#1` is a fair name. To take a speaker
+out, use `muted`.
 
 | Option | Default | Meaning |
 |-|-|-|
-| `--out FOLDER` | | Where to write the results |
+| `--out FOLDER` | | Where to write the results. It's made if it's missing, but a path with `..` after a missing folder is refused |
 | `--order N` | 3 | The order of the piece. It's lowered unless (N + 1)² speakers play, or 2N + 1 with `--horizon` |
 | `--normalization` | sn3d | `sn3d` (AmbiX) or `n3d`. Channels are always in ACN order |
 | `--sample-rate HZ` | 48000 | For the delays |
@@ -52,10 +53,15 @@ as a ditto mark is refused.
   order was lowered, there are fewer columns, and the piece's later channels go unused.
 - **map.svg** shows where the room is good, fair or poor, and each of the three errors. A playing
   speaker's ● shows over any ○ or ◆. Speakers that are drawn at one point share a label, in the
-  layout's order and with the muted ones marked, as in `L, old L (muted)`.
+  layout's order and with the muted ones marked, as in `L, old L (muted)`. A poor strip that's thinner
+  than the map's cells may show only in the report.
 - **with-spot.csv** is the layout's text, unchanged, and then a row for a speaker at the printed spot.
   Run the command on it, with the same options and another `--out`, to place the next speaker. A run
-  never overwrites its own layout, so it refuses the same folder.
+  never overwrites its own layout, so a run on with-spot.csv into its own folder is refused.
+
+A run replaces the folder's earlier results, and one that fails may already have replaced them.
+
+The spot may be in a playing speaker's direction. The figures after it show what it's worth.
 
 The new speaker is named `extra`, or the first free one of `extra 2`, `extra 3` and so on. It isn't
 muted, and is as far away as the farthest speaker that plays. Its row has the layout's separator and
@@ -67,9 +73,12 @@ Errors are predicted by the energy vector, for one listener and identical speake
 room's echoes. A direction is *good* if it's off by at most 10°, spread at most 10° beyond the
 order's ideal, and within 1 dB of its loudness. It's *fair* up to twice those, and otherwise *poor*.
 
-So a higher order is judged more strictly. If the extra speaker raises the order, and the printed share
-of good directions falls, the report ends with a line like the one below. "under 1%" counts as between
-0% and 1%, and "over 99%" as between 99% and 100%.
+Sounds from the speakers' own directions keep their direction on average. At order 1, one can be about
+30° off.
+
+A higher order has a narrower ideal, so it's judged more strictly. If the extra speaker raises the
+order, and the printed share of good directions falls, the report ends with a line like the one below.
+"under 1%" counts as between 0% and 1%, and "over 99%" as between 99% and 100%.
 
 ```text
   Order 2 is judged more strictly. To compare at order 1, set --order 1.
@@ -80,10 +89,12 @@ from there that's spread over 85° or less is off by more than 1° beyond the pr
 that's spread wider has almost no direction, and may be missed.
 
 The exit code is 1 for a mistake in the layout, 2 for a wrong option or a layout that's unreadable or
-would be overwritten, and 3 if the results can't be saved. On four cores, 64 speakers at order 7 take
-a second or two, and 256 at order 15 about a minute. With `--horizon`, 16 speakers at order 7 take a
-second, and 48 at order 23 about a minute. Time and memory grow steeply with the order, so ask for no
-more than the piece has.
+would be overwritten, and 3 if the results can't be saved. If they're saved but the report can't be
+printed, it's 101, or 141 for a closed pipe.
+
+On four cores, 64 speakers at order 7 take a second or two, and 256 at order 15 about a minute. With
+`--horizon`, 16 speakers at order 7 take a second. Allow two minutes for 48 at order 23. Time and
+memory grow steeply with the order, so ask for no more than the piece has.
 
 ## A flat room, from start to end
 This venue only allows a rough ring on stands. Its layout is examples/stands.csv:
@@ -203,8 +214,8 @@ or cover another program that moves files during one.
 - Direction, focus and loudness. Even layouts reach the theoretical optimum, and the written matrix is
   played through separate textbook formulas, up to order 4, and as N3D at order 3. In random rooms,
   the loudness holds to 1 dB, and sounds from the speakers' own directions keep their direction and
-  focus on average, though one can be off by over 20° at order 1. The search ends at or near a local
-  optimum, in symmetrical rooms too. That needn't be the best of all.
+  focus on average. The search ends at or near a local optimum, in symmetrical rooms too. That needn't
+  be the best of all.
 - The report's figures and weak places, and the map's colors, against those formulas up to order 3,
   and the map's marks and labels. Averages and shares come from over 10,000 directions. "At worst"
   comes from climbing the highest of them. Its limit of 1° is tested in drawn, nearly flat rooms, by
@@ -222,6 +233,7 @@ or cover another program that moves files during one.
 - The new row in with-spot.csv: its cells, its style and which free name it gets. In drawn layouts of
   every style, the file is accepted, and reads as the same speakers and one more at the spot. In drawn
   rooms in angles, it gives exactly what was promised. For x, y and z, that's tested in one room.
+- That the results reach the folder, however its path is spelled.
 - That a failing disk, a crash or a second run never leaves half a file, or a map or a with-spot.csv
   beside another run's decoder, and that links in the folder can't make one result replace another
   unnoticed.

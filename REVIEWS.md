@@ -1,4 +1,6 @@
 # Reviews
+The bugs in both reviews of 2027-01-09 are fixed. The owner has answered their questions, and
+README.md gives the rules.
 
 ## 2027-01-09, of 37e5a99
 Three bugs, all small. None loses data or makes the report untrue.

@@ -191,6 +191,11 @@ test "names may differ in just their case or an accent, and are kept as they're 
   expect speakers.map(speaker => speaker.name) == ["Bu\u{308}hne", "bühne", "Buhne"]
 }
 
+test "# doesn't start a comment" {
+  speakers = parse("name,x,y,z\n#1,1,0,0\n # 2,0,1,0").speakers
+  expect speakers.map(speaker => speaker.name) == ["#1", "# 2"]
+}
+
 test "spaces of any kind are dropped, in the header too, and outside a cell's quotes" {
   text = each(
     "name,\tx,\ty,\tz\nA,\t1,\t0,\t0",

@@ -115,6 +115,17 @@ for name in map.svg with-spot.csv; do
   expect_text stderr "decoder.csv is a link to $name"
 done
 
+# No folder is made for a path with .. after a missing one.
+for folder in new/../other new/.. new/../.; do
+  expect_exit 3 "$PROGRAM" room.csv --out $folder
+  [ ! -e new ]
+  [ ! -e other ]
+done
+
+# The results are saved before the report is printed.
+expect_exit 101 sh -c '"$PROGRAM" room.csv --out unprinted >&-'
+cmp unprinted/with-spot.csv result/with-spot.csv
+
 expect_exit 2 "$PROGRAM" missing.csv --out result
 expect_text stderr 'no such file or folder'
 
