@@ -1323,11 +1323,8 @@ test "in any room, the report ends with why, just if the order rises and the goo
   var rng = random.new(seed)
 
   // Most are one speaker short of an order, and even enough to do well without it.
-  (count, option) = each(
-    (4, "--horizon"),
-    ([2, 3, 6][rng.below(3)], "--horizon"),
-    (3 + 5 * rng.below(2), "--lowest 0"),
-  )
+  count = [2, 3, 3, 4, 4, 4, 6, 8][rng.below(8)]
+  option: Str = if count is 3 | 8 and rng.below(3) > 0 { "--lowest 0" } else { "--horizon" }
   unevenness = [1, 10, 60][rng.below(3)]
   rows = List.filled_by(count, at => {
     "s{at},{at * 360 / count - rng.below(unevenness)},{rng.below(unevenness)},3,no"
