@@ -2,19 +2,14 @@
 import csv
 import random
 import server/scenarios { CommandResult, check_concurrent, read_file, run_command, write_file }
+import ./command/rooms {
+  anywhere, dome, flat_room, hall, nearly_flat, one_sided, open_at_the_back, pair, polar, room,
+  square, stands,
+}
 import ./pictures
 import ./rigs
 import ./sphere
 import ./textbook
-
-const room = """
-  name,azimuth,elevation,distance,muted
-  front,0,0,4,no
-  left,115,-20,3,no
-  broken,180,0,9,yes
-  right,-120,-15,2,no
-  top,170,75,3.5,no
-  """
 
 fn with_layout(text: Str, scene: fn()) {
   scenarios.run(main, autostart: false, files: [("room.csv", text)], scene)
@@ -128,16 +123,6 @@ test "a muted speaker gets zeros, and the others get what they would without it"
   })
 }
 
-// Speakers all around, at uneven angles and distances.
-fn hall(count: Int = 18) -> Text {
-  rows = List.filled_by(count, at => {
-    elevation = (1.0 - F64(2 * at + 1) / F64(count)).asin().to_degrees().round()
-    "s{at},{(at * 137 + at * at % 5 * 4) % 360},{elevation},{2 + at % 4},no"
-  })
-
-  "name,azimuth,elevation,distance,muted\n{rows.join("\n")}"
-}
-
 test "a sound keeps its direction, focus and loudness in the real room" with scenarios {
   (option, is_n3d) = each(("", false), ("--normalization n3d", true))
   with_layout(hall(), () => {
@@ -189,20 +174,6 @@ fn without_hint(stdout: Str) -> List<Text> {
   stdout.lines().filter(line => not line.contains("near ear height")).map(line => "{line}")
 }
 
-// Its left speaker has been moved to the front, so it has good, fair and poor directions.
-fn one_sided() -> Text { room.replace("left,115", "left,40") }
-
-// Eight speakers at ear height and four above them, with nothing below.
-fn dome() -> Text {
-  rows = List.filled_by(12, at => if at < 8 {
-    "s{at},{at * 45},0,4,no"
-  } else {
-    "s{at},{(at - 8) * 90 + 20},45,3,no"
-  })
-
-  "name,azimuth,elevation,distance,muted\n{rows.join("\n")}"
-}
-
 // A figure that's printed to one place may be off by half of that. The rest is for the two grids.
 const tolerance = 0.07
 
@@ -232,17 +203,6 @@ test "the report's figures are those of the written matrix" with scenarios {
   })
 }
 
-// From 4 to 17 speakers within a few degrees of ear height. Such a room has specks, high up and low
-// down, where a sound loses its direction, and the direction's error peaks sharply around them.
-fn nearly_flat(edit rng: random.Rng) -> Text {
-  tilt = [0, 1, 2, 5, 10][rng.below(5)]
-  rows = List.filled_by(4 + rng.below(14), at => {
-    "s{at},{rng.below(360)},{rng.below(2 * tilt + 1) - tilt},3,no"
-  })
-
-  "name,azimuth,elevation,distance,muted\n{rows.join("\n")}"
-}
-
 test "no sound that's spread over 85° or less is over 1° worse than \"at worst\"" (seed: u32)
     with scenarios {
   set_time_limit(120s)
@@ -262,14 +222,7 @@ test "no sound that's spread over 85° or less is over 1° worse than \"at worst
 }
 
 test "\"at worst\" counts a sound that's just above the lowest elevation" with scenarios {
-  layout_text = """
-    name,azimuth,elevation,distance,muted
-    a,91,3,3,no
-    b,58,10,3,no
-    c,-151,8,3,no
-    d,-1,3,3,no
-    """
-
+  layout_text = polar(["a,91,3,3,no", "b,58,10,3,no", "c,-151,8,3,no", "d,-1,3,3,no"])
   with_layout(layout_text, () => {
     printed = run_command("room.csv -o out --lowest -68").stdout.lines()
     errors = textbook.listen(as_written(layout_text), -91.15, -67.4)
@@ -326,14 +279,6 @@ test "the weak places are poor, worst first, and have the errors that are printe
     }
   })
 }
-
-const square = """
-  name,azimuth,elevation,distance,muted
-  a,45,0,3,no
-  b,135,0,3,no
-  c,-135,0,3,no
-  d,-45,0,3,no
-  """
 
 // No sound can be off by less than its elevation here, and that averages 90° less one radian.
 test "a square does nearly as well as speakers on the horizon can, and no better" with scenarios {
@@ -441,12 +386,6 @@ test "the promise holds at any distance, in any row, with --lowest and at a high
   })
 }
 
-// Speakers at ear height, each named after its azimuth.
-fn flat_room(azimuths: [Int]) -> Text {
-  rows = azimuths.map(azimuth => "s{azimuth},{azimuth},0,3,no")
-  "name,azimuth,elevation,distance,muted\n{rows.join("\n")}"
-}
-
 // The limits are about what the mirror image of each spot, under the floor, would give.
 test "a room at ear height gets a spot overhead, which is as useful as one below" with scenarios {
   (layout_text, direction, spread, good) = each(
@@ -496,18 +435,17 @@ test "a layout that's listed backwards gets the same gains and the same report" 
 test "in any room, the order of the rows changes no gain and no figure" (seed: u32) with scenarios {
   var rng = random.new(seed), rows = List<Text>()
   for at, speaker in rigs.planned(edit rng) {
-    rows.push("s{at},{sphere.azimuth(speaker).round()},{sphere.elevation(speaker).round()},3")
+    rows.push("s{at},{sphere.azimuth(speaker).round()},{sphere.elevation(speaker).round()},3,no")
   }
 
-  heading = "name,azimuth,elevation,distance"
   command = "room.csv -o out --lowest={-45 * rng.below(3)}"
-  with_layout("{heading}\n{rows.join("\n")}", () => {
+  with_layout(polar(rows), () => {
     listed = run_command(command)
     expect listed.exit_code == 0
     feeds = decoder_rows()
 
     rng.shuffle(edit rows)
-    write_file("room.csv", "{heading}\n{rows.join("\n")}")
+    write_file("room.csv", polar(rows))
     expect run_command(command) == listed
     expect decoder_rows().sorted() == feeds.sorted()
   })
@@ -541,15 +479,16 @@ test "a stereo pair is told to fill the gap straight behind" with scenarios {
 }
 
 test "at order 0, the spot is the widest gap among the speakers that play" with scenarios {
-  raised = "L,30,20,3,no\nR,-30,20,3,no"
-  (rows, options, place, is_below, spread) = each(
-    ("A,10,0,3,no\nB,70,0,4,no\nC,-140,-30,3,yes", "--order 0", "-140°, elevation 0°", false, 75.9),
+  raised = polar(["L,30,20,3,no", "R,-30,20,3,no"])
+  one_muted = polar(["A,10,0,3,no", "B,70,0,4,no", "C,-140,-30,3,yes"])
+  (layout_text, options, place, is_below, spread) = each(
+    (one_muted, "--order 0", "-140°, elevation 0°", false, 75.9),
     (raised, "", "180°, elevation -23°", true, 75.2),
     (raised, "--lowest 0", "180°, elevation 0°", false, 72.0),
-    ("L,90,60,3,no\nR,-90,60,3,no", "", "0°, elevation -90°", true, 75.9),
+    (polar(["L,90,60,3,no", "R,-90,60,3,no"]), "", "0°, elevation -90°", true, 75.9),
   )
 
-  with_layout("name,azimuth,elevation,distance,muted\n{rows}", () => {
+  with_layout(layout_text, () => {
     printed = run_command("room.csv --out out {options}".trim()).stdout.lines()
     expect printed[7].starts_with("  Weak at azimuth {place}:")
     expect printed[8] == "Best spot for one more speaker: azimuth {place}"
@@ -610,8 +549,6 @@ test "a with-spot.csv that can't be replaced is reported, and the earlier result
   })
 }
 
-const pair = "name,x,y,z\na,2,1,0\nb,2,-1,0"
-
 test "two runs into one folder act as if one ran after the other" with scenarios {
   set_time_limit(120s)
   with_layout(room, () => {
@@ -668,10 +605,8 @@ test "an option that's out of range is refused" with scenarios {
   })
 }
 
-fn polar(rows: Str) -> Text { "name,azimuth,elevation,distance,muted\n{rows}" }
-
 test "on the horizon, a stereo pair is told to fill the gap straight behind" with scenarios {
-  with_layout(polar("L,30,0,3,no\nR,-30,0,3,no"), () => {
+  with_layout(polar(["L,30,0,3,no", "R,-30,0,3,no"]), () => {
     expect run_command("room.csv --out out --horizon --order 0").stdout.lines() == [
       "Speakers: 2 playing, 0 muted",
       "Order: 0",
@@ -693,7 +628,7 @@ test "on the horizon, a stereo pair is told to fill the gap straight behind" wit
 
 test "on the horizon, the widest gap is by true angles, among the speakers that play"
     with scenarios {
-  with_layout(polar("A,0,0,3,no\nB,90,60,4,no\nC,-120,0,9,yes"), () => {
+  with_layout(polar(["A,0,0,3,no", "B,90,60,4,no", "C,-120,0,9,yes"]), () => {
     expect run_command("room.csv --out out --order 0 --horizon").stdout.lines() == [
       "Speakers: 2 playing, 1 muted",
       "Order: 0",
@@ -714,7 +649,7 @@ test "on the horizon, the widest gap is by true angles, among the speakers that 
 }
 
 test "on the horizon, a lone speaker is spread by its elevation" with scenarios {
-  with_layout(polar("A,40,60,3,no\nB,160,0,3,yes\nC,-80,0,3,yes"), () => {
+  with_layout(polar(["A,40,60,3,no", "B,160,0,3,yes", "C,-80,0,3,yes"]), () => {
     expect run_command("room.csv --out out --horizon").stdout.lines() == [
       "Speakers: 1 playing, 2 muted",
       "Order: lowered from 3 to 0, as there are too few speakers. Order 1 needs 3.",
@@ -748,19 +683,6 @@ test "--horizon with any --lowest is refused, and the earlier results are left a
   })
 }
 
-// A rough ring on stands.
-const stands = """
-  name,azimuth,elevation,distance,muted
-  a,12,5,4,no
-  b,55,12,3,no
-  c,100,-8,2.5,no
-  d,148,15,3,no
-  e,-170,10,5,no
-  f,-118,0,3.5,no
-  g,-75,18,2,no
-  h,-28,6,4,no
-  """
-
 test "a rough ring of eight carries order 3 on the horizon, with all its channels" with scenarios {
   (option, is_n3d) = each(("", false), ("--normalization n3d", true))
   with_layout(stands, () => {
@@ -777,21 +699,11 @@ test "a rough ring of eight carries order 3 on the horizon, with all its channel
   })
 }
 
-// Speakers anywhere, at any distance. Many coincide or hang at a pole.
-fn anywhere(edit rng: random.Rng) -> List<Text> {
-  var rows = List<Text>()
-  for at, (azimuth, elevation) in rigs.angles(edit rng) {
-    rows.push("s{at},{azimuth},{elevation},{1 + rng.below(9)},no")
-  }
-
-  rows
-}
-
 test "on the horizon, no sound is lost, and the figures are those of the written matrix" (seed: u32)
     with scenarios {
   set_time_limit(120s)
   var rng = random.new(seed)
-  layout_text = polar(anywhere(edit rng).join("\n"))
+  layout_text = polar(anywhere(edit rng))
   with_layout(layout_text, () => {
     printed = run_command("room.csv -o out --horizon").stdout.lines()
     speakers = as_written(layout_text)
@@ -816,9 +728,6 @@ test "on the horizon, no sound is lost, and the figures are those of the written
     expect at_any_height <= 2.0 and loudness[1].is_near(at_any_height, tolerance / 10.0)
   })
 }
-
-// It has good, fair and poor azimuths, and a muted speaker.
-fn open_at_the_back() -> Text { stands.replace("e,-170,10,5,no", "e,-170,10,5,yes") }
 
 test "on the horizon, the coverage and the weak places are those of the written matrix"
     with scenarios {
@@ -883,67 +792,73 @@ test "on the horizon, the promise holds, and the order of the rows changes nothi
   set_time_limit(120s)
   var rng = random.new(seed), rows = anywhere(edit rng)
   command = "room.csv -o out --horizon --order {rng.below(4)}"
-  with_layout(polar(rows.join("\n")), () => {
+  with_layout(polar(rows), () => {
     listed = run_command(command)
     feeds = decoder_rows()
     rng.shuffle(edit rows)
-    write_file("room.csv", polar(rows.join("\n")))
+    write_file("room.csv", polar(rows))
     expect run_command(command) == listed
     expect decoder_rows().sorted() == feeds.sorted()
 
     advice = listed.stdout.cut_text("Best spot").1 else panic("there's a suggestion")
     place = figures_in(advice.lines()[0])
     rows.insert(rng.below(rows.size + 1), "new,{place[0]},{place[1]},0.4,no")
-    write_file("room.csv", polar(rows.join("\n")))
+    write_file("room.csv", polar(rows))
     expect run_command(command).stdout.lines()[3..7] == promised(advice)
   })
 }
 
 test "three speakers near ear height are told about --horizon" with scenarios {
-  with_layout(polar("A,10,0,3,no\nB,115,20,4,no\nC,-130,-20,3.5,no\ntop,0,80,3,yes"), () => {
-    expect run_command("room.csv --out out").stdout.lines() == [
-      "Speakers: 3 playing, 1 muted",
-      "Order: lowered from 3 to 0, as there are too few speakers. Order 1 needs 4.",
-      "  The speakers are all near ear height. With --horizon they carry order 1.",
-      "All around:",
-      "  Direction: off by 90.0° on average, 180.0° at worst",
-      "  Focus: spread over 84.1° on average, 84.1° at worst (order 0's ideal is 90.0°)",
-      "  Loudness: within 0.00 dB",
-      "  Coverage: under 1% good, 2% fair, 97% poor",
-      "  Weak at azimuth -87°, elevation 0°: off by 179.9°, spread over 84.1°",
-      "Best spot for one more speaker: azimuth -85°, elevation 59°",
-      "With it, at order 1:",
-      "  Direction: off by 20.4° on average, 180.0° at worst",
-      "  Focus: spread over 57.3° on average, 89.9° at worst (order 1's ideal is 54.7°)",
-      "  Loudness: within 0.11 dB",
-      "  Coverage: 39% good, 25% fair, 36% poor",
-    ]
-  })
+  with_layout(
+    polar(["A,10,0,3,no", "B,115,20,4,no", "C,-130,-20,3.5,no", "top,0,80,3,yes"]),
+    () => {
+      expect run_command("room.csv --out out").stdout.lines() == [
+        "Speakers: 3 playing, 1 muted",
+        "Order: lowered from 3 to 0, as there are too few speakers. Order 1 needs 4.",
+        "  The speakers are all near ear height. With --horizon they carry order 1.",
+        "All around:",
+        "  Direction: off by 90.0° on average, 180.0° at worst",
+        "  Focus: spread over 84.1° on average, 84.1° at worst (order 0's ideal is 90.0°)",
+        "  Loudness: within 0.00 dB",
+        "  Coverage: under 1% good, 2% fair, 97% poor",
+        "  Weak at azimuth -87°, elevation 0°: off by 179.9°, spread over 84.1°",
+        "Best spot for one more speaker: azimuth -85°, elevation 59°",
+        "With it, at order 1:",
+        "  Direction: off by 20.4° on average, 180.0° at worst",
+        "  Focus: spread over 57.3° on average, 89.9° at worst (order 1's ideal is 54.7°)",
+        "  Loudness: within 0.11 dB",
+        "  Coverage: 39% good, 25% fair, 36% poor",
+      ]
+    },
+  )
 }
 
 test "one that's half a degree higher gets no hint" with scenarios {
-  with_layout(polar("A,10,0,3,no\nB,115,20.5,4,no\nC,-130,-20,3.5,no\ntop,0,80,3,yes"), () => {
-    expect run_command("room.csv --out out").stdout.lines() == [
-      "Speakers: 3 playing, 1 muted",
-      "Order: lowered from 3 to 0, as there are too few speakers. Order 1 needs 4.",
-      "All around:",
-      "  Direction: off by 90.0° on average, 180.0° at worst",
-      "  Focus: spread over 84.2° on average, 84.2° at worst (order 0's ideal is 90.0°)",
-      "  Loudness: within 0.00 dB",
-      "  Coverage: under 1% good, 2% fair, 97% poor",
-      "  Weak at azimuth -87°, elevation -2°: off by 179.5°, spread over 84.2°",
-      "Best spot for one more speaker: azimuth -85°, elevation 59°",
-      "With it, at order 1:",
-      "  Direction: off by 20.6° on average, 180.0° at worst",
-      "  Focus: spread over 57.2° on average, 89.7° at worst (order 1's ideal is 54.7°)",
-      "  Loudness: within 0.11 dB",
-      "  Coverage: 38% good, 25% fair, 37% poor",
-    ]
-  })
+  with_layout(
+    polar(["A,10,0,3,no", "B,115,20.5,4,no", "C,-130,-20,3.5,no", "top,0,80,3,yes"]),
+    () => {
+      expect run_command("room.csv --out out").stdout.lines() == [
+        "Speakers: 3 playing, 1 muted",
+        "Order: lowered from 3 to 0, as there are too few speakers. Order 1 needs 4.",
+        "All around:",
+        "  Direction: off by 90.0° on average, 180.0° at worst",
+        "  Focus: spread over 84.2° on average, 84.2° at worst (order 0's ideal is 90.0°)",
+        "  Loudness: within 0.00 dB",
+        "  Coverage: under 1% good, 2% fair, 97% poor",
+        "  Weak at azimuth -87°, elevation -2°: off by 179.5°, spread over 84.2°",
+        "Best spot for one more speaker: azimuth -85°, elevation 59°",
+        "With it, at order 1:",
+        "  Direction: off by 20.6° on average, 180.0° at worst",
+        "  Focus: spread over 57.2° on average, 89.7° at worst (order 1's ideal is 54.7°)",
+        "  Loudness: within 0.11 dB",
+        "  Coverage: 38% good, 25% fair, 37% poor",
+      ]
+    },
+  )
 }
 
 test "nor do those that would get no higher order" with scenarios {
-  with_layout(polar("A,10,0,3,no\nB,115,20,4,no\nC,-130,-20,3.5,no"), () => {
+  with_layout(polar(["A,10,0,3,no", "B,115,20,4,no", "C,-130,-20,3.5,no"]), () => {
     expect run_command("room.csv --out out --order 0").stdout.lines() == [
       "Speakers: 3 playing, 0 muted",
       "Order: 0",
@@ -1137,7 +1052,7 @@ test "in any room in angles, with-spot.csv gives exactly what was promised" (see
   rows.insert(rng.below(rows.size + 1), "extra,{rng.below(360)},0,20,yes")
   scope: Text = if rng.below(2) == 0 { "--horizon" } else { "--lowest={-45 * rng.below(3)}" }
   options = "{scope} --order {rng.below(3)}"
-  with_layout(polar(rows.join("\n")), () => {
+  with_layout(polar(rows), () => {
     first = run_command("room.csv -o one {options}").stdout
     expect without_hint(run_command("one/with-spot.csv -o two {options}").stdout)[3..7]
       == promised(first).map(line => "{line}")
@@ -1160,7 +1075,7 @@ test "speakers that play show over the muted ones at their points, and share the
 
   (layout_text, option, playing, labels): (Text, Str, Int, List<Text>) = each(
     (cube, "--horizon", 4, ["FL", "FR", "BL", "BR"].map(at => "{at} up, {at} down (muted)")),
-    (polar("L,30,0,3,no\nold L,30,0,3,yes"), "", 1, ["L, old L (muted)"]),
+    (polar(["L,30,0,3,no", "old L,30,0,3,yes"]), "", 1, ["L, old L (muted)"]),
   )
 
   with_layout(layout_text, () => {
@@ -1330,7 +1245,7 @@ test "in any room, the report ends with why, just if the order rises and the goo
     "s{at},{at * 360 / count - rng.below(unevenness)},{rng.below(unevenness)},3,no"
   })
 
-  with_layout(polar(rows.join("\n")), () => {
+  with_layout(polar(rows), () => {
     printed = run_command("room.csv -o out {option} --order {1 + rng.below(3)}").stdout.lines()
     orders = printed.filter_map(line => line.cut_text("(order ").1?.cut('\'').0)
     shares = printed.filter(line => line.starts_with("  Coverage:"))
