@@ -2,6 +2,7 @@
 import csv
 import random
 import server/scenarios { CommandResult, check_concurrent, read_file, run_command, write_file }
+import ./command/reports { Report, report_of }
 import ./command/rooms {
   anywhere, dome, flat_room, hall, nearly_flat, one_sided, open_at_the_back, pair, polar, room,
   square, stands,
@@ -17,18 +18,16 @@ fn with_layout(text: Str, scene: fn()) {
 
 test "too few speakers lower the order, and the command says so" with scenarios {
   with_layout(room, () => {
-    result = run_command("room.csv -o out --order 3")
-    expect result.exit_code == 0
-    expect result.stdout.lines()[..2] == [
-      "Speakers: 4 playing, 1 muted",
-      "Order: lowered from 3 to 1, as there are too few speakers. Order 2 needs 9.",
-    ]
+    printed = report_of("room.csv -o out --order 3")
+    expect printed.speakers_line == "Speakers: 4 playing, 1 muted"
+    expect printed.order_line
+      == "Order: lowered from 3 to 1, as there are too few speakers. Order 2 needs 9."
   })
 }
 
 test "enough speakers keep the order" with scenarios {
   with_layout(room, () => {
-    expect run_command("room.csv -o out --order 1").stdout.lines()[1] == "Order: 1"
+    expect report_of("room.csv -o out --order 1").order_line == "Order: 1"
   })
 }
 
@@ -156,24 +155,6 @@ test "a piece of order 4 plays from the right places" with scenarios {
   })
 }
 
-// The first number that follows `label`.
-fn figure_after(text: Str, label: Str) -> F64 {
-  rest = text.cut_text(label).1 else panic("the label is printed")
-  number(rest.words().first()?.trim_suffix(")").trim_suffix("°").trim_suffix("%") else "")
-}
-
-// The numbers in a line, in order.
-fn figures_in(line: Str) -> List<F64> {
-  line.words().filter_map(
-    word => word.trim_chars(ascii_set(",:")).trim_suffix("°").trim_suffix("%").to_float()
-  )
-}
-
-// The report's lines, at the same positions whether or not the room is told about --horizon.
-fn without_hint(stdout: Str) -> List<Text> {
-  stdout.lines().filter(line => not line.contains("near ear height")).map(line => "{line}")
-}
-
 // A figure that's printed to one place may be off by half of that. The rest is for the two grids.
 const tolerance = 0.07
 
@@ -181,25 +162,20 @@ test "the report's figures are those of the written matrix" with scenarios {
   (layout_text, lowest) =
     each((room, -90), (one_sided(), -45), (hall(), -30), (dome(), -21), (dome(), -90))
   with_layout(layout_text, () => {
-    printed = run_command("room.csv -o out --lowest={lowest}").stdout.lines()
+    printed = report_of("room.csv -o out --lowest={lowest}").figures
     speakers = as_written(layout_text)
     sounds = textbook.listen_all_around(speakers, lowest)
-    (aim, focus, loudness) =
-      (figures_in(printed[3]), figures_in(printed[4]), figures_in(printed[5]))
-    expect aim[0].is_near(sounds.sum(sound => sound.area * sound.errors.direction), tolerance)
-    expect aim[1].is_near(
-      textbook.worst(speakers, sounds, lowest, errors => errors.direction),
-      tolerance,
-    )
-    expect focus[0].is_near(sounds.sum(sound => sound.area * sound.errors.spread), tolerance)
-    expect focus[1].is_near(
-      textbook.worst(speakers, sounds, lowest, errors => errors.spread),
-      tolerance,
-    )
-    expect loudness[0].is_near(
-      textbook.worst(speakers, sounds, lowest, errors => errors.loudness.abs()),
-      tolerance / 10.0,
-    )
+    mean_error = sounds.sum(sound => sound.area * sound.errors.direction)
+    mean_spread = sounds.sum(sound => sound.area * sound.errors.spread)
+    expect printed.direction.mean.is_near(mean_error, tolerance)
+    expect printed.spread.mean.is_near(mean_spread, tolerance)
+
+    worst_error = textbook.worst(speakers, sounds, lowest, errors => errors.direction)
+    worst_spread = textbook.worst(speakers, sounds, lowest, errors => errors.spread)
+    worst_loudness = textbook.worst(speakers, sounds, lowest, errors => errors.loudness.abs())
+    expect printed.direction.worst.is_near(worst_error, tolerance)
+    expect printed.spread.worst.is_near(worst_spread, tolerance)
+    expect printed.loudness.is_near(worst_loudness, tolerance / 10.0)
   })
 }
 
@@ -209,7 +185,7 @@ test "no sound that's spread over 85° or less is over 1° worse than \"at worst
   var rng = random.new(seed)
   (layout_text, lowest) = (nearly_flat(edit rng), [-90, 0, -rng.below(91)][rng.below(3)])
   with_layout(layout_text, () => {
-    printed = without_hint(run_command("room.csv -o out --lowest={lowest}").stdout)
+    printed = report_of("room.csv -o out --lowest={lowest}")
     speakers = as_written(layout_text)
     all_around = textbook.listen_all_around(speakers, lowest)
     sounds = all_around + textbook.listen_closely(speakers, all_around, lowest)
@@ -217,26 +193,33 @@ test "no sound that's spread over 85° or less is over 1° worse than \"at worst
       if errors.spread <= 85.0 { errors.direction } else { 0.0 }
     })
 
-    expect worst <= figures_in(printed[3])[1] + 1.0
+    expect worst <= printed.figures.direction.worst + 1.0
   })
 }
 
 test "\"at worst\" counts a sound that's just above the lowest elevation" with scenarios {
   layout_text = polar(["a,91,3,3,no", "b,58,10,3,no", "c,-151,8,3,no", "d,-1,3,3,no"])
   with_layout(layout_text, () => {
-    printed = run_command("room.csv -o out --lowest -68").stdout.lines()
+    printed = report_of("room.csv -o out --lowest -68")
     errors = textbook.listen(as_written(layout_text), -91.15, -67.4)
     expect errors.spread <= 85.0
-    expect errors.direction <= figures_in(printed[3])[1] + 1.0
+    expect errors.direction <= printed.figures.direction.worst + 1.0
   })
+}
+
+fn expect_percents(printed: reports.Percents, heard: [F64; 3], allowance: F64) {
+  for at, percent in [printed.good, printed.fair, printed.poor] {
+    expect percent.is_near(heard[at], allowance)
+  }
 }
 
 test "the coverage is that of the written matrix" with scenarios {
   (layout_text, lowest) = each((one_sided(), -45), (dome(), -90), (dome(), -35))
   with_layout(layout_text, () => {
-    printed = run_command("room.csv -o out --lowest={lowest}").stdout.lines()
-    expect printed[2] == if lowest == -90 { "All around:" } else { "From elevation {lowest}° up:" }
-    expect printed[6].words().filter(word => not word.ends_with("%"))
+    printed = report_of("room.csv -o out --lowest={lowest}")
+    expect printed.heading
+      == if lowest == -90 { "All around:" } else { "From elevation {lowest}° up:" }
+    expect printed.figures.coverage_line.words().filter(word => not word.ends_with("%"))
       == ["Coverage:", "good,", "fair,", "poor"]
 
     speakers = as_written(layout_text)
@@ -247,8 +230,8 @@ test "the coverage is that of the written matrix" with scenarios {
     }
 
     // Half a percent is for rounding, and the rest for the two grids.
-    for at, percent in percents { expect figures_in(printed[6])[at].is_near(percent, 0.7) }
-    expect figure_after(printed[4], "ideal is").is_near(textbook.ideal_spread(speakers), 0.05)
+    expect_percents(printed.figures.percents, percents, 0.7)
+    expect printed.figures.ideal_spread.is_near(textbook.ideal_spread(speakers), 0.05)
   })
 }
 
@@ -256,20 +239,23 @@ test "the weak places are poor, worst first, and have the errors that are printe
   (layout_text, lowest) =
     each((one_sided(), -45), (dome(), -90), (square.replace("a,45", "a,10"), 0))
   with_layout(layout_text, () => {
-    printed = run_command("room.csv -o out --lowest={lowest}").stdout.lines()
-    places = printed.filter(line => line.starts_with("  Weak at")).map(line => figures_in(line))
+    printed = report_of("room.csv -o out --lowest={lowest}")
+    places = printed.weak_places
     expect 1 <= places.size <= 3
 
     speakers = as_written(layout_text)
     var severities = List<F64>()
     for at, place in places {
-      errors = textbook.listen(speakers, place[0], place[1])
+      errors = textbook.listen(speakers, place.azimuth, place.elevation)
       severities.push(textbook.severity(errors, speakers))
-      expect place[1] >= F64(lowest)
-      expect place[2].is_near(errors.direction, 0.051)
-      expect place[3].is_near(errors.spread, 0.051)
+      expect place.elevation >= F64(lowest)
+      expect place.direction.is_near(errors.direction, 0.051)
+      expect place.spread.is_near(errors.spread, 0.051)
       for other in places[..at] {
-        expect textbook.degrees_apart((place[0], place[1]), (other[0], other[1])) > 24.999
+        expect textbook.degrees_apart(
+          (place.azimuth, place.elevation),
+          (other.azimuth, other.elevation),
+        ) > 24.999
       }
     }
 
@@ -283,9 +269,8 @@ test "the weak places are poor, worst first, and have the errors that are printe
 // No sound can be off by less than its elevation here, and that averages 90° less one radian.
 test "a square does nearly as well as speakers on the horizon can, and no better" with scenarios {
   with_layout(square, () => {
-    printed = run_command("room.csv -o out --lowest 0").stdout
-    aim = figures_in(printed.lines()[3])
-    expect 32.7 <= aim[0] <= 34.5 and aim[1] >= 90.0
+    aim = report_of("room.csv -o out --lowest 0").figures.direction
+    expect 32.7 <= aim.mean <= 34.5 and aim.worst >= 90.0
 
     speakers = as_written(square)
     for tenths in 0..3600 {
@@ -326,16 +311,17 @@ test "the map marks the speakers and the spot that's printed, and has the same h
     with scenarios {
   (layout_text, lowest) = each((one_sided(), -90), (dome(), -20))
   with_layout(layout_text, () => {
-    printed = run_command("room.csv -o out --lowest={lowest}").stdout.lines()
-    advice = printed.first_where(line => line.starts_with("Best spot")) else panic("it's printed")
+    printed = report_of("room.csv -o out --lowest={lowest}")
     svg = read_file("out/map.svg") else ""
-    for line in [printed[0], printed[1], advice] { expect svg.contains(">{line}</text>") }
+    for line in [printed.speakers_line, printed.order_line, printed.spot.line] {
+      expect svg.contains(">{line}</text>")
+    }
 
     panels = pictures.panels(svg)
     expect panels.size == 4
     given = csv.rows(layout_text, ',')[1..]
     for panel in panels {
-      expect panel.spot.is_at(figures_in(advice)[0], figures_in(advice)[1])
+      expect panel.spot.is_at(printed.spot.azimuth, printed.spot.elevation)
       expect panel.speakers.size == given.size
       for row in given {
         marks = panel.speakers.filter(mark => mark.is_at(number(row[1]), number(row[2])))
@@ -346,22 +332,27 @@ test "the map marks the speakers and the spot that's printed, and has the same h
   })
 }
 
-// The four lines of figures after "With it".
-fn promised(printed: Str) -> List<Str> {
-  rest = printed.cut_text("\nWith it").1 else panic("there's a promise")
-  copy rest.lines()[1..5]
+// Hangs a speaker at the spot that `before` names, and runs the command again with the same
+// options. The speaker's row goes at `position`, or else last.
+fn expect_promise_kept(
+  before: Report,
+  layout_text: Str,
+  options: Str,
+  distance: F64,
+  position: Int? = none,
+) {
+  var rows = layout_text.lines()[1..].map(row => "{row}")
+  added = "new,{before.spot.azimuth},{before.spot.elevation},{distance},no"
+  rows.insert(position else rows.size, added)
+  write_file("room.csv", polar(rows))
+  expect report_of("room.csv -o out {options}").figures.lines == before.promised.lines
 }
 
 test "a speaker at the suggested spot gives what was promised" with scenarios {
   with_layout(room, () => {
-    before = run_command("room.csv -o out").stdout
-    advice = before.cut_text("Best spot").1 else panic("there's a suggestion")
-    azimuth = figure_after(advice.replace(",", ""), "azimuth")
-    write_file("room.csv", "{room}\nnew,{azimuth},{figure_after(advice, "elevation")},6,no")
-
-    after = run_command("room.csv -o out").stdout
-    expect after.lines()[3..7] == promised(advice)
-    expect figure_after(after, "off by") < figure_after(before, "off by")
+    before = report_of("room.csv -o out")
+    expect_promise_kept(before, room, options: "", distance: 6.0)
+    expect before.promised.direction.mean < before.figures.direction.mean
   })
 }
 
@@ -375,14 +366,8 @@ test "the promise holds at any distance, in any row, with --lowest and at a high
   )
 
   with_layout(layout_text, () => {
-    advice = run_command("room.csv -o out {options}").stdout.cut_text("Best spot").1
-      else panic("there's a suggestion")
-    place = figures_in(advice.lines()[0])
-    write_file(
-      "room.csv",
-      layout_text.replace("muted\n", "muted\nnew,{place[0]},{place[1]},0.4,no\n"),
-    )
-    expect run_command("room.csv -o out {options}").stdout.lines()[3..7] == promised(advice)
+    before = report_of("room.csv -o out {options}")
+    expect_promise_kept(before, layout_text, options, distance: 0.4, position: 0)
   })
 }
 
@@ -394,30 +379,20 @@ test "a room at ear height gets a spot overhead, which is as useful as one below
   )
 
   with_layout("{layout_text}\nsub,0,-30,3,yes", () => {
-    advice = run_command("room.csv -o out").stdout.cut_text("Best spot").1
-      else panic("there's a suggestion")
-    place = figures_in(advice.lines()[0])
-    expect place[1] > 0.0
-    expect figure_after(advice, "off by") <= direction
-    expect figure_after(advice, "spread over") <= spread
-    expect figure_after(advice, "Coverage:") >= good
-
-    write_file("room.csv", "{layout_text}\nnew,{place[0]},{place[1]},3,no")
-    expect run_command("room.csv -o out").stdout.lines()[3..7] == promised(advice)
+    before = report_of("room.csv -o out")
+    expect before.spot.elevation > 0.0
+    expect before.promised.direction.mean <= direction
+    expect before.promised.spread.mean <= spread
+    expect before.promised.percents.good >= good
+    expect_promise_kept(before, layout_text, options: "", distance: 3.0)
   })
 }
 
 test "the promise holds in the first row, where a sound has almost no direction" with scenarios {
   layout_text = flat_room([77, 65, 108, -87, 56, -28])
   with_layout(layout_text, () => {
-    advice = run_command("room.csv -o out").stdout.cut_text("Best spot").1
-      else panic("there's a suggestion")
-    place = figures_in(advice.lines()[0])
-    write_file(
-      "room.csv",
-      layout_text.replace("muted\n", "muted\nnew,{place[0]},{place[1]},3,no\n"),
-    )
-    expect run_command("room.csv -o out").stdout.lines()[3..7] == promised(advice)
+    before = report_of("room.csv -o out")
+    expect_promise_kept(before, layout_text, options: "", distance: 3.0, position: 0)
   })
 }
 
@@ -432,23 +407,31 @@ test "a layout that's listed backwards gets the same gains and the same report" 
   })
 }
 
+fn shuffled(take rows: List<Text>, edit rng: random.Rng) -> List<Text> {
+  rng.shuffle(edit rows)
+  rows
+}
+
+fn expect_same_results(rows: [Text], reordered: [Text], options: Str) {
+  with_layout(polar(rows), () => {
+    listed = run_command("room.csv -o out {options}")
+    expect listed.exit_code == 0
+    feeds = decoder_rows()
+
+    write_file("room.csv", polar(reordered))
+    expect run_command("room.csv -o out {options}") == listed
+    expect decoder_rows().sorted() == feeds.sorted()
+  })
+}
+
 test "in any room, the order of the rows changes no gain and no figure" (seed: u32) with scenarios {
   var rng = random.new(seed), rows = List<Text>()
   for at, speaker in rigs.planned(edit rng) {
     rows.push("s{at},{sphere.azimuth(speaker).round()},{sphere.elevation(speaker).round()},3,no")
   }
 
-  command = "room.csv -o out --lowest={-45 * rng.below(3)}"
-  with_layout(polar(rows), () => {
-    listed = run_command(command)
-    expect listed.exit_code == 0
-    feeds = decoder_rows()
-
-    rng.shuffle(edit rows)
-    write_file("room.csv", polar(rows))
-    expect run_command(command) == listed
-    expect decoder_rows().sorted() == feeds.sorted()
-  })
+  options = "--lowest={-45 * rng.below(3)}"
+  expect_same_results(rows, shuffled(rows, edit rng), options)
 }
 
 test "a stereo pair is told to fill the gap straight behind" with scenarios {
@@ -481,19 +464,20 @@ test "a stereo pair is told to fill the gap straight behind" with scenarios {
 test "at order 0, the spot is the widest gap among the speakers that play" with scenarios {
   raised = polar(["L,30,20,3,no", "R,-30,20,3,no"])
   one_muted = polar(["A,10,0,3,no", "B,70,0,4,no", "C,-140,-30,3,yes"])
-  (layout_text, options, place, is_below, spread) = each(
-    (one_muted, "--order 0", "-140°, elevation 0°", false, 75.9),
-    (raised, "", "180°, elevation -23°", true, 75.2),
-    (raised, "--lowest 0", "180°, elevation 0°", false, 72.0),
-    (polar(["L,90,60,3,no", "R,-90,60,3,no"]), "", "0°, elevation -90°", true, 75.9),
+  (layout_text, options, azimuth, elevation, is_below, spread) = each(
+    (one_muted, "--order 0", -140.0, 0.0, false, 75.9),
+    (raised, "", 180.0, -23.0, true, 75.2),
+    (raised, "--lowest 0", 180.0, 0.0, false, 72.0),
+    (polar(["L,90,60,3,no", "R,-90,60,3,no"]), "", 0.0, -90.0, true, 75.9),
   )
 
   with_layout(layout_text, () => {
-    printed = run_command("room.csv --out out {options}".trim()).stdout.lines()
-    expect printed[7].starts_with("  Weak at azimuth {place}:")
-    expect printed[8] == "Best spot for one more speaker: azimuth {place}"
-    expect printed[9].contains("That's below all the others") == is_below
-    expect figure_after(printed.last_items(3)[0], "spread over") == spread
+    printed = report_of("room.csv --out out {options}")
+    expect printed.weak_places.map(weak => (weak.azimuth, weak.elevation)) == [(azimuth, elevation)]
+    expect printed.spot.line
+      == "Best spot for one more speaker: azimuth {azimuth}°, elevation {elevation}°"
+    expect (printed.lowest_hint is not none) == is_below
+    expect printed.promised.spread.mean == spread
   })
 }
 
@@ -686,8 +670,9 @@ test "--horizon with any --lowest is refused, and the earlier results are left a
 test "a rough ring of eight carries order 3 on the horizon, with all its channels" with scenarios {
   (option, is_n3d) = each(("", false), ("--normalization n3d", true))
   with_layout(stands, () => {
-    expect run_command("room.csv -o out --horizon {option}".trim()).stdout.lines()[1..3]
-      == ["Order: 3", "On the horizon:"]
+    printed = report_of("room.csv -o out --horizon {option}")
+    expect printed.order_line == "Order: 3" and printed.horizon_hint is none
+    expect printed.heading == "On the horizon:"
     expect decoder_rows().map(row => row[1]).join(" ") == "140 280 350 280 0 210 420 140"
 
     speakers = as_written(stands)
@@ -705,27 +690,28 @@ test "on the horizon, no sound is lost, and the figures are those of the written
   var rng = random.new(seed)
   layout_text = polar(anywhere(edit rng))
   with_layout(layout_text, () => {
-    printed = run_command("room.csv -o out --horizon").stdout.lines()
+    printed = report_of("room.csv -o out --horizon")
     speakers = as_written(layout_text)
     heard = textbook.listen_on_horizon(speakers, 36_000)
-    (aim, focus, loudness) =
-      (figures_in(printed[3]), figures_in(printed[4]), figures_in(printed[5]))
+    (figures, aim, focus) = (printed.figures, printed.figures.direction, printed.figures.spread)
+    expect printed.horizon_hint is none
 
     // Where speakers cancel exactly, a sound has no direction for the textbook to measure.
     if heard.all(errors => errors.spread < 89.9) {
-      expect aim[0].is_near(heard.sum(errors => errors.direction) / 36_000.0, tolerance)
-      expect heard.any(errors => errors.direction >= aim[1] - 1.0)
+      expect aim.mean.is_near(heard.sum(errors => errors.direction) / 36_000.0, tolerance)
+      expect heard.any(errors => errors.direction >= aim.worst - 1.0)
     }
 
-    expect heard.all(errors => errors.spread > 85.0 or errors.direction <= aim[1] + 1.0)
-    expect focus[0].is_near(heard.sum(errors => errors.spread) / 36_000.0, tolerance)
-    expect focus[1].is_near(heard.map(errors => errors.spread).max() else 0.0, tolerance)
+    expect heard.all(errors => errors.spread > 85.0 or errors.direction <= aim.worst + 1.0)
+    expect focus.mean.is_near(heard.sum(errors => errors.spread) / 36_000.0, tolerance)
+    expect focus.worst.is_near(heard.map(errors => errors.spread).max() else 0.0, tolerance)
 
     on_horizon = heard.map(errors => errors.loudness.abs()).max() else 0.0
     all_around = textbook.listen_all_around(speakers, -90)
     at_any_height = textbook.worst(speakers, all_around, -90, errors => errors.loudness.abs())
-    expect on_horizon <= 1.0 and loudness[0].is_near(on_horizon, tolerance / 10.0)
-    expect at_any_height <= 2.0 and loudness[1].is_near(at_any_height, tolerance / 10.0)
+    expect on_horizon <= 1.0 and figures.loudness.is_near(on_horizon, tolerance / 10.0)
+    expect at_any_height <= 2.0
+    expect figures.loudness_at_any_height?.is_near(at_any_height, tolerance / 10.0) == true
   })
 }
 
@@ -733,7 +719,7 @@ test "on the horizon, the coverage and the weak places are those of the written 
     with scenarios {
   layout_text = each(open_at_the_back(), one_sided())
   with_layout(layout_text, () => {
-    printed = run_command("room.csv -o out --horizon").stdout.lines()
+    printed = report_of("room.csv -o out --horizon")
     speakers = as_written(layout_text)
     var percents = [0.0; 3]
     for errors in textbook.listen_on_horizon(speakers, 10_000) {
@@ -741,14 +727,15 @@ test "on the horizon, the coverage and the weak places are those of the written 
       percents[[1.0, 2.0].count(limit => severity > limit)] += 0.01
     }
 
-    for at, percent in percents { expect figures_in(printed[6])[at].is_near(percent, 0.55) }
+    expect_percents(printed.figures.percents, percents, 0.55)
 
-    places = printed.filter(line => line.starts_with("  Weak at")).map(line => figures_in(line))
+    places = printed.weak_places
     expect 1 <= places.size <= 3
     for place in places {
-      errors = textbook.listen(speakers, place[0], 0.0, drops_height: true)
-      expect place[1] == 0.0 and textbook.severity_on_horizon(errors, speakers) > 2.0
-      expect place[2].is_near(errors.direction, 0.051) and place[3].is_near(errors.spread, 0.051)
+      errors = textbook.listen(speakers, place.azimuth, 0.0, drops_height: true)
+      expect place.elevation == 0.0 and textbook.severity_on_horizon(errors, speakers) > 2.0
+      expect place.direction.is_near(errors.direction, 0.051)
+        and place.spread.is_near(errors.spread, 0.051)
     }
   })
 }
@@ -756,7 +743,7 @@ test "on the horizon, the coverage and the weak places are those of the written 
 test "the horizon's map has the colors of the written matrix, the speakers and the spot"
     with scenarios {
   with_layout(open_at_the_back(), () => {
-    printed = run_command("room.csv -o out --horizon").stdout.lines()
+    printed = report_of("room.csv -o out --horizon")
     panels = pictures.panels(read_file("out/map.svg") else "")
     speakers = as_written(open_at_the_back())
     for azimuth in -179..180 by 2 {
@@ -773,9 +760,8 @@ test "the horizon's map has the colors of the written matrix, the speakers and t
       })
     }
 
-    advice = printed.first_where(line => line.starts_with("Best spot")) else panic("it's printed")
     for panel in panels {
-      expect panel.spot.is_seen_from_above_at(figures_in(advice)[0], 0.0)
+      expect panel.spot.is_seen_from_above_at(printed.spot.azimuth, 0.0)
       expect panel.speakers.size == 8
       for row in csv.rows(open_at_the_back(), ',')[1..] {
         marks =
@@ -787,24 +773,24 @@ test "the horizon's map has the colors of the written matrix, the speakers and t
   })
 }
 
-test "on the horizon, the promise holds, and the order of the rows changes nothing" (seed: u32)
+test "on the horizon, the order of the rows changes no gain and no figure" (seed: u32)
     with scenarios {
   set_time_limit(120s)
-  var rng = random.new(seed), rows = anywhere(edit rng)
-  command = "room.csv -o out --horizon --order {rng.below(4)}"
-  with_layout(polar(rows), () => {
-    listed = run_command(command)
-    feeds = decoder_rows()
-    rng.shuffle(edit rows)
-    write_file("room.csv", polar(rows))
-    expect run_command(command) == listed
-    expect decoder_rows().sorted() == feeds.sorted()
+  var rng = random.new(seed)
+  rows = anywhere(edit rng)
+  options = "--horizon --order {rng.below(4)}"
+  expect_same_results(rows, shuffled(rows, edit rng), options)
+}
 
-    advice = listed.stdout.cut_text("Best spot").1 else panic("there's a suggestion")
-    place = figures_in(advice.lines()[0])
-    rows.insert(rng.below(rows.size + 1), "new,{place[0]},{place[1]},0.4,no")
-    write_file("room.csv", polar(rows))
-    expect run_command(command).stdout.lines()[3..7] == promised(advice)
+test "on the horizon, the promise holds in any room and in any row" (seed: u32) with scenarios {
+  set_time_limit(120s)
+  var rng = random.new(seed)
+  rows = anywhere(edit rng)
+  options = "--horizon --order {rng.below(4)}"
+  with_layout(polar(rows), () => {
+    before = report_of("room.csv -o out {options}")
+    position = rng.below(rows.size + 1)
+    expect_promise_kept(before, polar(shuffled(rows, edit rng)), options, distance: 0.4, position)
   })
 }
 
@@ -1053,9 +1039,8 @@ test "in any room in angles, with-spot.csv gives exactly what was promised" (see
   scope: Text = if rng.below(2) == 0 { "--horizon" } else { "--lowest={-45 * rng.below(3)}" }
   options = "{scope} --order {rng.below(3)}"
   with_layout(polar(rows), () => {
-    first = run_command("room.csv -o one {options}").stdout
-    expect without_hint(run_command("one/with-spot.csv -o two {options}").stdout)[3..7]
-      == promised(first).map(line => "{line}")
+    first = report_of("room.csv -o one {options}")
+    expect report_of("one/with-spot.csv -o two {options}").figures.lines == first.promised.lines
   })
 }
 
@@ -1092,8 +1077,8 @@ test "speakers that play show over the muted ones at their points, and share the
 
 test "the spot may be in a playing speaker's direction, and doesn't hide it" with scenarios {
   with_layout(flat_room([0, 90, 180, -90]), () => {
-    printed = run_command("room.csv -o out --horizon --order 1").stdout
-    expect printed.contains("Best spot for one more speaker: azimuth 90°, elevation 0°\n")
+    printed = report_of("room.csv -o out --horizon --order 1")
+    expect printed.spot.line == "Best spot for one more speaker: azimuth 90°, elevation 0°"
     for panel in pictures.panels(read_file("out/map.svg") else "") {
       expect panel.shows_playing(panel.spot)
     }
@@ -1246,14 +1231,14 @@ test "in any room, the report ends with why, just if the order rises and the goo
   })
 
   with_layout(polar(rows), () => {
-    printed = run_command("room.csv -o out {option} --order {1 + rng.below(3)}").stdout.lines()
-    orders = printed.filter_map(line => line.cut_text("(order ").1?.cut('\'').0)
-    shares = printed.filter(line => line.starts_with("  Coverage:"))
-    why = "  Order {orders[1]} is judged more strictly. To compare at order {orders[0]}, set --order {orders[0]}."
-    if orders[0] != orders[1] and rank_of_good(shares[1]) < rank_of_good(shares[0]) {
-      expect printed.last_items(2) == [shares[1], why]
+    printed = report_of("room.csv -o out {option} --order {1 + rng.below(3)}")
+    (now, next) = (printed.figures, printed.promised)
+    why = "  Order {next.order} is judged more strictly. To compare at order {now.order}, set --order {now.order}."
+    if now.order != next.order
+        and rank_of_good(next.coverage_line) < rank_of_good(now.coverage_line) {
+      expect printed.strictness_hint == why
     } else {
-      expect printed.last() == shares[1]
+      expect printed.strictness_hint is none
     }
   })
 }
