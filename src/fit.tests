@@ -172,7 +172,9 @@ test "the smallest even ring for an order is sharp on the horizon, and true abov
   check_even_ring(order, 2 * order + 2, 0.0)
 }
 
-test "so is any larger ring, however it's turned" (seed: u32) {
+test "any larger even ring is sharp on the horizon and true above and below, however it's turned" (
+  seed: u32,
+) {
   var rng = random.new(seed)
   order = 1 + rng.below(4)
   check_even_ring(order, 2 * order + 2 + rng.below(1 + rng.below(30)), 360.0 * rng.float())

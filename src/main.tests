@@ -2,12 +2,14 @@
 import csv
 import random
 import server/scenarios { CommandResult, check_concurrent, read_file, run_command, write_file }
-import ./command/reports { Report, report_of }
+import ./command/reports { Report, report_of, stereo_report, success }
+import ./command/results {
+  as_written, decoder_rows, expect_old_results, map_panels, number, old_results, write_old_results,
+}
 import ./command/rooms {
   anywhere, dome, flat_room, hall, nearly_flat, one_sided, open_at_the_back, pair, polar, room,
   square, stands,
 }
-import ./pictures
 import ./rigs
 import ./sphere
 import ./textbook
@@ -51,15 +53,11 @@ test "a line break in a cell is refused, and the earlier results are left alone"
   )
 
   with_layout(layout_text, () => {
-    write_file("out/decoder.csv", "old decoder")
-    write_file("out/map.svg", "old map")
-    write_file("out/with-spot.csv", "old layout")
+    write_old_results()
     reason = "a quote isn't closed on this line, and a cell can't hold a line break"
     expect run_command("room.csv --out out")
       == CommandResult { exit_code: 1, stderr: "gains: room.csv: line 3: {reason}\n" }
-    expect read_file("out/decoder.csv") == "old decoder"
-    expect read_file("out/map.svg") == "old map"
-    expect read_file("out/with-spot.csv") == "old layout"
+    expect_old_results()
   })
 }
 
@@ -68,30 +66,6 @@ test "a missing layout is reported" with scenarios {
     expect run_command("hall.csv -o out")
       == CommandResult { exit_code: 2, stderr: "gains: hall.csv: no such file or folder\n" }
   })
-}
-
-// The rows of the decoder that the last run wrote, without the header.
-fn decoder_rows() -> List<List<Text>> {
-  copy csv.rows(read_file("out/decoder.csv") else panic("it was written"), ',')[1..]
-}
-
-fn number(cell: Str) -> F64 { cell.to_float() else panic("it's a number") }
-
-// The speakers that play in a layout with the columns of `room`, as the last run feeds them.
-fn as_written(layout_text: Str) -> List<textbook.Source> {
-  var sources = List<textbook.Source>()
-  for at, row in decoder_rows() {
-    given = csv.rows(layout_text, ',')[at + 1]
-    if given[4] == "yes" { continue }
-    sources.push(textbook.Source {
-      azimuth: number(given[1]),
-      elevation: number(given[2]),
-      distance: number(given[3]),
-      gains: row[2..].map(cell => number(cell)),
-    })
-  }
-
-  sources
 }
 
 test "delays follow the sample rate and the speed of sound" with scenarios {
@@ -288,7 +262,7 @@ fn legend_color(size: F64, good: F64) -> Str {
 test "the map's colors are those of the written matrix" with scenarios {
   with_layout(one_sided(), () => {
     expect run_command("room.csv -o out --lowest -60").exit_code == 0
-    panels = pictures.panels(read_file("out/map.svg") else "")
+    panels = map_panels()
     speakers = as_written(one_sided())
     for azimuth in -171..180 by 38 {
       expect panels.all(panel => panel.color_at(azimuth, -71) == "#e6e6e6")
@@ -317,7 +291,7 @@ test "the map marks the speakers and the spot that's printed, and has the same h
       expect svg.contains(">{line}</text>")
     }
 
-    panels = pictures.panels(svg)
+    panels = map_panels()
     expect panels.size == 4
     given = csv.rows(layout_text, ',')[1..]
     for panel in panels {
@@ -442,22 +416,7 @@ test "a stereo pair is told to fill the gap straight behind" with scenarios {
     """
 
   with_layout(layout_text, () => {
-    expect run_command("room.csv --out out").stdout.lines() == [
-      "Speakers: 2 playing, 0 muted",
-      "Order: lowered from 3 to 0, as there are too few speakers. Order 1 needs 4.",
-      "All around:",
-      "  Direction: off by 90.0° on average, 180.0° at worst",
-      "  Focus: spread over 30.0° on average, 30.0° at worst (order 0's ideal is 90.0°)",
-      "  Loudness: within 0.00 dB",
-      "  Coverage: under 1% good, 2% fair, 97% poor",
-      "  Weak at azimuth 180°, elevation 0°: off by 180.0°, spread over 30.0°",
-      "Best spot for one more speaker: azimuth 180°, elevation 0°",
-      "With it:",
-      "  Direction: off by 90.0° on average, 180.0° at worst",
-      "  Focus: spread over 75.9° on average, 75.9° at worst (order 0's ideal is 90.0°)",
-      "  Loudness: within 0.00 dB",
-      "  Coverage: under 1% good, 2% fair, 97% poor",
-    ]
+    expect run_command("room.csv --out out") == stereo_report(muted: 0)
   })
 }
 
@@ -481,7 +440,8 @@ test "at order 0, the spot is the widest gap among the speakers that play" with 
   })
 }
 
-test "a flat room is told about --lowest, and about a higher order" with scenarios {
+test "a spot below all the speakers comes with a hint about --lowest, and with its higher order"
+    with scenarios {
   with_layout("name,x,y,z\na,2,0,1\nb,-1,2,1\nc,-1,-2,1", () => {
     hint = "  That's below all the others. If nothing can go so low, set --lowest.\n"
     expect run_command("room.csv -o out").stdout.contains("{hint}With it, at order 1:\n")
@@ -555,12 +515,7 @@ fn save_new_results() -> u8 {
 }
 
 test "whatever fails, the decoder is whole, and the results beside it are its own" with scenarios {
-  files = [
-    ("room.csv", room),
-    ("out/decoder.csv", "old decoder"),
-    ("out/map.svg", "old map"),
-    ("out/with-spot.csv", "old layout"),
-  ]
+  files = [("room.csv", room)] + old_results
   scenarios.run(save_new_results, autostart: false, files: files.map(x => (x.0, x.1.bytes)), () => {
     exit_code = simulate(() => run_command("").exit_code)
     (decoder_csv, map_svg) = (read_file("out/decoder.csv"), read_file("out/map.svg"))
@@ -591,7 +546,7 @@ test "an option that's out of range is refused" with scenarios {
 
 test "on the horizon, a stereo pair is told to fill the gap straight behind" with scenarios {
   with_layout(polar(["L,30,0,3,no", "R,-30,0,3,no"]), () => {
-    expect run_command("room.csv --out out --horizon --order 0").stdout.lines() == [
+    expect run_command("room.csv --out out --horizon --order 0") == success([
       "Speakers: 2 playing, 0 muted",
       "Order: 0",
       "On the horizon:",
@@ -606,14 +561,14 @@ test "on the horizon, a stereo pair is told to fill the gap straight behind" wit
       "  Focus: spread over 75.9° on average, 75.9° at worst (order 0's ideal is 90.0°)",
       "  Loudness: within 0.00 dB, and 0.00 dB at any height",
       "  Coverage: 6% good, 6% fair, 89% poor",
-    ]
+    ])
   })
 }
 
 test "on the horizon, the widest gap is by true angles, among the speakers that play"
     with scenarios {
   with_layout(polar(["A,0,0,3,no", "B,90,60,4,no", "C,-120,0,9,yes"]), () => {
-    expect run_command("room.csv --out out --order 0 --horizon").stdout.lines() == [
+    expect run_command("room.csv --out out --order 0 --horizon") == success([
       "Speakers: 2 playing, 1 muted",
       "Order: 0",
       "On the horizon:",
@@ -628,13 +583,13 @@ test "on the horizon, the widest gap is by true angles, among the speakers that 
       "  Focus: spread over 77.1° on average, 77.1° at worst (order 0's ideal is 90.0°)",
       "  Loudness: within 0.00 dB, and 0.00 dB at any height",
       "  Coverage: 6% good, 6% fair, 89% poor",
-    ]
+    ])
   })
 }
 
 test "on the horizon, a lone speaker is spread by its elevation" with scenarios {
   with_layout(polar(["A,40,60,3,no", "B,160,0,3,yes", "C,-80,0,3,yes"]), () => {
-    expect run_command("room.csv --out out --horizon").stdout.lines() == [
+    expect run_command("room.csv --out out --horizon") == success([
       "Speakers: 1 playing, 2 muted",
       "Order: lowered from 3 to 0, as there are too few speakers. Order 1 needs 3.",
       "On the horizon:",
@@ -649,7 +604,7 @@ test "on the horizon, a lone speaker is spread by its elevation" with scenarios 
       "  Focus: spread over 75.5° on average, 75.5° at worst (order 0's ideal is 90.0°)",
       "  Loudness: within 0.00 dB, and 0.00 dB at any height",
       "  Coverage: 6% good, 6% fair, 89% poor",
-    ]
+    ])
   })
 }
 
@@ -658,12 +613,10 @@ test "--horizon with any --lowest is refused, and the earlier results are left a
   lowest = "--lowest {each("0", "-90", "-20", "5", "low")}"
   options: Text = each("--horizon {lowest}", "{lowest} --horizon")
   with_layout(square, () => {
-    write_file("out/decoder.csv", "old decoder")
-    write_file("out/map.svg", "old map")
+    write_old_results()
     stderr = "gains: --horizon and --lowest can't be used together (see --help)\n"
     expect run_command("room.csv --out out {options}") == CommandResult { exit_code: 2, stderr }
-    expect read_file("out/decoder.csv") == "old decoder"
-    expect read_file("out/map.svg") == "old map"
+    expect_old_results()
   })
 }
 
@@ -744,7 +697,7 @@ test "the horizon's map has the colors of the written matrix, the speakers and t
     with scenarios {
   with_layout(open_at_the_back(), () => {
     printed = report_of("room.csv -o out --horizon")
-    panels = pictures.panels(read_file("out/map.svg") else "")
+    panels = map_panels()
     speakers = as_written(open_at_the_back())
     for azimuth in -179..180 by 2 {
       // A border is drawn to about a tenth of a degree.
@@ -795,57 +748,53 @@ test "on the horizon, the promise holds in any room and in any row" (seed: u32) 
 }
 
 test "three speakers near ear height are told about --horizon" with scenarios {
-  with_layout(
-    polar(["A,10,0,3,no", "B,115,20,4,no", "C,-130,-20,3.5,no", "top,0,80,3,yes"]),
-    () => {
-      expect run_command("room.csv --out out").stdout.lines() == [
-        "Speakers: 3 playing, 1 muted",
-        "Order: lowered from 3 to 0, as there are too few speakers. Order 1 needs 4.",
-        "  The speakers are all near ear height. With --horizon they carry order 1.",
-        "All around:",
-        "  Direction: off by 90.0° on average, 180.0° at worst",
-        "  Focus: spread over 84.1° on average, 84.1° at worst (order 0's ideal is 90.0°)",
-        "  Loudness: within 0.00 dB",
-        "  Coverage: under 1% good, 2% fair, 97% poor",
-        "  Weak at azimuth -87°, elevation 0°: off by 179.9°, spread over 84.1°",
-        "Best spot for one more speaker: azimuth -85°, elevation 59°",
-        "With it, at order 1:",
-        "  Direction: off by 20.4° on average, 180.0° at worst",
-        "  Focus: spread over 57.3° on average, 89.9° at worst (order 1's ideal is 54.7°)",
-        "  Loudness: within 0.11 dB",
-        "  Coverage: 39% good, 25% fair, 36% poor",
-      ]
-    },
-  )
+  layout_text = polar(["A,10,0,3,no", "B,115,20,4,no", "C,-130,-20,3.5,no", "top,0,80,3,yes"])
+  with_layout(layout_text, () => {
+    expect run_command("room.csv --out out") == success([
+      "Speakers: 3 playing, 1 muted",
+      "Order: lowered from 3 to 0, as there are too few speakers. Order 1 needs 4.",
+      "  The speakers are all near ear height. With --horizon they carry order 1.",
+      "All around:",
+      "  Direction: off by 90.0° on average, 180.0° at worst",
+      "  Focus: spread over 84.1° on average, 84.1° at worst (order 0's ideal is 90.0°)",
+      "  Loudness: within 0.00 dB",
+      "  Coverage: under 1% good, 2% fair, 97% poor",
+      "  Weak at azimuth -87°, elevation 0°: off by 179.9°, spread over 84.1°",
+      "Best spot for one more speaker: azimuth -85°, elevation 59°",
+      "With it, at order 1:",
+      "  Direction: off by 20.4° on average, 180.0° at worst",
+      "  Focus: spread over 57.3° on average, 89.9° at worst (order 1's ideal is 54.7°)",
+      "  Loudness: within 0.11 dB",
+      "  Coverage: 39% good, 25% fair, 36% poor",
+    ])
+  })
 }
 
-test "one that's half a degree higher gets no hint" with scenarios {
-  with_layout(
-    polar(["A,10,0,3,no", "B,115,20.5,4,no", "C,-130,-20,3.5,no", "top,0,80,3,yes"]),
-    () => {
-      expect run_command("room.csv --out out").stdout.lines() == [
-        "Speakers: 3 playing, 1 muted",
-        "Order: lowered from 3 to 0, as there are too few speakers. Order 1 needs 4.",
-        "All around:",
-        "  Direction: off by 90.0° on average, 180.0° at worst",
-        "  Focus: spread over 84.2° on average, 84.2° at worst (order 0's ideal is 90.0°)",
-        "  Loudness: within 0.00 dB",
-        "  Coverage: under 1% good, 2% fair, 97% poor",
-        "  Weak at azimuth -87°, elevation -2°: off by 179.5°, spread over 84.2°",
-        "Best spot for one more speaker: azimuth -85°, elevation 59°",
-        "With it, at order 1:",
-        "  Direction: off by 20.6° on average, 180.0° at worst",
-        "  Focus: spread over 57.2° on average, 89.7° at worst (order 1's ideal is 54.7°)",
-        "  Loudness: within 0.11 dB",
-        "  Coverage: 38% good, 25% fair, 37% poor",
-      ]
-    },
-  )
+test "a room with a speaker at elevation 20.5° isn't told about --horizon" with scenarios {
+  layout_text = polar(["A,10,0,3,no", "B,115,20.5,4,no", "C,-130,-20,3.5,no", "top,0,80,3,yes"])
+  with_layout(layout_text, () => {
+    expect run_command("room.csv --out out") == success([
+      "Speakers: 3 playing, 1 muted",
+      "Order: lowered from 3 to 0, as there are too few speakers. Order 1 needs 4.",
+      "All around:",
+      "  Direction: off by 90.0° on average, 180.0° at worst",
+      "  Focus: spread over 84.2° on average, 84.2° at worst (order 0's ideal is 90.0°)",
+      "  Loudness: within 0.00 dB",
+      "  Coverage: under 1% good, 2% fair, 97% poor",
+      "  Weak at azimuth -87°, elevation -2°: off by 179.5°, spread over 84.2°",
+      "Best spot for one more speaker: azimuth -85°, elevation 59°",
+      "With it, at order 1:",
+      "  Direction: off by 20.6° on average, 180.0° at worst",
+      "  Focus: spread over 57.2° on average, 89.7° at worst (order 1's ideal is 54.7°)",
+      "  Loudness: within 0.11 dB",
+      "  Coverage: 38% good, 25% fair, 37% poor",
+    ])
+  })
 }
 
-test "nor do those that would get no higher order" with scenarios {
+test "a flat room isn't told about --horizon if that would give it no higher order" with scenarios {
   with_layout(polar(["A,10,0,3,no", "B,115,20,4,no", "C,-130,-20,3.5,no"]), () => {
-    expect run_command("room.csv --out out --order 0").stdout.lines() == [
+    expect run_command("room.csv --out out --order 0") == success([
       "Speakers: 3 playing, 0 muted",
       "Order: 0",
       "All around:",
@@ -860,20 +809,17 @@ test "nor do those that would get no higher order" with scenarios {
       "  Focus: spread over 76.7° on average, 76.7° at worst (order 0's ideal is 90.0°)",
       "  Loudness: within 0.00 dB",
       "  Coverage: under 1% good, 2% fair, 97% poor",
-    ]
+    ])
   })
 }
 
-test "the hint is printed with --lowest too, but not with --horizon or in the map" with scenarios {
+test "the hint about --horizon is printed with --lowest too, but not with --horizon or in the map"
+    with scenarios {
   (option, count) = each(("", 1), ("--lowest 0", 1), ("--horizon", 0))
   with_layout(stands, () => {
     expect run_command("room.csv -o out {option}".trim()).stdout.count("near ear height") == count
     expect read_file("out/map.svg")?.contains("near ear height") == false
   })
-}
-
-fn success(lines: [Str]) -> CommandResult {
-  CommandResult { exit_code: 0, stdout: "{lines.join("\n")}\n" }
 }
 
 test "spare speakers are placed one by one, each from the last run's with-spot.csv" with scenarios {
@@ -1065,7 +1011,7 @@ test "speakers that play show over the muted ones at their points, and share the
 
   with_layout(layout_text, () => {
     expect run_command("room.csv -o out {option}".trim()).exit_code == 0
-    panels = pictures.panels(read_file("out/map.svg") else "")
+    panels = map_panels()
     for panel in panels {
       expect panel.speakers.count(mark => mark.color == "#222222") == playing
       expect panel.speakers.all(mark => panel.shows_playing(mark))
@@ -1079,9 +1025,7 @@ test "the spot may be in a playing speaker's direction, and doesn't hide it" wit
   with_layout(flat_room([0, 90, 180, -90]), () => {
     printed = report_of("room.csv -o out --horizon --order 1")
     expect printed.spot.line == "Best spot for one more speaker: azimuth 90°, elevation 0°"
-    for panel in pictures.panels(read_file("out/map.svg") else "") {
-      expect panel.shows_playing(panel.spot)
-    }
+    for panel in map_panels() { expect panel.shows_playing(panel.spot) }
   })
 }
 
@@ -1126,22 +1070,7 @@ test "spaces around the cells are dropped, and the new row has none" with scenar
   )
 
   with_layout(layout_text, () => {
-    expect run_command("room.csv --out out") == success([
-      "Speakers: 2 playing, {muted} muted",
-      "Order: lowered from 3 to 0, as there are too few speakers. Order 1 needs 4.",
-      "All around:",
-      "  Direction: off by 90.0° on average, 180.0° at worst",
-      "  Focus: spread over 30.0° on average, 30.0° at worst (order 0's ideal is 90.0°)",
-      "  Loudness: within 0.00 dB",
-      "  Coverage: under 1% good, 2% fair, 97% poor",
-      "  Weak at azimuth 180°, elevation 0°: off by 180.0°, spread over 30.0°",
-      "Best spot for one more speaker: azimuth 180°, elevation 0°",
-      "With it:",
-      "  Direction: off by 90.0° on average, 180.0° at worst",
-      "  Focus: spread over 75.9° on average, 75.9° at worst (order 0's ideal is 90.0°)",
-      "  Loudness: within 0.00 dB",
-      "  Coverage: under 1% good, 2% fair, 97% poor",
-    ])
+    expect run_command("room.csv --out out") == stereo_report(muted)
 
     expect read_file("out/with-spot.csv") == "{layout_text}{new_row}"
   })
@@ -1186,7 +1115,7 @@ test "a good share that falls as the order rises is explained, but not in the ma
   })
 }
 
-test "one that rises with the order isn't" with scenarios {
+test "a good share that rises with the order gets no line about stricter judging" with scenarios {
   with_layout(flat_room([35, -25, 100, -110]), () => {
     expect run_command("room.csv --out out --horizon") == success([
       "Speakers: 4 playing, 0 muted",
@@ -1216,7 +1145,7 @@ fn rank_of_good(coverage: Str) -> Int {
     else panic("it's a share")
 }
 
-test "in any room, the report ends with why, just if the order rises and the good share falls" (
+test "in any room, stricter judging is explained just if the order rises and the good share falls" (
   seed: u32,
 ) with scenarios {
   set_time_limit(120s)

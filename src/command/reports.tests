@@ -1,5 +1,31 @@
-// Reads a printed report back into named figures, without any of the code that wrote it.
-import server/scenarios { run_command }
+// The two things that tests do with a printed report: compare all of it, or read its figures by
+// name. Neither uses any of the code that wrote it.
+import server/scenarios { CommandResult, run_command }
+
+// A run that prints exactly these lines.
+pub fn success(lines: [Str]) -> CommandResult {
+  CommandResult { exit_code: 0, stdout: "{lines.join("\n")}\n" }
+}
+
+// The run of a stereo pair at azimuths 30° and -30°, with no options.
+pub fn stereo_report(muted: Int) -> CommandResult {
+  success([
+    "Speakers: 2 playing, {muted} muted",
+    "Order: lowered from 3 to 0, as there are too few speakers. Order 1 needs 4.",
+    "All around:",
+    "  Direction: off by 90.0° on average, 180.0° at worst",
+    "  Focus: spread over 30.0° on average, 30.0° at worst (order 0's ideal is 90.0°)",
+    "  Loudness: within 0.00 dB",
+    "  Coverage: under 1% good, 2% fair, 97% poor",
+    "  Weak at azimuth 180°, elevation 0°: off by 180.0°, spread over 30.0°",
+    "Best spot for one more speaker: azimuth 180°, elevation 0°",
+    "With it:",
+    "  Direction: off by 90.0° on average, 180.0° at worst",
+    "  Focus: spread over 75.9° on average, 75.9° at worst (order 0's ideal is 90.0°)",
+    "  Loudness: within 0.00 dB",
+    "  Coverage: under 1% good, 2% fair, 97% poor",
+  ])
+}
 
 // In degrees.
 pub data Angles { mean: F64, worst: F64 }
