@@ -4,17 +4,15 @@ import random
 import server/scenarios { CommandResult, check_concurrent, read_file, run_command, write_file }
 import ./command/reports { Report, report_of, stereo_report, success }
 import ./command/results {
-  as_written, decoder_rows, expect_old_results, map_panels, number, old_results, write_old_results,
+  as_written, expect_old_results, map_panels, number, old_results, write_old_results,
 }
 import ./command/rooms {
   anywhere, dome, flat_room, hall, nearly_flat, one_sided, open_at_the_back, pair, polar, room,
-  square, stands,
+  shuffled, square, stands,
 }
-import ./rigs
-import ./sphere
 import ./textbook
 
-fn with_layout(text: Str, scene: fn()) {
+pub fn with_layout(text: Str, scene: fn()) {
   scenarios.run(main, autostart: false, files: [("room.csv", text)], scene)
 }
 
@@ -30,102 +28,6 @@ test "too few speakers lower the order, and the command says so" with scenarios 
 test "enough speakers keep the order" with scenarios {
   with_layout(room, () => {
     expect report_of("room.csv -o out --order 1").order_line == "Order: 1"
-  })
-}
-
-test "a mistake in the layout is refused, with its line" with scenarios {
-  with_layout("name,x,y,z\na,1,0,0\nb,1,left,0\n", () => {
-    expect run_command("room.csv -o out")
-      == CommandResult { exit_code: 1, stderr: "gains: room.csv: line 3: y must be a number\n" }
-  })
-}
-
-test "a line break in a cell is refused, and the earlier results are left alone" with scenarios {
-  layout_text = each(
-    """
-      name,azimuth,elevation,distance,note
-      FL,45,0,3,on the truss
-      FR,-45,0,3,"
-      BL,135,0,3,"
-      BR,-135,0,3,floor
-      """,
-    "name;x;y;z\r\nL;2;1;0\r\n\"R\r\n\";2;-1;0\r\n",
-  )
-
-  with_layout(layout_text, () => {
-    write_old_results()
-    reason = "a quote isn't closed on this line, and a cell can't hold a line break"
-    expect run_command("room.csv --out out")
-      == CommandResult { exit_code: 1, stderr: "gains: room.csv: line 3: {reason}\n" }
-    expect_old_results()
-  })
-}
-
-test "a missing layout is reported" with scenarios {
-  with_layout(room, () => {
-    expect run_command("hall.csv -o out")
-      == CommandResult { exit_code: 2, stderr: "gains: hall.csv: no such file or folder\n" }
-  })
-}
-
-test "delays follow the sample rate and the speed of sound" with scenarios {
-  (options, expected) = each(
-    ("", "0 140 0 280 70"),
-    ("--sample-rate 96000", "0 280 0 560 140"),
-    ("--speed-of-sound 300", "0 160 0 320 80"),
-  )
-
-  with_layout(room, () => {
-    expect run_command("room.csv -o out {options}".trim()).exit_code == 0
-    expect decoder_rows().map(row => row[1]).join(" ") == expected
-  })
-}
-
-test "a muted speaker gets zeros, and the others get what they would without it" with scenarios {
-  with_layout(room, () => {
-    with_muted = run_command("room.csv -o out")
-    expect with_muted.exit_code == 0
-    var rows = decoder_rows()
-    expect rows.remove(2) == ["broken", "0", "0", "0", "0", "0"]
-
-    write_file("room.csv", room.replace("broken,180,0,9,yes\n", ""))
-    without = run_command("room.csv -o out")
-    expect without.exit_code == 0
-    expect decoder_rows() == rows
-    expect without.stdout == with_muted.stdout.replace("1 muted", "0 muted")
-  })
-}
-
-test "a sound keeps its direction, focus and loudness in the real room" with scenarios {
-  (option, is_n3d) = each(("", false), ("--normalization n3d", true))
-  with_layout(hall(), () => {
-    expect run_command("room.csv -o out {option}".trim()).exit_code == 0
-    speakers = as_written(hall())
-    expect speakers.all(speaker => speaker.gains.size == 16)
-    for azimuth in 0..360 by 20 {
-      for elevation in -90..=90 by 15 {
-        errors = textbook.listen(speakers, F64(azimuth), F64(elevation), is_n3d)
-        expect errors.direction < 8.0
-        expect errors.spread < 45.0
-        expect errors.loudness.abs() < 0.3
-      }
-    }
-  })
-}
-
-test "a piece of order 4 plays from the right places" with scenarios {
-  with_layout(hall(27), () => {
-    expect run_command("room.csv -o out --order 4").exit_code == 0
-    speakers = as_written(hall(27))
-    expect speakers.all(speaker => speaker.gains.size == 25)
-    for azimuth in 0..360 by 20 {
-      for elevation in -90..=90 by 15 {
-        errors = textbook.listen(speakers, F64(azimuth), F64(elevation))
-        expect errors.direction < 8.0
-        expect errors.spread < 36.0
-        expect errors.loudness.abs() < 0.3
-      }
-    }
   })
 }
 
@@ -236,19 +138,6 @@ test "the weak places are poor, worst first, and have the errors that are printe
     for at, severity in severities {
       expect severity > 2.0
       expect severities[..at].all(earlier => earlier > severity - 1e-4)
-    }
-  })
-}
-
-// No sound can be off by less than its elevation here, and that averages 90° less one radian.
-test "a square does nearly as well as speakers on the horizon can, and no better" with scenarios {
-  with_layout(square, () => {
-    aim = report_of("room.csv -o out --lowest 0").figures.direction
-    expect 32.7 <= aim.mean <= 34.5 and aim.worst >= 90.0
-
-    speakers = as_written(square)
-    for tenths in 0..3600 {
-      expect textbook.listen(speakers, F64(tenths) / 10.0, 0.0).direction <= 10.0
     }
   })
 }
@@ -368,44 +257,6 @@ test "the promise holds in the first row, where a sound has almost no direction"
     before = report_of("room.csv -o out")
     expect_promise_kept(before, layout_text, options: "", distance: 3.0, position: 0)
   })
-}
-
-test "a layout that's listed backwards gets the same gains and the same report" with scenarios {
-  azimuths: List<Int> = [-116, -65, -171, -53, -124, 35]
-  with_layout(flat_room(azimuths), () => {
-    forwards = run_command("room.csv -o out")
-    rows = decoder_rows()
-    write_file("room.csv", flat_room(azimuths.reversed()))
-    expect run_command("room.csv -o out") == forwards
-    expect decoder_rows() == rows.reversed()
-  })
-}
-
-fn shuffled(take rows: List<Text>, edit rng: random.Rng) -> List<Text> {
-  rng.shuffle(edit rows)
-  rows
-}
-
-fn expect_same_results(rows: [Text], reordered: [Text], options: Str) {
-  with_layout(polar(rows), () => {
-    listed = run_command("room.csv -o out {options}")
-    expect listed.exit_code == 0
-    feeds = decoder_rows()
-
-    write_file("room.csv", polar(reordered))
-    expect run_command("room.csv -o out {options}") == listed
-    expect decoder_rows().sorted() == feeds.sorted()
-  })
-}
-
-test "in any room, the order of the rows changes no gain and no figure" (seed: u32) with scenarios {
-  var rng = random.new(seed), rows = List<Text>()
-  for at, speaker in rigs.planned(edit rng) {
-    rows.push("s{at},{sphere.azimuth(speaker).round()},{sphere.elevation(speaker).round()},3,no")
-  }
-
-  options = "--lowest={-45 * rng.below(3)}"
-  expect_same_results(rows, shuffled(rows, edit rng), options)
 }
 
 test "a stereo pair is told to fill the gap straight behind" with scenarios {
@@ -620,23 +471,6 @@ test "--horizon with any --lowest is refused, and the earlier results are left a
   })
 }
 
-test "a rough ring of eight carries order 3 on the horizon, with all its channels" with scenarios {
-  (option, is_n3d) = each(("", false), ("--normalization n3d", true))
-  with_layout(stands, () => {
-    printed = report_of("room.csv -o out --horizon {option}")
-    expect printed.order_line == "Order: 3" and printed.horizon_hint is none
-    expect printed.heading == "On the horizon:"
-    expect decoder_rows().map(row => row[1]).join(" ") == "140 280 350 280 0 210 420 140"
-
-    speakers = as_written(stands)
-    expect speakers.all(speaker => speaker.gains.size == 16)
-    heard = List.filled_by(360, at => textbook.listen(speakers, F64(at), 0.0, is_n3d, true))
-    expect heard.sum(errors => errors.direction) / 360.0 <= 3.0
-    expect heard.sum(errors => errors.spread) / 360.0 <= 28.0
-    expect heard.all(errors => errors.loudness.abs() <= 1.0)
-  })
-}
-
 test "on the horizon, no sound is lost, and the figures are those of the written matrix" (seed: u32)
     with scenarios {
   set_time_limit(120s)
@@ -724,15 +558,6 @@ test "the horizon's map has the colors of the written matrix, the speakers and t
       }
     }
   })
-}
-
-test "on the horizon, the order of the rows changes no gain and no figure" (seed: u32)
-    with scenarios {
-  set_time_limit(120s)
-  var rng = random.new(seed)
-  rows = anywhere(edit rng)
-  options = "--horizon --order {rng.below(4)}"
-  expect_same_results(rows, shuffled(rows, edit rng), options)
 }
 
 test "on the horizon, the promise holds in any room and in any row" (seed: u32) with scenarios {
@@ -1026,69 +851,6 @@ test "the spot may be in a playing speaker's direction, and doesn't hide it" wit
     printed = report_of("room.csv -o out --horizon --order 1")
     expect printed.spot.line == "Best spot for one more speaker: azimuth 90°, elevation 0°"
     for panel in map_panels() { expect panel.shows_playing(panel.spot) }
-  })
-}
-
-test "a speaker that's three times as far in one direction has three times the gains"
-    with scenarios {
-  layout_text = """
-    name,x,y,z
-    FL,3,2,0
-    FR,3,-2,0
-    BL,-3,2,0
-    BR,-3,-2,0
-    FL high,3,2,2
-    FR high,3,-2,2
-    BL high,-3,2,2
-    BR high,-3,-2,2
-    FL far,9,6,0
-    """
-
-  with_layout(layout_text, () => {
-    expect run_command("room.csv -o out --horizon").exit_code == 0
-    (near, far) = (decoder_rows()[0], decoder_rows()[8])
-
-    // The distances are rounded to micrometres.
-    for column in 2..18 {
-      expect number(far[column]).is_near(3.0 * number(near[column]), 1e-6)
-    }
-  })
-}
-
-test "spaces around the cells are dropped, and the new row has none" with scenarios {
-  (layout_text, muted, new_row) = each(
-    (
-      "name,\tazimuth,\televation,\tdistance\nL,\t30,\t0,\t3\nR,\t-30,\t0,\t3\n",
-      0,
-      "extra,180,0,3\n",
-    ),
-    (
-      "name\u{a0}\tazimuth\televation\tdistance\tmuted\tnote\nL \t30\t0\t3\t\t \"left, high\"\nold L\t30\t0\t3\tyes\t\nR\t -30\t0\t3\t\tyes\n",
-      1,
-      "extra\t180\t0\t3\tno\t\n",
-    ),
-  )
-
-  with_layout(layout_text, () => {
-    expect run_command("room.csv --out out") == stereo_report(muted)
-
-    expect read_file("out/with-spot.csv") == "{layout_text}{new_row}"
-  })
-}
-
-test "a ditto mark after a space is refused, with its line" with scenarios {
-  layout_text = """
-    name, azimuth, elevation, distance, note
-    FL, 45, 0, 3, on the truss
-    FR, -45, 0, 3, "
-    BL, 135, 0, 3, "
-    BR, -135, 0, 3, floor
-    """
-
-  with_layout("{layout_text}\n", () => {
-    reason = "a quote isn't closed on this line, and a cell can't hold a line break"
-    expect run_command("room.csv --out out")
-      == CommandResult { exit_code: 1, stderr: "gains: room.csv: line 3: {reason}\n" }
   })
 }
 

@@ -74,3 +74,8 @@ pub fn anywhere(edit rng: random.Rng) -> List<Text> {
 
   rows
 }
+
+pub fn shuffled(take rows: List<Text>, edit rng: random.Rng) -> List<Text> {
+  rng.shuffle(edit rows)
+  rows
+}
