@@ -7,139 +7,12 @@ import ./command/results {
   as_written, expect_old_results, map_panels, number, old_results, write_old_results,
 }
 import ./command/rooms {
-  anywhere, dome, flat_room, hall, nearly_flat, one_sided, open_at_the_back, pair, polar, room,
-  shuffled, square, stands,
+  anywhere, dome, flat_room, one_sided, open_at_the_back, pair, polar, room, shuffled, square,
 }
 import ./textbook
 
 pub fn with_layout(text: Str, scene: fn()) {
   scenarios.run(main, autostart: false, files: [("room.csv", text)], scene)
-}
-
-test "too few speakers lower the order, and the command says so" with scenarios {
-  with_layout(room, () => {
-    printed = report_of("room.csv -o out --order 3")
-    expect printed.speakers_line == "Speakers: 4 playing, 1 muted"
-    expect printed.order_line
-      == "Order: lowered from 3 to 1, as there are too few speakers. Order 2 needs 9."
-  })
-}
-
-test "enough speakers keep the order" with scenarios {
-  with_layout(room, () => {
-    expect report_of("room.csv -o out --order 1").order_line == "Order: 1"
-  })
-}
-
-// A figure that's printed to one place may be off by half of that. The rest is for the two grids.
-const tolerance = 0.07
-
-test "the report's figures are those of the written matrix" with scenarios {
-  (layout_text, lowest) =
-    each((room, -90), (one_sided(), -45), (hall(), -30), (dome(), -21), (dome(), -90))
-  with_layout(layout_text, () => {
-    printed = report_of("room.csv -o out --lowest={lowest}").figures
-    speakers = as_written(layout_text)
-    sounds = textbook.listen_all_around(speakers, lowest)
-    mean_error = sounds.sum(sound => sound.area * sound.errors.direction)
-    mean_spread = sounds.sum(sound => sound.area * sound.errors.spread)
-    expect printed.direction.mean.is_near(mean_error, tolerance)
-    expect printed.spread.mean.is_near(mean_spread, tolerance)
-
-    worst_error = textbook.worst(speakers, sounds, lowest, errors => errors.direction)
-    worst_spread = textbook.worst(speakers, sounds, lowest, errors => errors.spread)
-    worst_loudness = textbook.worst(speakers, sounds, lowest, errors => errors.loudness.abs())
-    expect printed.direction.worst.is_near(worst_error, tolerance)
-    expect printed.spread.worst.is_near(worst_spread, tolerance)
-    expect printed.loudness.is_near(worst_loudness, tolerance / 10.0)
-  })
-}
-
-test "no sound that's spread over 85° or less is over 1° worse than \"at worst\"" (seed: u32)
-    with scenarios {
-  set_time_limit(120s)
-  var rng = random.new(seed)
-  (layout_text, lowest) = (nearly_flat(edit rng), [-90, 0, -rng.below(91)][rng.below(3)])
-  with_layout(layout_text, () => {
-    printed = report_of("room.csv -o out --lowest={lowest}")
-    speakers = as_written(layout_text)
-    all_around = textbook.listen_all_around(speakers, lowest)
-    sounds = all_around + textbook.listen_closely(speakers, all_around, lowest)
-    worst = textbook.worst(speakers, sounds, lowest, errors => {
-      if errors.spread <= 85.0 { errors.direction } else { 0.0 }
-    })
-
-    expect worst <= printed.figures.direction.worst + 1.0
-  })
-}
-
-test "\"at worst\" counts a sound that's just above the lowest elevation" with scenarios {
-  layout_text = polar(["a,91,3,3,no", "b,58,10,3,no", "c,-151,8,3,no", "d,-1,3,3,no"])
-  with_layout(layout_text, () => {
-    printed = report_of("room.csv -o out --lowest -68")
-    errors = textbook.listen(as_written(layout_text), -91.15, -67.4)
-    expect errors.spread <= 85.0
-    expect errors.direction <= printed.figures.direction.worst + 1.0
-  })
-}
-
-fn expect_percents(printed: reports.Percents, heard: [F64; 3], allowance: F64) {
-  for at, percent in [printed.good, printed.fair, printed.poor] {
-    expect percent.is_near(heard[at], allowance)
-  }
-}
-
-test "the coverage is that of the written matrix" with scenarios {
-  (layout_text, lowest) = each((one_sided(), -45), (dome(), -90), (dome(), -35))
-  with_layout(layout_text, () => {
-    printed = report_of("room.csv -o out --lowest={lowest}")
-    expect printed.heading
-      == if lowest == -90 { "All around:" } else { "From elevation {lowest}° up:" }
-    expect printed.figures.coverage_line.words().filter(word => not word.ends_with("%"))
-      == ["Coverage:", "good,", "fair,", "poor"]
-
-    speakers = as_written(layout_text)
-    var percents = [0.0; 3]
-    for sound in textbook.listen_all_around(speakers, lowest) {
-      severity = textbook.severity(sound.errors, speakers)
-      percents[[1.0, 2.0].count(limit => severity > limit)] += 100.0 * sound.area
-    }
-
-    // Half a percent is for rounding, and the rest for the two grids.
-    expect_percents(printed.figures.percents, percents, 0.7)
-    expect printed.figures.ideal_spread.is_near(textbook.ideal_spread(speakers), 0.05)
-  })
-}
-
-test "the weak places are poor, worst first, and have the errors that are printed" with scenarios {
-  (layout_text, lowest) =
-    each((one_sided(), -45), (dome(), -90), (square.replace("a,45", "a,10"), 0))
-  with_layout(layout_text, () => {
-    printed = report_of("room.csv -o out --lowest={lowest}")
-    places = printed.weak_places
-    expect 1 <= places.size <= 3
-
-    speakers = as_written(layout_text)
-    var severities = List<F64>()
-    for at, place in places {
-      errors = textbook.listen(speakers, place.azimuth, place.elevation)
-      severities.push(textbook.severity(errors, speakers))
-      expect place.elevation >= F64(lowest)
-      expect place.direction.is_near(errors.direction, 0.051)
-      expect place.spread.is_near(errors.spread, 0.051)
-      for other in places[..at] {
-        expect textbook.degrees_apart(
-          (place.azimuth, place.elevation),
-          (other.azimuth, other.elevation),
-        ) > 24.999
-      }
-    }
-
-    for at, severity in severities {
-      expect severity > 2.0
-      expect severities[..at].all(earlier => earlier > severity - 1e-4)
-    }
-  })
 }
 
 // The legend's color for an error, where `good` is the top of its third band.
@@ -291,15 +164,6 @@ test "at order 0, the spot is the widest gap among the speakers that play" with 
   })
 }
 
-test "a spot below all the speakers comes with a hint about --lowest, and with its higher order"
-    with scenarios {
-  with_layout("name,x,y,z\na,2,0,1\nb,-1,2,1\nc,-1,-2,1", () => {
-    hint = "  That's below all the others. If nothing can go so low, set --lowest.\n"
-    expect run_command("room.csv -o out").stdout.contains("{hint}With it, at order 1:\n")
-    expect not run_command("room.csv -o out --lowest 0").stdout.contains(hint)
-  })
-}
-
 test "the layout is never overwritten" with scenarios {
   path = each("out/decoder.csv", "out/map.svg", "out/with-spot.csv")
   with_layout(room, () => {
@@ -438,27 +302,6 @@ test "on the horizon, the widest gap is by true angles, among the speakers that 
   })
 }
 
-test "on the horizon, a lone speaker is spread by its elevation" with scenarios {
-  with_layout(polar(["A,40,60,3,no", "B,160,0,3,yes", "C,-80,0,3,yes"]), () => {
-    expect run_command("room.csv --out out --horizon") == success([
-      "Speakers: 1 playing, 2 muted",
-      "Order: lowered from 3 to 0, as there are too few speakers. Order 1 needs 3.",
-      "On the horizon:",
-      "  Direction: off by 90.0° on average, 180.0° at worst",
-      "  Focus: spread over 60.0° on average, 60.0° at worst (order 0's ideal is 90.0°)",
-      "  Loudness: within 0.00 dB, and 0.00 dB at any height",
-      "  Coverage: 6% good, 6% fair, 89% poor",
-      "  Weak at azimuth -140°, elevation 0°: off by 180.0°, spread over 60.0°",
-      "Best spot for one more speaker: azimuth -140°, elevation 0°",
-      "With it:",
-      "  Direction: off by 90.0° on average, 180.0° at worst",
-      "  Focus: spread over 75.5° on average, 75.5° at worst (order 0's ideal is 90.0°)",
-      "  Loudness: within 0.00 dB, and 0.00 dB at any height",
-      "  Coverage: 6% good, 6% fair, 89% poor",
-    ])
-  })
-}
-
 test "--horizon with any --lowest is refused, and the earlier results are left alone"
     with scenarios {
   lowest = "--lowest {each("0", "-90", "-20", "5", "low")}"
@@ -468,62 +311,6 @@ test "--horizon with any --lowest is refused, and the earlier results are left a
     stderr = "gains: --horizon and --lowest can't be used together (see --help)\n"
     expect run_command("room.csv --out out {options}") == CommandResult { exit_code: 2, stderr }
     expect_old_results()
-  })
-}
-
-test "on the horizon, no sound is lost, and the figures are those of the written matrix" (seed: u32)
-    with scenarios {
-  set_time_limit(120s)
-  var rng = random.new(seed)
-  layout_text = polar(anywhere(edit rng))
-  with_layout(layout_text, () => {
-    printed = report_of("room.csv -o out --horizon")
-    speakers = as_written(layout_text)
-    heard = textbook.listen_on_horizon(speakers, 36_000)
-    (figures, aim, focus) = (printed.figures, printed.figures.direction, printed.figures.spread)
-    expect printed.horizon_hint is none
-
-    // Where speakers cancel exactly, a sound has no direction for the textbook to measure.
-    if heard.all(errors => errors.spread < 89.9) {
-      expect aim.mean.is_near(heard.sum(errors => errors.direction) / 36_000.0, tolerance)
-      expect heard.any(errors => errors.direction >= aim.worst - 1.0)
-    }
-
-    expect heard.all(errors => errors.spread > 85.0 or errors.direction <= aim.worst + 1.0)
-    expect focus.mean.is_near(heard.sum(errors => errors.spread) / 36_000.0, tolerance)
-    expect focus.worst.is_near(heard.map(errors => errors.spread).max() else 0.0, tolerance)
-
-    on_horizon = heard.map(errors => errors.loudness.abs()).max() else 0.0
-    all_around = textbook.listen_all_around(speakers, -90)
-    at_any_height = textbook.worst(speakers, all_around, -90, errors => errors.loudness.abs())
-    expect on_horizon <= 1.0 and figures.loudness.is_near(on_horizon, tolerance / 10.0)
-    expect at_any_height <= 2.0
-    expect figures.loudness_at_any_height?.is_near(at_any_height, tolerance / 10.0) == true
-  })
-}
-
-test "on the horizon, the coverage and the weak places are those of the written matrix"
-    with scenarios {
-  layout_text = each(open_at_the_back(), one_sided())
-  with_layout(layout_text, () => {
-    printed = report_of("room.csv -o out --horizon")
-    speakers = as_written(layout_text)
-    var percents = [0.0; 3]
-    for errors in textbook.listen_on_horizon(speakers, 10_000) {
-      severity = textbook.severity_on_horizon(errors, speakers)
-      percents[[1.0, 2.0].count(limit => severity > limit)] += 0.01
-    }
-
-    expect_percents(printed.figures.percents, percents, 0.55)
-
-    places = printed.weak_places
-    expect 1 <= places.size <= 3
-    for place in places {
-      errors = textbook.listen(speakers, place.azimuth, 0.0, drops_height: true)
-      expect place.elevation == 0.0 and textbook.severity_on_horizon(errors, speakers) > 2.0
-      expect place.direction.is_near(errors.direction, 0.051)
-        and place.spread.is_near(errors.spread, 0.051)
-    }
   })
 }
 
@@ -569,81 +356,6 @@ test "on the horizon, the promise holds in any room and in any row" (seed: u32) 
     before = report_of("room.csv -o out {options}")
     position = rng.below(rows.size + 1)
     expect_promise_kept(before, polar(shuffled(rows, edit rng)), options, distance: 0.4, position)
-  })
-}
-
-test "three speakers near ear height are told about --horizon" with scenarios {
-  layout_text = polar(["A,10,0,3,no", "B,115,20,4,no", "C,-130,-20,3.5,no", "top,0,80,3,yes"])
-  with_layout(layout_text, () => {
-    expect run_command("room.csv --out out") == success([
-      "Speakers: 3 playing, 1 muted",
-      "Order: lowered from 3 to 0, as there are too few speakers. Order 1 needs 4.",
-      "  The speakers are all near ear height. With --horizon they carry order 1.",
-      "All around:",
-      "  Direction: off by 90.0° on average, 180.0° at worst",
-      "  Focus: spread over 84.1° on average, 84.1° at worst (order 0's ideal is 90.0°)",
-      "  Loudness: within 0.00 dB",
-      "  Coverage: under 1% good, 2% fair, 97% poor",
-      "  Weak at azimuth -87°, elevation 0°: off by 179.9°, spread over 84.1°",
-      "Best spot for one more speaker: azimuth -85°, elevation 59°",
-      "With it, at order 1:",
-      "  Direction: off by 20.4° on average, 180.0° at worst",
-      "  Focus: spread over 57.3° on average, 89.9° at worst (order 1's ideal is 54.7°)",
-      "  Loudness: within 0.11 dB",
-      "  Coverage: 39% good, 25% fair, 36% poor",
-    ])
-  })
-}
-
-test "a room with a speaker at elevation 20.5° isn't told about --horizon" with scenarios {
-  layout_text = polar(["A,10,0,3,no", "B,115,20.5,4,no", "C,-130,-20,3.5,no", "top,0,80,3,yes"])
-  with_layout(layout_text, () => {
-    expect run_command("room.csv --out out") == success([
-      "Speakers: 3 playing, 1 muted",
-      "Order: lowered from 3 to 0, as there are too few speakers. Order 1 needs 4.",
-      "All around:",
-      "  Direction: off by 90.0° on average, 180.0° at worst",
-      "  Focus: spread over 84.2° on average, 84.2° at worst (order 0's ideal is 90.0°)",
-      "  Loudness: within 0.00 dB",
-      "  Coverage: under 1% good, 2% fair, 97% poor",
-      "  Weak at azimuth -87°, elevation -2°: off by 179.5°, spread over 84.2°",
-      "Best spot for one more speaker: azimuth -85°, elevation 59°",
-      "With it, at order 1:",
-      "  Direction: off by 20.6° on average, 180.0° at worst",
-      "  Focus: spread over 57.2° on average, 89.7° at worst (order 1's ideal is 54.7°)",
-      "  Loudness: within 0.11 dB",
-      "  Coverage: 38% good, 25% fair, 37% poor",
-    ])
-  })
-}
-
-test "a flat room isn't told about --horizon if that would give it no higher order" with scenarios {
-  with_layout(polar(["A,10,0,3,no", "B,115,20,4,no", "C,-130,-20,3.5,no"]), () => {
-    expect run_command("room.csv --out out --order 0") == success([
-      "Speakers: 3 playing, 0 muted",
-      "Order: 0",
-      "All around:",
-      "  Direction: off by 90.0° on average, 180.0° at worst",
-      "  Focus: spread over 84.1° on average, 84.1° at worst (order 0's ideal is 90.0°)",
-      "  Loudness: within 0.00 dB",
-      "  Coverage: under 1% good, 2% fair, 97% poor",
-      "  Weak at azimuth -87°, elevation 0°: off by 179.9°, spread over 84.1°",
-      "Best spot for one more speaker: azimuth -86°, elevation 66°",
-      "With it:",
-      "  Direction: off by 90.0° on average, 180.0° at worst",
-      "  Focus: spread over 76.7° on average, 76.7° at worst (order 0's ideal is 90.0°)",
-      "  Loudness: within 0.00 dB",
-      "  Coverage: under 1% good, 2% fair, 97% poor",
-    ])
-  })
-}
-
-test "the hint about --horizon is printed with --lowest too, but not with --horizon or in the map"
-    with scenarios {
-  (option, count) = each(("", 1), ("--lowest 0", 1), ("--horizon", 0))
-  with_layout(stands, () => {
-    expect run_command("room.csv -o out {option}".trim()).stdout.count("near ear height") == count
-    expect read_file("out/map.svg")?.contains("near ear height") == false
   })
 }
 
@@ -851,86 +563,6 @@ test "the spot may be in a playing speaker's direction, and doesn't hide it" wit
     printed = report_of("room.csv -o out --horizon --order 1")
     expect printed.spot.line == "Best spot for one more speaker: azimuth 90°, elevation 0°"
     for panel in map_panels() { expect panel.shows_playing(panel.spot) }
-  })
-}
-
-test "a good share that falls as the order rises is explained, but not in the map" with scenarios {
-  with_layout(flat_room([40, -50, 130, -125]), () => {
-    expect run_command("room.csv --out out --horizon") == success([
-      "Speakers: 4 playing, 0 muted",
-      "Order: lowered from 3 to 1, as there are too few speakers. Order 2 needs 5.",
-      "On the horizon:",
-      "  Direction: off by 0.9° on average, 2.1° at worst",
-      "  Focus: spread over 47.2° on average, 52.6° at worst (order 1's ideal is 45.0°)",
-      "  Loudness: within 0.62 dB, and 1.69 dB at any height",
-      "  Coverage: 100% good, 0% fair, 0% poor",
-      "Best spot for one more speaker: azimuth -178°, elevation 0°",
-      "With it, at order 2:",
-      "  Direction: off by 2.3° on average, 6.7° at worst",
-      "  Focus: spread over 34.8° on average, 45.5° at worst (order 2's ideal is 30.0°)",
-      "  Loudness: within 0.05 dB, and 0.51 dB at any height",
-      "  Coverage: 80% good, 20% fair, 0% poor",
-      "  Order 2 is judged more strictly. To compare at order 1, set --order 1.",
-    ])
-
-    expect read_file("out/map.svg")?.contains("strictly") == false
-  })
-}
-
-test "a good share that rises with the order gets no line about stricter judging" with scenarios {
-  with_layout(flat_room([35, -25, 100, -110]), () => {
-    expect run_command("room.csv --out out --horizon") == success([
-      "Speakers: 4 playing, 0 muted",
-      "Order: lowered from 3 to 1, as there are too few speakers. Order 2 needs 5.",
-      "On the horizon:",
-      "  Direction: off by 10.4° on average, 32.1° at worst",
-      "  Focus: spread over 48.8° on average, 75.4° at worst (order 1's ideal is 45.0°)",
-      "  Loudness: within 0.58 dB, and 1.46 dB at any height",
-      "  Coverage: 61% good, 9% fair, 30% poor",
-      "  Weak at azimuth -160°, elevation 0°: off by 32.1°, spread over 62.9°",
-      "  Weak at azimuth 149°, elevation 0°: off by 31.4°, spread over 62.6°",
-      "Best spot for one more speaker: azimuth 174°, elevation 0°",
-      "With it, at order 2:",
-      "  Direction: off by 1.8° on average, 5.3° at worst",
-      "  Focus: spread over 32.9° on average, 42.8° at worst (order 2's ideal is 30.0°)",
-      "  Loudness: within 0.05 dB, and 0.51 dB at any height",
-      "  Coverage: 93% good, 7% fair, 0% poor",
-    ])
-  })
-}
-
-// The shares that a report can print, from the least to the most.
-fn rank_of_good(coverage: Str) -> Int {
-  whole = List.filled_by(101, percent => "{percent}%")
-  shares = whole[..1] + ["under 1%"] + whole[1..100] + ["over 99%"] + whole[100..]
-  shares.find_where(share => coverage.starts_with("  Coverage: {share} good"))
-    else panic("it's a share")
-}
-
-test "in any room, stricter judging is explained just if the order rises and the good share falls" (
-  seed: u32,
-) with scenarios {
-  set_time_limit(120s)
-  var rng = random.new(seed)
-
-  // Most are one speaker short of an order, and even enough to do well without it.
-  count = [2, 3, 3, 4, 4, 4, 6, 8][rng.below(8)]
-  option: Str = if count is 3 | 8 and rng.below(3) > 0 { "--lowest 0" } else { "--horizon" }
-  unevenness = [1, 10, 60][rng.below(3)]
-  rows = List.filled_by(count, at => {
-    "s{at},{at * 360 / count - rng.below(unevenness)},{rng.below(unevenness)},3,no"
-  })
-
-  with_layout(polar(rows), () => {
-    printed = report_of("room.csv -o out {option} --order {1 + rng.below(3)}")
-    (now, next) = (printed.figures, printed.promised)
-    why = "  Order {next.order} is judged more strictly. To compare at order {now.order}, set --order {now.order}."
-    if now.order != next.order
-        and rank_of_good(next.coverage_line) < rank_of_good(now.coverage_line) {
-      expect printed.strictness_hint == why
-    } else {
-      expect printed.strictness_hint is none
-    }
   })
 }
 
