@@ -1,8 +1,10 @@
-// These tests run the real main on a simulated machine.
+// These tests are about saving the results, and some call main's `save` directly. The command's
+// other subjects each have a file in command/.
 import server/scenarios { CommandResult, check_concurrent, read_file, run_command, write_file }
-import ./command/results { expect_old_results, old_results, write_old_results }
-import ./command/rooms { pair, room, square }
+import ./command/results { old_results }
+import ./command/rooms { pair, room }
 
+// Runs `scene` on a simulated machine that has the real main, and `text` in room.csv.
 pub fn with_layout(text: Str, scene: fn()) {
   scenarios.run(main, autostart: false, files: [("room.csv", text)], scene)
 }
@@ -25,6 +27,24 @@ test "with-spot.csv is refused as the layout for its own folder, and no result c
     before = paths.map(path => read_file(path))
     expect run_command("out/with-spot.csv -o out --order 0").exit_code == 2
     expect paths.map(path => read_file(path)) == before
+  })
+}
+
+test "a folder that ends in /. is written to, and its with-spot.csv is safe" with scenarios {
+  layout_text = "name;\tazimuth;\televation;\tdistance\u{a0};\tnote\r\n \"L\" ;\t40;\t0;\t3;\t\"left; high\" \r\nR;\t-20;\t30;\t4,25;\t\r\n"
+  with_layout(layout_text, () => {
+    write_file("plain.csv", "name,azimuth,elevation,distance\nL,40,0,3\nR,-20,30,4.25\n")
+    options = "--horizon --order 0"
+    first = run_command("room.csv --out one/. {options}")
+    expect first.exit_code == 0 and first == run_command("plain.csv --out plain {options}")
+
+    expect run_command("one/with-spot.csv --out one/. {options}")
+      == CommandResult { exit_code: 2, stderr: "gains: the results would overwrite the layout\n" }
+    expect read_file("one/with-spot.csv") == "{layout_text}extra;-177;0;4,25;\r\n"
+
+    second = run_command("one/with-spot.csv --out two/. {options}")
+    expect second.exit_code == 0
+    expect second == run_command("plain/with-spot.csv --out again {options}")
   })
 }
 
@@ -87,51 +107,6 @@ test "whatever fails, the decoder is whole, and the results beside it are its ow
   })
 }
 
-test "a folder that can't be made is reported" with scenarios {
-  with_layout(room, () => {
-    expect run_command("room.csv -o room.csv")
-      == CommandResult { exit_code: 3, stderr: "gains: room.csv: it isn't a folder\n" }
-  })
-}
-
-test "an option that's out of range is refused" with scenarios {
-  option = each("--order=-1", "--sample-rate 0", "--speed-of-sound 0", "--lowest 1", "--order 1.5")
-  with_layout(room, () => {
-    expect run_command("room.csv -o out {option}").exit_code == 2
-    expect read_file("out/decoder.csv") is none
-  })
-}
-
-test "--horizon with any --lowest is refused, and the earlier results are left alone"
-    with scenarios {
-  lowest = "--lowest {each("0", "-90", "-20", "5", "low")}"
-  options: Text = each("--horizon {lowest}", "{lowest} --horizon")
-  with_layout(square, () => {
-    write_old_results()
-    stderr = "gains: --horizon and --lowest can't be used together (see --help)\n"
-    expect run_command("room.csv --out out {options}") == CommandResult { exit_code: 2, stderr }
-    expect_old_results()
-  })
-}
-
-test "a folder that ends in /. is written to, and its with-spot.csv is safe" with scenarios {
-  layout_text = "name;\tazimuth;\televation;\tdistance\u{a0};\tnote\r\n \"L\" ;\t40;\t0;\t3;\t\"left; high\" \r\nR;\t-20;\t30;\t4,25;\t\r\n"
-  with_layout(layout_text, () => {
-    write_file("plain.csv", "name,azimuth,elevation,distance\nL,40,0,3\nR,-20,30,4.25\n")
-    options = "--horizon --order 0"
-    first = run_command("room.csv --out one/. {options}")
-    expect first.exit_code == 0 and first == run_command("plain.csv --out plain {options}")
-
-    expect run_command("one/with-spot.csv --out one/. {options}")
-      == CommandResult { exit_code: 2, stderr: "gains: the results would overwrite the layout\n" }
-    expect read_file("one/with-spot.csv") == "{layout_text}extra;-177;0;4,25;\r\n"
-
-    second = run_command("one/with-spot.csv --out two/. {options}")
-    expect second.exit_code == 0
-    expect second == run_command("plain/with-spot.csv --out again {options}")
-  })
-}
-
 // This runs only the saving, which is quick enough for every spelling to be tried.
 fn save_to_named_folder() -> u8 {
   [folder] = Env.args() else return cannot_start
@@ -155,4 +130,11 @@ test "however a folder is spelled, it gets the results, whether or not it exists
       expect read_file("a/b/with-spot.csv") == "layout"
     },
   )
+}
+
+test "a folder that can't be made is reported" with scenarios {
+  with_layout(room, () => {
+    expect run_command("room.csv -o room.csv")
+      == CommandResult { exit_code: 3, stderr: "gains: room.csv: it isn't a folder\n" }
+  })
 }
