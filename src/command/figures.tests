@@ -24,6 +24,55 @@ test "enough speakers keep the order" with scenarios {
   })
 }
 
+const warehouse: Str = embed "../../examples/warehouse.csv"
+
+test "the README's warehouse gets the report that's shown there" with scenarios {
+  with_layout(warehouse, () => {
+    expect run_command("room.csv --out out --order 3 --lowest -20") == success([
+      "Speakers: 17 playing, 1 muted",
+      "Order: 3",
+      "From elevation -20° up:",
+      "  Direction: off by 1.8° on average, 10.6° at worst",
+      "  Focus: spread over 34.4° on average, 54.7° at worst (order 3's ideal is 30.6°)",
+      "  Loudness: within 0.08 dB",
+      "  Coverage: 86% good, 10% fair, 5% poor",
+      "  Weak at azimuth -120°, elevation -20°: off by 7.3°, spread over 54.7°",
+      "Best spot for one more speaker: azimuth -132°, elevation -6°",
+      "With it:",
+      "  Direction: off by 1.4° on average, 10.0° at worst",
+      "  Focus: spread over 32.0° on average, 42.1° at worst (order 3's ideal is 30.6°)",
+      "  Loudness: within 0.07 dB",
+      "  Coverage: 98% good, 2% fair, 0% poor",
+    ])
+  })
+}
+
+test "a room with speakers in one direction and at a pole gets its exact report" with scenarios {
+  layout_text = polar([
+    "L,30,0,3,no", "old L,30,0,3,yes", "R,-33.3,0,3,no", "R far,326.7,0,6,no", "top,10,90,3,no",
+    "top 2,-100,90,3,no", "back,180,0,3,no", "side,100,-20,3,no",
+  ])
+  with_layout(layout_text, () => {
+    expect run_command("room.csv --out out") == success([
+      "Speakers: 7 playing, 1 muted",
+      "Order: lowered from 3 to 1, as there are too few speakers. Order 2 needs 9.",
+      "All around:",
+      "  Direction: off by 19.4° on average, 69.6° at worst",
+      "  Focus: spread over 56.9° on average, 87.1° at worst (order 1's ideal is 54.7°)",
+      "  Loudness: within 0.16 dB",
+      "  Coverage: 42% good, 18% fair, 41% poor",
+      "  Weak at azimuth -80°, elevation -73°: off by 69.6°, spread over 78.3°",
+      "Best spot for one more speaker: azimuth -97°, elevation -47°",
+      "  That's below all the others. If nothing can go so low, set --lowest.",
+      "With it:",
+      "  Direction: off by 6.9° on average, 19.1° at worst",
+      "  Focus: spread over 58.1° on average, 71.6° at worst (order 1's ideal is 54.7°)",
+      "  Loudness: within 0.12 dB",
+      "  Coverage: 76% good, 24% fair, 0% poor",
+    ])
+  })
+}
+
 // A figure that's printed to one place may be off by half of that. The rest is for the two grids.
 const tolerance = 0.07
 
