@@ -7,11 +7,8 @@ import ./loudness
 import ./minimize { Slope }
 import ./mixing { Mix }
 import ./penalty { Goal }
-import ./scopes { Scope }
+import ./scopes { Lowest, Scope }
 import ./sphere { Direction, Vector }
-
-// The elevation below which the room has nothing to offer, in degrees. The horizon always counts.
-pub type Lowest = Int where -90 <= it <= 0
 
 // Sounds from below `Lowest` should still come from somewhere sensible, but mustn't cost the rest.
 const weight_below_lowest = 0.03
@@ -47,11 +44,6 @@ const nudge = 0.01
 // A fixed number, so that the sums of floats are the same on any number of cores.
 const parts = 8
 
-// It compares heights, since an elevation that's worked out again can round to just below `lowest`.
-pub fn is_in_reach(source: Direction, lowest: Lowest) -> Bool {
-  source.z >= sphere.direction(0.0, F64(lowest)).z
-}
-
 // `area` is the share of all the sounds that this one stands for.
 data TestSound { goal: Goal, channels: List<F64>, area: F64 }
 
@@ -70,7 +62,7 @@ pub fn TestSounds.new(order: Order, scope: Scope) -> TestSounds {
 fn sounds_all_around(order: Order, lowest: Lowest) -> List<TestSound> {
   spread = mixing.ideal_spread(order)
   sphere.grid(200 + 16 * harmonics.channel_count(order)).map(patch => {
-    weight = if is_in_reach(patch.direction, lowest) { 1.0 } else { weight_below_lowest }
+    weight = if Scope.above(lowest).has(patch.direction) { 1.0 } else { weight_below_lowest }
     TestSound {
       goal: Goal { source: patch.direction, spread, weight },
       channels: harmonics.encode(patch.direction, order),

@@ -62,7 +62,8 @@ test "wherever the speakers hang, the loudness holds to a decibel" (seed: u32) {
     sphere.direction(rng.float() * 360.0, (rng.float() - 0.5) * height)
   })
 
-  mix = best_mix(speakers, harmonics.usable_order(3, speakers.size), :above(-rng.below(91)))
+  scope = Scope.above(-rng.below(91))
+  mix = best_mix(speakers, scope.usable_order(3, speakers.size), scope)
   expect probes().all(source => mix.hear(source).loudness().abs() < 1.0)
 }
 
@@ -70,7 +71,7 @@ test "wherever the speakers hang, sounds from there keep their direction and foc
   var rng = random.new(seed)
   (count, lowest) = (4 + rng.below(14), -rng.below(91))
   speakers = rigs.scattered(edit rng, count, lowest)
-  mix = best_mix(speakers, harmonics.usable_order(3, count), :above(lowest))
+  mix = best_mix(speakers, Scope.above(lowest).usable_order(3, count), :above(lowest))
 
   // An order can't tell apart directions that are much closer than its ideal spread.
   ideal = mixing.ideal_spread(mix.order)
@@ -89,7 +90,7 @@ test "an exact ring does as well as one that hangs a tenth of a degree off" {
 
 // How much the cost falls if the best mix is shaken a little, and then searched from again.
 fn cost_left(speakers: [Direction], lowest: Lowest, seed: u32) -> F64 {
-  mix = best_mix(speakers, harmonics.usable_order(3, speakers.size), :above(lowest))
+  mix = best_mix(speakers, Scope.above(lowest).usable_order(3, speakers.size), :above(lowest))
 
   // Speakers that share a direction act as one, so they're shaken alike.
   var shaken = List<F64>()
@@ -125,15 +126,6 @@ test "the search goes on for long enough to leave a gentle ridge" {
 test "a speaker with close neighbors still plays" {
   mix = best_mix(rigs.lopsided(), 2, :above(-90))
   for speaker in 0..10 { expect mix.row(speaker).sum(gain => gain * gain) > 0.009 }
-}
-
-test "the lowest elevation is in reach all the way around, and nothing below it" {
-  for lowest in -89..=0 {
-    for azimuth in -179..180 by 2 {
-      expect is_in_reach(sphere.direction(F64(azimuth), F64(lowest)), lowest)
-      expect not is_in_reach(sphere.direction(F64(azimuth), F64(lowest) - 0.001), lowest)
-    }
-  }
 }
 
 test "the gradient agrees with small changes to the matrix" {

@@ -2,8 +2,7 @@
 // one of a few places that a speaker, one or two of its neighbors and the lowest elevation fix.
 import parallel
 import vectors { vec2 }
-import ./fit { Lowest }
-import ./scopes { Scope }
+import ./scopes { Lowest, Scope }
 import ./sphere { Direction }
 
 type Point = vectors.Vec2<F64>

@@ -7,17 +7,6 @@ pub type Order = Int where it >= 0
 
 pub fn channel_count(order: Order) -> Int { (order + 1) * (order + 1) }
 
-// The order to decode at. It takes a speaker for each channel.
-pub fn usable_order(requested: Order, speaker_count: Int) -> Order {
-  require speaker_count >= 1
-
-  claim result <= requested
-  claim (result + 1) * (result + 1) <= speaker_count
-  claim result == requested or (result + 2) * (result + 2) > speaker_count
-
-  min(requested, speaker_count.isqrt() - 1)
-}
-
 // The order that a channel belongs to.
 pub fn degree(channel: Size) -> Order { channel.isqrt() }
 

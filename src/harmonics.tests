@@ -1,16 +1,6 @@
 import math
 import ./textbook
 
-test usable_order {
-  3, 16               => 3
-  3, 15               => 2
-  3, 100              => 3
-  1, 4                => 1
-  1, 3                => 0
-  0, 50               => 0
-  Int.max_value(), 64 => 7
-}
-
 test "the channels are AmbiX's, with N3D weights" (around: u8, up: u8) {
   (azimuth, elevation) = (F64(around) * 1.5 - 180.0, F64(up) * 180.0 / 255.0 - 90.0)
   expected = textbook.ambix(azimuth, elevation)

@@ -30,7 +30,7 @@ data Options {
   normalization: decoder.Normalization = :sn3d,  // the weights of the piece's channels
   sample_rate: delays.SampleRate = 48_000,       // for the delays
   speed_of_sound: delays.SpeedOfSound = 343,     // in metres per second
-  lowest: fit.Lowest?,                           // ignore the directions below this elevation
+  lowest: scopes.Lowest?,                        // ignore the directions below this elevation
   horizon: Bool,                                 // design and judge for sounds at elevation 0
 } where not (horizon and lowest is not none), "--horizon and --lowest can't be used together"
 

@@ -2,10 +2,9 @@
 // or four of the horizon, as it's seen from above.
 import markup
 import parallel
-import ./fit { Lowest }
 import ./layout { Speaker }
 import ./mixing { Mix }
-import ./scopes { Scope }
+import ./scopes { Lowest, Scope }
 import ./sphere { Direction, Place }
 import ./survey { Errors }
 
@@ -104,7 +103,7 @@ fn measure_cells(mix: Mix, lowest: Lowest) -> List<Errors?> {
   parallel.filled_by(rows * columns, at => {
     (row, column) = (F64(at / columns) + 0.5, F64(at % columns) + 0.5)
     source = sphere.direction(180.0 - column * F64(cell_size), 90.0 - row * F64(cell_size))
-    if fit.is_in_reach(source, lowest) {
+    if Scope.above(lowest).has(source) {
       survey.errors_at(mix, source, :above(lowest))
     } else {
       none

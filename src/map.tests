@@ -1,4 +1,5 @@
 import random
+import ./fit
 import ./pictures
 import ./rigs
 

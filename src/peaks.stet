@@ -2,8 +2,8 @@
 // often peaks at the edge of what's in reach, at a pole, or on a ridge that's narrower than a grid.
 import parallel
 import vectors { vec3 }
-import ./fit { Lowest }
 import ./minimize { Slope }
+import ./scopes { Lowest }
 import ./sphere { Direction }
 
 // The highest sample needn't be on the highest hill, so several are climbed, some degrees apart.

@@ -37,8 +37,8 @@ pub fn horizon_hint(playing: [Direction], requested: Order, used: Order) -> List
   require not playing.is_empty()
 
   carried = Scope.horizon.usable_order(requested, playing.size)
-  is_flat = playing.all(speaker => sphere.elevation(speaker).abs() <= near_ear_height)
-  if not is_flat or carried <= used { return [] }
+  is_near_ear_height = playing.all(speaker => sphere.elevation(speaker).abs() <= near_ear_height)
+  if not is_near_ear_height or carried <= used { return [] }
   ["  The speakers are all near ear height. With --horizon they carry order {carried}."]
 }
 

@@ -30,7 +30,7 @@ test "a square's panning is reported exactly" {
 
 // What follows the spot's own line, up to the figures, for a room whose lowest speaker is at
 // `floor`.
-fn remarks(spot_elevation: F64, floor: F64, lowest: fit.Lowest) -> Text {
+fn remarks(spot_elevation: F64, floor: F64, lowest: scopes.Lowest) -> Text {
   speakers = [sphere.direction(0.0, 60.0), sphere.direction(90.0, floor)]
   direction = sphere.direction(180.0, spot_elevation)
   suggestion = Suggestion {
@@ -72,7 +72,7 @@ test "on the horizon, a raised speaker is spread by its elevation, and any heigh
 // The end of the hint, for a ring that has one of its speakers at this elevation.
 fn hint_for(count: Int, elevation: F64, requested: Order) -> Text {
   speakers = rigs.ring(count - 1, 0.0) + rigs.ring(1, elevation, 33.0)
-  lines = horizon_hint(speakers, requested, harmonics.usable_order(requested, count))
+  lines = horizon_hint(speakers, requested, Scope.above(-90).usable_order(requested, count))
   lines.join("\n").trim_prefix("  The speakers are all near ear height. With --horizon they carry ")
 }
 

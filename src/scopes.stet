@@ -1,8 +1,10 @@
 // The sounds that a room is designed and judged for, and what follows from that choice.
-import ./fit { Lowest }
 import ./harmonics { Order }
 import ./mixing
 import ./sphere { Direction, Vector }
+
+// The elevation below which the room has nothing to offer, in degrees. The horizon always counts.
+pub type Lowest = Int where -90 <= it <= 0
 
 pub type Scope =
   | above(Lowest)  // every direction from this elevation up
@@ -16,9 +18,10 @@ pub fn Scope.elevations(self) -> (Lowest, Int) {
   }
 }
 
+// It compares heights, since an elevation that's worked out again can round to just below `lowest`.
 pub fn Scope.has(self, toward: Direction) -> Bool {
   match self {
-    :above(lowest) => fit.is_in_reach(toward, lowest)
+    :above(lowest) => toward.z >= sphere.direction(0.0, F64(lowest)).z
     :horizon => toward.z == 0.0
   }
 }
@@ -43,10 +46,12 @@ pub fn Scope.usable_order(self, requested: Order, speaker_count: Int) -> Order {
       and (result == requested or (result + 2) * (result + 2) > speaker_count)
   }
 
-  match self {
-    :above(_) => harmonics.usable_order(requested, speaker_count)
-    :horizon => min(requested, (speaker_count - 1) / 2)
+  carried = match self {
+    :above(_) => speaker_count.isqrt() - 1
+    :horizon => (speaker_count - 1) / 2
   }
+
+  min(requested, carried)
 }
 
 // The spread that an even sphere of speakers gives, or an even ring.

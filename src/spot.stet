@@ -50,10 +50,10 @@ pub fn suggest(speakers: [Direction], requested: Order, scope: Scope) -> Suggest
   }
 
   // A room at ear height is its own mirror image, so a spot overhead is as good as one below.
-  is_flat = speakers.all(speaker => speaker.z == 0.0)
+  is_exactly_at_ear_height = speakers.all(speaker => speaker.z == 0.0)
   place = if scope is :horizon {
     Place.on_horizon(best_whole_azimuth(Place.nearest(best).azimuth, speakers, order))
-  } else if is_flat {
+  } else if is_exactly_at_ear_height {
     Place.nearest(best).mirrored_up()
   } else {
     Place.nearest(best)

@@ -63,7 +63,7 @@ test "trying every point of a grid finds nothing better" {
   sounds = TestSounds(1, :above(lowest))
   suggested = sounds.score(suggest(speakers, 1, :above(lowest)).mix).cost
   for patch in sphere.grid(40) {
-    if not fit.is_in_reach(patch.direction, lowest) { continue }
+    if not Scope.above(lowest).has(patch.direction) { continue }
     expect suggested
       <= sounds.score(fit.best_mix(speakers + [patch.direction], 1, :above(lowest))).cost
   }

@@ -48,7 +48,7 @@ test "wherever the speakers hang, no sound is worse than the worst that's report
   var rng = random.new(seed)
   (count, lowest) = (1 + rng.below(10), -rng.below(91))
   speakers = rigs.scattered(edit rng, count, -rng.below(91))
-  mix = fit.best_mix(speakers, harmonics.usable_order(3, count), :above(lowest))
+  mix = fit.best_mix(speakers, Scope.above(lowest).usable_order(3, count), :above(lowest))
   measured = Survey(mix, :above(lowest))
   sources =
     rigs.ring(1, 90.0) + rigs.ring(360, F64(lowest)) + rigs.scattered(edit rng, 2000, lowest)
@@ -66,7 +66,7 @@ test "wherever the speakers hang, no sound is worse than the worst that's report
 test "wherever the speakers hang, there are at most three weak places, well apart" (seed: u32) {
   var rng = random.new(seed)
   (count, lowest) = (4 + rng.below(14), -rng.below(91))
-  mix = Mix.panned(rigs.scattered(edit rng, count, -90), harmonics.usable_order(3, count))
+  mix = Mix.panned(rigs.scattered(edit rng, count, -90), Scope.above(lowest).usable_order(3, count))
   places = Survey(mix, :above(lowest)).weak_places()
   expect places.size <= 3
   for at, place in places {
