@@ -8,6 +8,7 @@ import ./minimize { Slope }
 import ./mixing { Mix }
 import ./penalty { Goal }
 import ./scopes { Lowest, Scope }
+import ./sorting { MergedSpeakers, SortedSpeakers }
 import ./sphere { Direction, Vector }
 
 // Sounds from below `Lowest` should still come from somewhere sensible, but mustn't cost the rest.
@@ -176,11 +177,9 @@ simd fn add_scaled(edit total: [F64], factor: F64, xs: [F64]) {
 // Where a search starts. In a symmetrical room, panning and its gradient are symmetrical too, so a
 // search from there would stay on the ridge between better, lopsided matrices. So each gain is
 // moved a little, by a wave across the directions that lines up with no room's axes.
-//
-// Speakers in one direction mustn't part in that way. They stay together only if all their numbers
-// are equal, so a search has to take its speakers from the result.
-pub fn first_guess(given: [Direction], order: Order, scope: Scope) -> Mix {
-  speakers = sphere.merged(given)
+// Speakers that were merged are moved alike, so they stay together.
+pub fn first_guess(merged: MergedSpeakers, order: Order, scope: Scope) -> Mix {
+  speakers = merged.directions
   var mix = Mix.panned(speakers, order)
   width = harmonics.channel_count(order)
   size = nudge / F64(mix.matrix.size).sqrt()
@@ -215,9 +214,10 @@ pub fn best_mix(
   // At order 0 a piece has no directions to keep, so all the speakers share it.
   if order == 0 { return Mix.shared(speakers, order) }
 
+  sorted = SortedSpeakers(speakers)
   var sounds = TestSounds(order, scope)
   for _ in 0..searches {
-    mix = sounds.fit(speakers)
+    mix = Mix { order, speakers, matrix: sorted.unsorted_matrix(sounds.fit(sorted.merged())) }
     if scope is :above(_) or loudness.holds(mix) { return mix }
     sounds.favor_loudness()
   }
@@ -225,19 +225,12 @@ pub fn best_mix(
   Mix.shared(speakers, order)
 }
 
-fn TestSounds.fit(self, speakers: [Direction]) -> Mix {
-  positions = sphere.search_order(speakers)
-  start = first_guess(positions.map(at => speakers[at]), @order, @scope)
+fn TestSounds.fit(self, speakers: MergedSpeakers) -> Mix {
+  start = first_guess(speakers, @order, @scope)
   found = minimize.search(start.matrix, max_steps, matrix => {
     score = @score(Mix { ..start, matrix })
     Slope { cost: score.cost, gradient: score.by_matrix }
   })
 
-  // The rows go back into the order that the speakers were given in.
-  rows = List.filled_by(speakers.size, row => row).sorted_by(row => positions[row])
-  Mix {
-    order: @order,
-    speakers,
-    matrix: Mix { ..start, matrix: found.point }.reordered(rows).matrix,
-  }
+  Mix { ..start, matrix: found.point }
 }

@@ -3,6 +3,7 @@
 import parallel
 import vectors { vec2 }
 import ./scopes { Lowest, Scope }
+import ./sorting { SortedSpeakers }
 import ./sphere { Direction }
 
 type Point = vectors.Vec2<F64>
@@ -10,12 +11,12 @@ type Point = vectors.Vec2<F64>
 // `crowding` is the cosine of the angle to the nearest speaker.
 data Gap { direction: Direction, crowding: F64 }
 
-pub fn widest(given: [Direction], scope: Scope) -> Direction {
-  require not given.is_empty()
+pub fn widest(sorted: SortedSpeakers, scope: Scope) -> Direction {
+  require not sorted.directions.is_empty()
 
   // Ties mustn't depend on the order of the rows. Adding zero turns -0 into 0, which sorts the same
   // but gives a speaker at a pole another azimuth.
-  speakers = sphere.search_order(given).map(at => given[at] + sphere.Vector.zero())
+  speakers = sorted.directions.map(speaker => speaker + sphere.Vector.zero())
   gaps = parallel.map(speakers, speaker => widest_beside(speaker, speakers, scope))
   (gaps.min_by(gap => gap.crowding) else panic("there's a speaker")).direction
 }

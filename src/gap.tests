@@ -3,10 +3,8 @@ import ./rigs
 import ./textbook
 
 fn widest_among(angles: [(F64, F64)], lowest: Lowest) -> (F64, F64) {
-  found = widest(
-    angles.map(((azimuth, elevation)) => sphere.direction(azimuth, elevation)),
-    :above(lowest),
-  )
+  speakers = angles.map(((azimuth, elevation)) => sphere.direction(azimuth, elevation))
+  found = widest(SortedSpeakers(speakers), :above(lowest))
   (sphere.azimuth(found), sphere.elevation(found))
 }
 

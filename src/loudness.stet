@@ -3,6 +3,7 @@ import parallel
 import ./harmonics
 import ./mixing { Mix }
 import ./peaks { Sample }
+import ./sorting { SortedMix }
 import ./sphere { Direction, Patch }
 
 // In decibels.
@@ -18,27 +19,30 @@ const margin = 0.1
 
 // If this is true, the limits hold in every direction, and not just in those that were tried.
 pub fn holds(mix: Mix) -> Bool {
-  on_horizon = errors_at(mix, sphere.horizon(horizon_samples_per_order * (mix.order + 1)))
+  sorted = SortedMix(mix)
+  on_horizon = errors_at(sorted, sphere.horizon(horizon_samples_per_order * (mix.order + 1)))
   on_horizon.all(error => error.height <= limit_on_horizon - margin)
-    and errors_all_around(mix).all(error => error.height <= limit_at_any_height - margin)
+    and errors_all_around(sorted).all(error => error.height <= limit_at_any_height - margin)
 }
 
 // The largest error of all directions, in decibels.
-pub fn worst(given: Mix) -> F64 {
-  mix = given.reordered(sphere.search_order(given.speakers))
-  error_at(mix, peaks.highest(errors_all_around(mix), -90, toward => error_at(mix, toward)))
+pub fn worst(mix: Mix) -> F64 {
+  sorted = SortedMix(mix)
+  peak = peaks.highest(errors_all_around(sorted), -90, toward => error_at(sorted, toward))
+  error_at(sorted, peak)
 }
 
-fn errors_all_around(mix: Mix) -> List<Sample> {
-  errors_at(mix, sphere.grid(samples_per_channel * harmonics.channel_count(mix.order)))
+fn errors_all_around(sorted: SortedMix) -> List<Sample> {
+  errors_at(sorted, sphere.grid(samples_per_channel * harmonics.channel_count(sorted.mix.order)))
 }
 
-fn errors_at(given: Mix, patches: [Patch]) -> List<Sample> {
-  mix = given.reordered(sphere.search_order(given.speakers))
+fn errors_at(sorted: SortedMix, patches: [Patch]) -> List<Sample> {
   parallel.map(patches, patch => Sample {
     direction: patch.direction,
-    height: error_at(mix, patch.direction),
+    height: error_at(sorted, patch.direction),
   })
 }
 
-fn error_at(mix: Mix, source: Direction) -> F64 { mix.hear(source).loudness().abs() }
+fn error_at(sorted: SortedMix, source: Direction) -> F64 {
+  sorted.mix.hear(source).loudness().abs()
+}

@@ -35,7 +35,7 @@ test "the narrowest dip or bump of an order is noticed and measured, wherever it
 test "the samples are as close together as the margin needs" (seed: u32) {
   var rng = random.new(seed)
   order = 1 + rng.below(7)
-  samples = errors_all_around(Mix.shared(rigs.ring(1, 0.0), order))
+  samples = errors_all_around(SortedMix(Mix.shared(rigs.ring(1, 0.0), order)))
   for source in rigs.scattered(edit rng, 20, -90) + rigs.ring(20, 88.0 + 2.0 * rng.float()) {
     expect samples.any(sample => sample.direction.dot(source) > (0.23 / F64(2 * order)).cos())
   }

@@ -11,15 +11,6 @@ pub fn Mix.row(self, speaker: Size) -> [F64] {
   @matrix.chunk(speaker, harmonics.channel_count(@order))
 }
 
-// The same mix, with the speakers at these positions first to last.
-pub fn Mix.reordered(self, positions: [Int]) -> Mix {
-  Mix {
-    order: @order,
-    speakers: positions.map(at => @speakers[at]),
-    matrix: positions.flat_map(at => copy @row(at)),
-  }
-}
-
 // Each speaker's gain for a sound that has these channels.
 pub fn Mix.gains(self, channels: [F64]) -> List<F64> {
   List.filled_by(@speakers.size, speaker => math.dot(@row(speaker), channels))

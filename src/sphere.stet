@@ -48,15 +48,6 @@ pub fn in_whole_degrees(toward: Direction) -> Direction { Place.nearest(toward).
 
 pub fn degrees_between(a: Direction, b: Direction) -> F64 { space.angle_between(a, b).to_degrees() }
 
-// The positions of `directions`, in an order that doesn't depend on how they were listed. Sums of
-// floats round differently in another order, and a search can grow that into a different answer. So
-// every search takes the speakers in this one.
-pub fn search_order(directions: [Direction]) -> List<Int> {
-  List
-    .filled_by(directions.size, at => at)
-    .sorted_by(at => (directions[at].z, directions[at].y, directions[at].x))
-}
-
 // Whether they differ only by rounding, as the directions of (3, 2, 0) and (9, 6, 0) do.
 pub fn is_same(a: Direction, b: Direction) -> Bool { (a - b).length() <= 1e-9 }
 

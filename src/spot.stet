@@ -8,6 +8,7 @@ import ./harmonics { Order }
 import ./minimize { Slope }
 import ./mixing { Mix }
 import ./scopes { Scope }
+import ./sorting { SortedSpeakers }
 import ./sphere { Direction, Place }
 
 const gaps_to_try = 12
@@ -41,18 +42,19 @@ pub fn suggest(speakers: [Direction], requested: Order, scope: Scope) -> Suggest
   )
 
   order = scope.usable_order(requested, speakers.size + 1)
+  sorted = SortedSpeakers(speakers)
 
   // At order 0 there are no directions to keep, so it only fills the room more evenly.
   best = if order == 0 {
-    gap.widest(speakers, scope)
+    gap.widest(sorted, scope)
   } else {
-    best_of(widest_gaps(speakers, scope), speakers, order, scope)
+    best_of(widest_gaps(speakers, scope), sorted, order, scope)
   }
 
   // A room at ear height is its own mirror image, so a spot overhead is as good as one below.
   is_exactly_at_ear_height = speakers.all(speaker => speaker.z == 0.0)
   place = if scope is :horizon {
-    Place.on_horizon(best_whole_azimuth(Place.nearest(best).azimuth, speakers, order))
+    Place.on_horizon(best_whole_azimuth(Place.nearest(best).azimuth, sorted, order))
   } else if is_exactly_at_ear_height {
     Place.nearest(best).mirrored_up()
   } else {
@@ -86,23 +88,21 @@ fn add_crowding(edit crowding: [F64], places: [Direction], occupied: Direction) 
 
 data Trial { direction: Direction, cost: F64 }
 
-fn best_of(gaps: [Direction], speakers: [Direction], order: Order, scope: Scope) -> Direction {
+fn best_of(gaps: [Direction], others: SortedSpeakers, order: Order, scope: Scope) -> Direction {
   sounds = TestSounds(order, scope)
-  others = sphere.search_order(speakers).map(at => speakers[at])
   trials = parallel.map(
     gaps,
-    start => settle(fit.first_guess(others + [start], order, scope), sounds, scope),
+    start => settle(fit.first_guess(others.merged([start]), order, scope), sounds, scope),
   )
   (trials.min_by(trial => trial.cost) else panic("gaps were tried")).direction
 }
 
 // A full fit can end in another valley than the one that the spot settled in. So it's moved along
 // the horizon for as long as the matrix that the room would really get scores better.
-fn best_whole_azimuth(start: Int, speakers: [Direction], order: Order) -> Int {
+fn best_whole_azimuth(start: Int, others: SortedSpeakers, order: Order) -> Int {
   if order == 0 { return start }  // The widest gap is exact.
 
   sounds = TestSounds(order, :horizon)
-  others = sphere.search_order(speakers).map(at => speakers[at])
   var best = start, least = cost_with(start, others, order, sounds)
   for stride in strides {
     loop {
@@ -116,8 +116,9 @@ fn best_whole_azimuth(start: Int, speakers: [Direction], order: Order) -> Int {
   best
 }
 
-fn cost_with(azimuth: Int, others: [Direction], order: Order, sounds: TestSounds) -> F64 {
-  sounds.score(fit.best_mix(others + [Place.on_horizon(azimuth).direction()], order, :horizon)).cost
+fn cost_with(azimuth: Int, others: SortedSpeakers, order: Order, sounds: TestSounds) -> F64 {
+  speakers = others.directions + [Place.on_horizon(azimuth).direction()]
+  sounds.score(fit.best_mix(speakers, order, :horizon)).cost
 }
 
 // Optimizes the matrix together with the position of the last speaker.

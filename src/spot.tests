@@ -72,8 +72,8 @@ test "trying every point of a grid finds nothing better" {
 test "the search ends at the very same spot, however the speakers are listed" {
   speakers = rigs.lopsided()
   gaps = widest_gaps(speakers, :above(-90))[..2]
-  expect best_of(gaps, speakers, 1, :above(-90))
-    == best_of(gaps, speakers.reversed(), 1, :above(-90))
+  expect best_of(gaps, SortedSpeakers(speakers), 1, :above(-90))
+    == best_of(gaps, SortedSpeakers(speakers.reversed()), 1, :above(-90))
 }
 
 test "a position's derivatives agree with small moves" {

@@ -4,6 +4,7 @@ import ./harmonics
 import ./mixing { Impression, Mix }
 import ./peaks
 import ./scopes { Scope }
+import ./sorting { SortedMix }
 import ./sphere { Direction }
 
 // The largest errors that count as good. Those up to twice as large are fair.
@@ -51,10 +52,11 @@ pub data Reading { source: Direction, area: F64, errors: Errors }
 
 // Readings at most about two degrees apart, for the directions of the scope, and one more
 // where each error is worst.
-pub type Survey { mix: Mix, scope: Scope, readings: List<Reading> }
+pub type Survey { sorted: SortedMix, scope: Scope, readings: List<Reading> }
 
 pub fn Survey.new(given: Mix, scope: Scope) -> Survey {
-  mix = given.reordered(sphere.search_order(given.speakers))
+  sorted = SortedMix(given)
+  mix = sorted.mix
   patches = match scope {
     :above(lowest) => sphere.spiral(10_000 + 16 * harmonics.channel_count(mix.order), lowest)
     :horizon => sphere.horizon(horizon_readings)
@@ -67,20 +69,21 @@ pub fn Survey.new(given: Mix, scope: Scope) -> Survey {
   })
 
   worst = [
-    worst_reading(mix, scope, readings, errors => errors.direction),
-    worst_reading(mix, scope, readings, errors => errors.spread),
-    worst_reading(mix, scope, readings, errors => errors.loudness.abs()),
+    worst_reading(sorted, scope, readings, errors => errors.direction),
+    worst_reading(sorted, scope, readings, errors => errors.spread),
+    worst_reading(sorted, scope, readings, errors => errors.loudness.abs()),
   ]
 
-  Survey { mix, scope, readings: readings + worst }
+  Survey { sorted, scope, readings: readings + worst }
 }
 
 fn worst_reading(
-  mix: Mix,
+  sorted: SortedMix,
   scope: Scope,
   readings: [Reading],
   measure: pure fn(Errors) -> F64,
 ) -> Reading {
+  mix = sorted.mix
   samples = readings.map(reading => peaks.Sample {
     direction: reading.source,
     height: measure(reading.errors),
@@ -115,7 +118,7 @@ pub fn Survey.share(self, verdict: Verdict) -> F64 {
 pub fn Survey.weak_places(self) -> List<Reading> {
   rounded = parallel.map(@readings.filter(is_poor), reading => {
     source = sphere.in_whole_degrees(reading.source)
-    Reading { ..reading, source, errors: errors_at(@mix, source, @scope) }
+    Reading { ..reading, source, errors: errors_at(@sorted.mix, source, @scope) }
   })
 
   poor = rounded.filter(is_poor).sorted_by(reading => -reading.errors.severity())
