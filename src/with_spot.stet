@@ -19,7 +19,7 @@ pub fn to_csv(room: Layout, place: Place) -> Text {
 }
 
 fn cell(column: Str, room: Layout, place: Place) -> Text {
-  distance = farthest(room.speakers)
+  distance = extra_distance(room.speakers)
   position = place.direction() * distance
   match column {
     "name" => free_name(room.speakers)
@@ -35,12 +35,13 @@ fn cell(column: Str, room: Layout, place: Place) -> Text {
   }
 }
 
-// The distance of the farthest speaker that plays. That can be just out of range, and only have
-// been accepted by rounding. The new row is rounded differently, so it takes the limit instead.
-fn farthest(speakers: [Speaker]) -> F64 {
+// The new speaker is as far away as the farthest that plays, by its unrounded distance. That can be
+// just out of range, and only have been accepted by rounding. The new row is rounded differently,
+// so it takes the limit instead.
+fn extra_distance(speakers: [Speaker]) -> F64 {
   playing = speakers.filter(speaker => not speaker.is_muted)
   metres = playing.map(speaker => speaker.unrounded_distance).max() else panic("a speaker plays")
-  metres.clamp(0.01, 10_000.0)
+  metres.clamp(F64(layout.min_distance), F64(layout.max_distance))
 }
 
 fn free_name(speakers: [Speaker]) -> Text {
