@@ -32,7 +32,7 @@ data Options {
   speed_of_sound: delays.SpeedOfSound = 343,     // in metres per second
   lowest: scopes.Lowest?,                        // ignore the directions below this elevation
   horizon: Bool,                                 // design and judge for sounds at elevation 0
-} where not (horizon and lowest is not none), "--horizon and --lowest can't be used together"
+}
 
 Options is cli.Cli {
   layout as "LAYOUT"
@@ -40,6 +40,20 @@ Options is cli.Cli {
   normalization as "--normalization"
   sample_rate as "--sample-rate HZ"
   lowest as "--lowest DEGREES"
+}
+
+fn read_options() -> Options {
+  claim if succeeds { not (result.horizon and result.lowest is not none) }
+
+  conflict = cli.invalid("gains", "--horizon and --lowest can't be used together")
+  options = cli.read<Options>("gains") catch e {
+    // Mending a wrong value of --lowest wouldn't help here.
+    if "{e.name}" == "--lowest" and Env.args().any(arg => arg == "--horizon") { fail conflict }
+    fail e
+  }
+
+  if options.horizon and options.lowest is not none { fail conflict }
+  options
 }
 
 fn Options.scope(self) -> Scope {
@@ -140,11 +154,12 @@ fn design(room: Layout, options: Options) -> Results {
   feeds = decoder.feeds(speakers, mix, timing, options.normalization)
   suggestion = spot.suggest(playing, options.order, scope)
   heading = [report.speakers_line(speakers), report.order_line(options.order, order, scope)]
+  captions = heading[..] + [report.spot_line(suggestion.place)]
   measured = Survey(mix, scope)
   advice = report.suggestion_lines(suggestion, mix, measured, scope)
   Results {
     decoder_csv: decoder.to_csv(feeds, harmonics.channel_count(order)),
-    map_svg: map.draw(mix, speakers, suggestion.place.direction(), scope, heading + advice[..1]),
+    map_svg: map.draw(mix, speakers, suggestion.place.direction(), scope, captions),
     with_spot_csv: with_spot.to_csv(room, suggestion.place),
     report: heading
       + report.horizon_hint(playing, options.order, order)
@@ -189,22 +204,24 @@ fn save(results: Results, folder: Setting, layout_path: Path) {
     fail Failure { exit_code: cannot_start, message: "the results would overwrite the layout" }
   }
 
-  // However a run ends, and whatever runs beside it, neither is left beside another run's decoder.
+  // The old with-spot.csv and map.svg go first. Then however a run ends, and whatever runs beside
+  // it, they're never left beside another run's decoder.csv.
   io.remove(with_spot_path)
   io.remove(map_path)
   io.save(decoder_path, results.decoder_csv)
 
   // A link to a missing file only shows where it leads once it's been saved through.
-  if io.is_same_file(decoder_path, map_path) {
-    fail Failure { exit_code: cannot_write, message: "decoder.csv is a link to map.svg" }
-  }
-
-  if io.is_same_file(decoder_path, with_spot_path) {
-    fail Failure { exit_code: cannot_write, message: "decoder.csv is a link to with-spot.csv" }
-  }
+  refuse_linked_decoder(decoder_path, map_path, "map.svg")
+  refuse_linked_decoder(decoder_path, with_spot_path, "with-spot.csv")
 
   io.save(map_path, results.map_svg)
   io.save(with_spot_path, results.with_spot_csv)
+}
+
+fn refuse_linked_decoder(decoder_path: Path, other_path: Path, other_name: Str) {
+  if io.is_same_file(decoder_path, other_path) {
+    fail Failure { exit_code: cannot_write, message: "decoder.csv is a link to {other_name}" }
+  }
 }
 
 fn run(options: Options) {
@@ -241,15 +258,7 @@ spec fn is_safe_to_change(path: Path, layout_path: Path) -> Bool {
 }
 
 fn main() -> u8 {
-  options = cli.read<Options>("gains") catch e {
-    // Mending a wrong value of --lowest wouldn't help here.
-    if "{e.name}" == "--lowest" and Env.args().any(arg => arg == "--horizon") {
-      return cli.report(cli.invalid("gains", "--horizon and --lowest can't be used together"))
-    }
-
-    return cli.report(e)
-  }
-
+  options = read_options() catch e { return cli.report(e) }
   run(options) catch failure {
     return io.report(failure.exit_code, "gains: {system.unquoted_line(failure.message)}")
   }
