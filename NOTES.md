@@ -31,9 +31,10 @@
   too. Names that differ in case are different names.
 - A line break (LF or CR) in any cell, even in the header or an empty row, is reported before any
   other mistake, with the line on which its row begins.
-- A line or a row that has nothing but spaces in it is skipped.
+- Spaces of any kind around a cell are dropped, also in the header and outside a cell's quotes. A line
+  or a row that has nothing but spaces in it is skipped.
 - A layout may be separated by semicolons, bars or tabs, and its numbers may then have decimal commas.
-  The header alone decides which.
+  The header alone decides which. A tab is a space unless it's the header's only separator.
 - `muted` also takes true, false, 1 and 0, in any case, and an empty cell means no.
 
 ### The matrix
@@ -58,11 +59,14 @@
   the option would give a higher order. It's printed with `--lowest` too, and is never in the map.
 - The report names at most three weak places, at least 25° apart. Each is a poor direction in whole
   degrees, with the errors of exactly that direction, which can be less than those "at worst".
+- For the line about a stricter order, "under 1%" counts as between 0% and 1%, and "over 99%" as
+  between 99% and 100%.
 - Wherever a place is named, its azimuth is from -179° to 180°, and is 0° at elevation 90° or -90°.
   So both edges of the map are labeled 180°.
-- Speakers are drawn at one point if they round to the same tenth of a pixel. Straight behind and at a
-  pole, the map has more than one point for a direction, so speakers there may get separate marks and
-  labels.
+- A playing speaker's ● shows over any ○ or ◆. Speakers that round to the same tenth of a pixel share
+  a label, in the layout's order and with the muted ones marked, as in `L, old L (muted)`. Straight
+  behind and at a pole, the map has more than one point for a direction, so speakers there may get
+  separate marks and labels.
 
 ### The spot
 - A spot is always suggested, even if it would gain nothing. It's a direction in whole degrees, and
@@ -74,9 +78,15 @@
   whole degrees. Among equally wide gaps it may be any.
 - For rule 9, if every speaker that plays is at exactly elevation 0, a spot below that gives way to
   its mirror image overhead.
-- The new row in with-spot.csv takes the farthest playing speaker's distance before it's rounded to
-  micrometres. If only that rounding brought it within 1 cm to 10 km, the row takes the limit, for rule 11.
-- A muted speaker's position counts toward with-spot.csv's decimal comma. A name or a note doesn't.
+
+### The new row in with-spot.csv
+- The speaker is named `extra`, or the first free one of `extra 2`, `extra 3` and so on. It isn't muted.
+- It's as far away as the farthest speaker that plays, before that distance is rounded to micrometres.
+  If only that rounding brought it within 1 cm to 10 km, the row takes the limit, for rule 11.
+- The row has a line of its own, with the layout's separator and columns, the header's line ending and
+  no padding. Angles are whole degrees, and metres have up to nine places.
+- It has a decimal comma if any position in the layout has one. A muted speaker's position counts, but
+  a name or a note doesn't.
 
 ### Saving
 - If one of the three results is a link that leads out of the folder, the run is refused with exit

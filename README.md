@@ -1,11 +1,26 @@
 # gains
 
-Works out how to feed an ambisonic piece to loudspeakers that hang wherever the venue allows. It
-optimizes a mixing matrix so that test sounds from all around keep their direction, focus and
-loudness. It also works out the delays, maps the errors, and finds the best spot for one more speaker.
+This command works out how to play a surround piece over loudspeakers that hang wherever the venue
+allows. You give it the speakers' positions. It gives you a delay and a set of gains for each speaker,
+chosen so that sounds keep their direction, focus and loudness. It also maps the directions that the
+room can't play well, and finds the best spot for one more speaker.
+
+The piece has to be *ambisonic*. That means that its channels don't belong to particular speakers, but
+together describe the sound from every direction. Each speaker plays its own mix of the channels, and
+the table of all those gains is called the *matrix*.
+
+A piece's *order* says how much detail it has. Order N has (N + 1)² channels, so order 1 has 4 and
+order 3 has 16. The channels must be in the standard sequence, called *ACN*, which numbers them from 0.
+Pieces in the common AmbiX format already are.
+
+## A first run
+Build the command, and run it on the example of a warehouse with 18 speakers. The piece is of order 3,
+and sounds from more than 20° below ear height are ignored.
 
     stet build
     tmp/main examples/warehouse.csv --out tmp/warehouse --order 3 --lowest -20
+
+It prints this report:
 
 ```text
 Speakers: 17 playing, 1 muted
@@ -24,77 +39,81 @@ With it:
   Coverage: 98% good, 2% fair, 0% poor
 ```
 
+It also writes three files into tmp/warehouse. Load decoder.csv into the sound system, open map.svg
+to see where the room is weak, and use with-spot.csv if you have a speaker to spare.
+
 ## The layout
-A UTF-8 CSV file with the columns `name,x,y,z` or `name,azimuth,elevation,distance`, and optionally
-`muted` (yes or no) and `note`. Positions are in metres and degrees from the listener's head: x is to
-the front, y and azimuth 90 are to the left, and z and elevation 90 are up.
+The layout is a UTF-8 CSV file with a row for each speaker. Its columns are either `name,x,y,z` or
+`name,azimuth,elevation,distance`. It may also have the columns `muted` (yes or no) and `note`.
 
-Spaces of any kind around a cell are dropped, also in the header and outside a cell's quotes. A tab is
-a space unless it's the header's only separator.
+Positions are in metres and degrees from the listener's head. x is to the front, y is to the left and
+z is up. *Azimuth* is the angle around the listener, with 0 at the front and 90 on the left.
+*Elevation* is the angle above ear height, with 90 straight up. The *horizon* is elevation 0.
 
-A quoted cell may hold separators and doubled quotes, but no cell may hold a line break. So a lone `"`
-as a ditto mark is refused. `#` doesn't start a comment, as `#1` is a fair name. To take a speaker
-out, use `muted`.
+Spaces around a cell are dropped. A quoted cell may hold separators and doubled quotes, but no cell may
+hold a line break, so a lone `"` as a ditto mark is refused. `#` doesn't start a comment, as `#1` is a
+fair name. To take a speaker out, use `muted`.
 
+## The options
 | Option | Default | Meaning |
 |-|-|-|
-| `--out FOLDER` | | Where to write the results. It's made if it's missing, but a path with `..` after a missing folder is refused |
-| `--order N` | 3 | The order of the piece. It's lowered unless (N + 1)² speakers play, or 2N + 1 with `--horizon` |
-| `--normalization` | sn3d | `sn3d` (AmbiX) or `n3d`. Channels are always in ACN order |
-| `--sample-rate HZ` | 48000 | For the delays |
-| `--speed-of-sound N` | 343 | In whole metres per second |
+| `--out FOLDER` | | Where to write the results. It's required, and the folder is made if it's missing |
+| `--order N` | 3 | The order of the piece |
+| `--normalization` | sn3d | How loud the piece's channels are beside each other: `sn3d`, as in AmbiX, or `n3d` |
+| `--sample-rate HZ` | 48000 | The sample rate that the delays are counted in |
+| `--speed-of-sound N` | 343 | The speed of sound, in whole metres per second |
 | `--lowest DEGREES` | -90 | Ignore directions below this elevation, and suggest no speaker there. Use 0 for a dome |
-| `--horizon` | | Design and judge the room for sounds at elevation 0. It can't be used with `--lowest` |
+| `--horizon` | | Design and judge the room for sounds on the horizon. It can't be used with `--lowest` |
 
-## The results
-- **decoder.csv** has a row for each speaker, in the layout's order: its name, its delay in samples,
-  and its gain for each channel. The gains already turn nearer speakers down. Apart from that and
-  rounding, speakers in one direction get the same gains, however their positions are written. If the
-  order was lowered, there are fewer columns, and the piece's later channels go unused.
-- **map.svg** shows where the room is good, fair or poor, and each of the three errors. A playing
-  speaker's ● shows over any ○ or ◆. Speakers that are drawn at one point share a label, in the
-  layout's order and with the muted ones marked, as in `L, old L (muted)`. A poor strip that's thinner
-  than the map's cells may show only in the report.
-- **with-spot.csv** is the layout's text, unchanged, and then a row for a speaker at the printed spot.
-  Run the command on it, with the same options and another `--out`, to place the next speaker. A run
-  never overwrites its own layout, so a run on with-spot.csv into its own folder is refused.
+Order N needs (N + 1)² playing speakers, wherever they hang, or 2N + 1 with `--horizon`. If there are
+too few, the command uses the highest order that they can carry, and says so.
 
-A run replaces the folder's earlier results, and one that fails may already have replaced them.
+## The report
+The figures are predicted for one listener and identical speakers, without the room's echoes. They
+come from the *energy vector*, which is the average of the speakers' directions, each weighted by the
+energy that it plays. The vector points to where a sound is heard, and the shorter it is, the more the
+sound is smeared.
 
-The spot may be in a playing speaker's direction. The figures after it show what it's worth.
-
-The new speaker is named `extra`, or the first free one of `extra 2`, `extra 3` and so on. It isn't
-muted, and is as far away as the farthest speaker that plays. Its row has the layout's separator and
-columns, the header's line ending and no padding. Angles are whole degrees, and metres have up to nine
-places, with a decimal comma if any position in the layout has one. A layout in angles then gives
-exactly the figures after "With it". In x, y and z, the rounding can move them.
-
-Errors are predicted by the energy vector, for one listener and identical speakers, without the
-room's echoes. A direction is *good* if it's off by at most 10°, spread at most 10° beyond the
-order's ideal, and within 1 dB of its loudness. It's *fair* up to twice those, and otherwise *poor*.
-
-Sounds from the speakers' own directions keep their direction on average. At order 1, one can be about
-30° off.
-
-A higher order has a narrower ideal, so it's judged more strictly. If the extra speaker raises the
-order, and the printed share of good directions falls, the report ends with a line like the one below.
-"under 1%" counts as between 0% and 1%, and "over 99%" as between 99% and 100%.
-
-```text
-  Order 2 is judged more strictly. To compare at order 1, set --order 1.
-```
+- **Direction** is how far a sound is heard from where it should be. Sounds from the speakers' own
+  directions keep their direction on average, though at order 1 one can be about 30° off.
+- **Focus** is how far a sound is spread to each side. Each order has an *ideal*, which is the spread
+  that perfectly even speakers would give.
+- **Loudness** is the most that any sound is too loud or too quiet.
+- **Coverage** is the share of directions that are good, fair and poor. A direction is *good* if it's
+  off by at most 10°, spread at most 10° beyond the ideal, and within 1 dB of its loudness. It's *fair*
+  up to twice those, and otherwise *poor*. The worst of the poor places are listed as weak.
+- **The best spot** is a direction for one more speaker, and the figures after "With it" show what a
+  speaker there is worth. It may be the direction of a speaker that already plays.
 
 "At worst" counts every direction from `--lowest` up, or on the horizon with `--horizon`. No sound
 from there that's spread over 85° or less is off by more than 1° beyond the printed figure. A sound
 that's spread wider has almost no direction, and may be missed.
 
-The exit code is 1 for a mistake in the layout, 2 for a wrong option or a layout that's unreadable or
-would be overwritten, and 3 if the results can't be saved. If they're saved but the report can't be
-printed, it's 101, or 141 for a closed pipe.
+A higher order has a narrower ideal, so it's judged more strictly. If the extra speaker raises the
+order, and the printed share of good directions falls, the report ends with a line like this:
 
-On four cores, 64 speakers at order 7 take a second or two, and 256 at order 15 about a minute. With
-`--horizon`, 16 speakers at order 7 take a second. Allow two minutes for 48 at order 23. Time and
-memory grow steeply with the order, so ask for no more than the piece has.
+```text
+  Order 2 is judged more strictly. To compare at order 1, set --order 1.
+```
+
+## The files
+**decoder.csv** has a row for each speaker, in the layout's order. The row has the speaker's name, its
+delay in samples, and its gain for each channel, from acn0 up. The gains already turn nearer speakers
+down. Apart from that and rounding, speakers in one direction get the same gains. If the order was
+lowered, there are fewer columns, and the piece's later channels go unused.
+
+**map.svg** shows where the room is good, fair or poor, and each of the three errors. It marks the
+speakers and the spot. A poor strip that's thinner than the map's cells may show only in the report.
+
+**with-spot.csv** is your layout, unchanged, and then a row for a speaker named `extra` at the spot. To
+place the next speaker, run the command on it with the same options and another `--out`. A layout in
+angles then gives exactly the figures after "With it". In x, y and z, rounding can move them.
+
+A run replaces the folder's earlier results, and one that fails or is interrupted may already have
+replaced them. A run never overwrites its own layout, so a run on with-spot.csv into its own folder is
+refused.
+
+[NOTES.md](NOTES.md) has the finer rules for the layout, the report and the files.
 
 ## A flat room, from start to end
 This venue only allows a rough ring on stands. Its layout is examples/stands.csv:
@@ -111,7 +130,8 @@ window,-75,18,3.1,no,on the sill
 piano,-28,6,4.0,no,
 ```
 
-Judged all around, it gets order 1, and is poor at heights that it never had. The report says what to try:
+When it's judged all around, it gets only order 1, and it's poor above and below, where it has no
+speakers. The report says what to try:
 
     tmp/main examples/stands.csv --out tmp/stands
 
@@ -149,7 +169,7 @@ With it:
 
 The height is now dropped from the energy vector, so a lone speaker at elevation 60° has a spread of
 60°, and order N's ideal is 90°/(N + 1). All the figures are for the horizon alone, apart from the
-loudness "at any height", which is the worst of all directions.
+loudness "at any height", which is the worst of all directions, the horizon included.
 
 Load tmp/stands/decoder.csv into the sound system. It has all 16 channels, so the piece plays as it is:
 
@@ -161,7 +181,8 @@ bar,126,0.181367674,0.25526339,0,0.187322164,…
 
 Loudness is within 1 dB on the horizon, and within 2 dB at any height, even straight up or down. A
 sound with height is aimed at its own azimuth, and spreads out toward the poles. One from below is
-played like its mirror image overhead, which is why acn2 is zero.
+played like its mirror image overhead, so the channels that tell the two apart, such as acn2, have
+nothing but zeros.
 
 tmp/stands/map.svg shows the horizon as a circle seen from above, with the front at the top and the
 left on the left. Speakers above or below ear height are drawn farther in.
@@ -173,74 +194,97 @@ it there, and run the command on that file, into another folder:
 
 That gives the figures after "With it". Here the gain is small, as this ring has no gap to fill.
 
+## Exit codes
+| Code | Meaning |
+|-|-|
+| 0 | The results were saved, and the report was printed |
+| 1 | The layout has a mistake |
+| 2 | An option is wrong, or the layout can't be read or would be overwritten |
+| 3 | The results can't be saved |
+| 101 | The results were saved, but the report can't be printed |
+| 141 | The same, because a pipe was closed |
+
+## How long it takes
+Time and memory grow steeply with the order, so ask for no more than the piece has. These times are
+for four cores.
+
+| Speakers | Order | Time |
+|-|-|-|
+| 64 | 7 | A second or two |
+| 256 | 15 | About a minute |
+| 16, with `--horizon` | 7 | A second or two |
+| 48, with `--horizon` | 23 | Runs have taken from 40 seconds to three minutes |
+
 ## What's proved, and what's tested
-**Proved,** for any speakers and options, in a run that finishes:
-- decoder.csv has a row for each speaker, in order and under its name.
-- The order is the one requested, or else the highest that the playing speakers can carry. Order N
-  needs (N + 1)² of them, or 2N + 1 with `--horizon`. Every row has a gain for each of its channels.
-- The report names that order, and says that it was lowered exactly when it was.
-- Delays are whole samples and never negative, and the farthest speaker that plays has none. Every
+In short, the delays, the muting, the choice of order and the saving of the files are proved. How the
+room sounds is only tested, and so is reading your layout.
+
+### Proved
+These hold for any speakers and options, in a run that finishes.
+
+- **The order** is the one requested, or else the highest that the playing speakers can carry. The
+  report names it, and says that it was lowered exactly when it was.
+- **decoder.csv** has a row for each speaker, in order and under its name, with a gain for each channel
+  of that order.
+- **Delays** are whole samples and never negative, and the farthest speaker that plays has none. Every
   playing speaker's sound arrives within half a sample of the farthest one's, at the sample rate and
   the speed of sound that were given.
-- A muted speaker's delay and every one of its gains are written as `0`. The matrix is worked out
+- **A muted speaker's** delay and every one of its gains are written as `0`. The matrix is worked out
   without it.
-- A playing speaker's gains are made from its own row of the matrix, its own distance, the farthest
+- **A playing speaker's** gains are made from its own row of the matrix, its own distance, the farthest
   playing speaker's, and the normalization that was given. The arithmetic is only tested.
-- The spot's azimuth is from -179° to 180°, and is 0° straight up or down. If all the playing speakers
-  are at ear height, the spot is never lower. With `--horizon` it's at elevation 0. The report has a
-  line for that spot, but that the line shows the right angles is only tested.
-- with-spot.csv begins with the layout's whole text, unchanged. All that follows is only tested: that
-  the new row has a line of its own, is at the printed spot, and has a name that no other speaker has.
-- A run that succeeds has saved all three files and printed the whole report, all for the layout and
-  the options that were given.
-
-It's also proved that a run saves or removes nothing until it has accepted the layout, and that before
-it changes a file, it checks that the file isn't the layout.
+- **The spot's** azimuth is from -179° to 180°, and is 0° straight up or down. If all the playing
+  speakers are at ear height, the spot is never lower. With `--horizon` it's at elevation 0. The report
+  has a line for that spot, but that the line shows the right angles is only tested.
+- **with-spot.csv** begins with the layout's whole text, unchanged. All of the new row is only tested.
+- **A run that succeeds** has saved all three files and printed the whole report, all for the layout
+  and the options that were given.
+- **Your layout is safe.** A run saves or removes nothing until it has accepted the layout, and before
+  it changes a file, it checks that the file isn't the layout.
 
 The proofs start at the options and the speakers that were read. They say nothing of the matrix's
 numbers, the report's figures, the map, or how good the spot is. They don't show that a run finishes,
 or cover another program that moves files during one.
 
-**Only tested:**
-- Reading the options and the layout, and refusing their mistakes. That includes that no note can
-  swallow a speaker's row, that spaces around the cells change nothing that's read, and that a speaker
-  at elevation 0 is read as exactly at ear height.
-- Putting the matrix's rows in the layout's order, taking a row out, scaling it for distance and
-  normalization, and writing the digits of a gain that isn't zero.
-- That the order of the layout's rows changes no gain and no figure.
-- That speakers in one direction get one mix, in drawn rooms with multiples of a position, azimuths
-  360° apart and speakers at a pole.
-- The channels, against AmbiX's definition up to order 20.
-- Direction, focus and loudness. Even layouts reach the theoretical optimum, and the written matrix is
-  played through separate textbook formulas, up to order 4, and as N3D at order 3. In random rooms,
-  the loudness holds to 1 dB, and sounds from the speakers' own directions keep their direction and
-  focus on average. The search ends at or near a local optimum, in symmetrical rooms too. That needn't
-  be the best of all.
-- The report's figures and weak places, and the map's colors, against those formulas up to order 3,
-  and the map's marks and labels. Averages and shares come from over 10,000 directions. "At worst"
-  comes from climbing the highest of them. Its limit of 1° is tested in drawn, nearly flat rooms, by
-  looking closely around where sounds lose their direction.
-- That the map shows every speaker that plays, and has one label at each point, in drawn, crowded rooms.
-- The best spot, against trying every point of a grid in three rooms, and by adding the speaker and
-  running again. It's a local optimum too. At order 0 it's the widest gap, which is checked against
-  ever finer grids in drawn rooms.
-- With `--horizon`: the limits on even rings, up to order 7, and on the horizon at order 12. The
-  figures, the weak places and the map, against the textbook's formulas up to order 3. The promise
-  after the spot, and the order of the rows, in drawn rooms. The spot is a local optimum: it's tested
-  against the whole azimuths beside it, and against every fifth one in three rooms.
-- The hint about `--horizon`, and refusing that option with `--lowest`.
-- The line about a stricter order, against the printed shares in drawn rooms.
-- The new row in with-spot.csv: its cells, its style and which free name it gets. In drawn layouts of
-  every style, the file is accepted, and reads as the same speakers and one more at the spot. In drawn
-  rooms in angles, it gives exactly what was promised. For x, y and z, that's tested in one room.
-- That the results reach the folder, however its path is spelled.
-- That a failing disk, a crash or a second run never leaves half a file, or a map or a with-spot.csv
-  beside another run's decoder, and that links in the folder can't make one result replace another
-  unnoticed.
+### Checked on each run
+Every run checks the options' ranges, the layout's values, and whether a result's path leads to the
+layout.
 
-**Checked on each run:** the options' ranges, the layout's values, and whether a result's path leads to
-the layout. With `--horizon`, so is the matrix's loudness: 1 dB on the horizon and 2 dB everywhere, on
-a fine grid with a margin for what lies between. A matrix that fails is searched for again, with more
-weight on loudness. If none passes, a fallback gives every speaker the same signal. It's proved that
-the matrix that's used has passed the check, or is that fallback. The check and the fallback themselves
-are only tested, and no room is known to need the fallback.
+With `--horizon`, it also checks that the matrix keeps the loudness within 1 dB on the horizon and 2 dB
+everywhere. It does that on a fine grid, with a margin for what lies between. A matrix that fails is
+searched for again, with more weight on loudness. If none passes, a fallback gives every speaker the
+same signal, though no room is known to need that. It's proved that the matrix that's used has passed
+the check, or is that fallback. The check and the fallback themselves are only tested.
+
+### Only tested
+Many of the tests draw their rooms at random. Others play the written gains through textbook formulas
+that share no code with the program.
+
+- **Reading** the options and the layout, and refusing their mistakes, are tested. That includes that
+  no note swallows a speaker's row, and that elevation 0 is read as exactly ear height.
+- **The gains** are tested against the formulas for direction, focus and loudness up to order 4, and as
+  N3D at order 3. That covers putting each row in its place, scaling it and writing its digits. The
+  channels are compared with AmbiX's definition up to order 20. Even layouts reach the best that theory
+  allows, and random rooms keep their loudness within 1 dB. With `--horizon`, even rings are tested up
+  to order 7, and on the horizon alone at order 12.
+- **How you write the layout** doesn't matter. The order of the rows and the spaces around the cells
+  change no gain and no figure, and speakers in one direction get one mix.
+- **The report and the map** are compared with the formulas up to order 3. Averages and shares come from
+  thousands of directions, and "at worst" from searching around the worst of them. Its limit of 1° is
+  tested in nearly flat rooms, where sounds lose their direction. The hints, the marks and the labels
+  are tested too.
+- **The matrix and the spot** come from searches that end at or near a result that no small change
+  improves, which needn't be the best of all. The spot is compared with a grid of others in three rooms,
+  and in three more with `--horizon`. At order 0 it's tested to be the widest gap.
+- **The figures after "With it"** are tested by adding the speaker and running again, also from
+  with-spot.csv. For a layout in x, y and z, that's done in only one room. The new row's place, name and
+  style are tested in random layouts.
+- **Saving** is tested with a failing disk, a crash and a second run. None leaves half a file, or a map
+  or a with-spot.csv beside another run's decoder. The folder's path may be spelled in many ways, and
+  links in it can't make one result replace another unnoticed.
+
+## Working on it
+`stet test` runs the tests, and `stet prove` proves the claims. src/main.stet has the command line and
+the files, and the other modules only compute. A module's tests are beside it. The tests of the whole
+command are in src/command, with a file for each subject, except that those of saving are in
+src/main.tests. The scripts in test/ run the built program.
