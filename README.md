@@ -216,8 +216,8 @@ for four cores.
 | 48, with `--horizon` | 23 | Runs have taken from 40 seconds to three minutes |
 
 ## What's proved, and what's tested
-In short, the delays, the muting, the choice of order and the saving of the files are proved. How the
-room sounds is only tested, and so is reading your layout.
+In short, the delays, the muting and the choice of order are proved. How the room sounds is only
+tested, and so is reading your layout.
 
 ### Proved
 These hold for any speakers and options, in a run that finishes.
@@ -239,8 +239,8 @@ These hold for any speakers and options, in a run that finishes.
 - **with-spot.csv** begins with the layout's whole text, unchanged. All of the new row is only tested.
 - **A run that succeeds** has saved all three files and printed the whole report, all for the layout
   and the options that were given.
-- **Your layout is safe.** A run saves or removes nothing until it has accepted the layout, and before
-  it changes a file, it checks that the file isn't the layout.
+- **No file is saved or removed** until the run has accepted the layout, and has checked that the file
+  isn't the layout.
 
 The proofs start at the options and the speakers that were read. They say nothing of the matrix's
 numbers, the report's figures, the map, or how good the spot is. They don't show that a run finishes,
@@ -267,8 +267,8 @@ that share no code with the program.
   channels are compared with AmbiX's definition up to order 20. Even layouts reach the best that theory
   allows, and random rooms keep their loudness within 1 dB. With `--horizon`, even rings are tested up
   to order 7, and on the horizon alone at order 12.
-- **How you write the layout** doesn't matter. The order of the rows and the spaces around the cells
-  change no gain and no figure, and speakers in one direction get one mix.
+- **The order of the rows** changes no gain and no figure, and nor do spaces around the cells. Speakers
+  in one direction get one mix, however their positions are written.
 - **The report and the map** are compared with the formulas up to order 3. Averages and shares come from
   thousands of directions, and "at worst" from searching around the worst of them. Its limit of 1° is
   tested in nearly flat rooms, where sounds lose their direction. The hints, the marks and the labels
